@@ -1,0 +1,89 @@
+// A census table with some of its counts blanked out, and what it means for a blank to leak.
+import json { Json }
+import ./shape { Cell, Line, Shape }
+
+// A reader is shown every line's total, and each count that isn't blank.
+pub type Table {
+  pub readonly shape: Shape,
+  pub readonly counts: List<Int>,
+  pub readonly is_blank: List<Bool>,
+}
+  claim @counts.size == @shape.size() and @is_blank.size == @shape.size()
+  claim every count in @counts { count >= 0 }
+
+pub Table is Json
+
+pub fn Table.new(shape: Shape, take counts: List<Int>, take is_blank: List<Bool>) -> Table {
+  require counts.size == shape.size() and is_blank.size == shape.size()
+  require counts.all(count => count >= 0)
+
+  Table { shape, counts, is_blank }
+}
+
+// Whether a reader who has only the published figures could take `counts` for the real ones.
+pub spec fn Table.fits(self, counts: [Int]) -> Bool {
+  @keeps_cells(counts) and every line: Line {
+    @shape.sum_along(line, counts) == @shape.sum_along(line, @counts)
+  }
+}
+
+// Whether `counts` has a whole number from 0 up in every cell, and repeats the published ones.
+pub spec fn Table.keeps_cells(self, counts: [Int]) -> Bool {
+  counts.size == @counts.size and every cell in 0..counts.size {
+    counts[cell] >= 0 and (@is_blank[cell] or counts[cell] == @counts[cell])
+  }
+}
+
+// The rule that the drill is about: only one number in this cell fits the published figures.
+pub spec fn Table.leaks(self, cell: Cell) -> Bool {
+  every counts: List<Int> {
+    if @fits(counts) { counts.get(cell) == @counts.get(cell) }
+  }
+}
+
+pub fn Table.hides(self, cell: Cell) -> Bool { @shape.has(cell) and @is_blank[cell] }
+
+pub fn Table.blanks(self) -> List<Cell> {
+  claim every cell: Cell { result.has(cell) == @hides(cell) }
+
+  @shape.cells().filter(cell => @is_blank[cell])
+}
+
+pub fn Table.blanks_on(self, line: Line) -> List<Cell> {
+  @blanks().filter(cell => @shape.is_on(cell, line))
+}
+
+pub fn Table.published_on(self, line: Line) -> List<Cell> {
+  @shape.cells_on(line).filter(cell => not @is_blank[cell])
+}
+
+pub fn Table.total(self, line: Line) -> Int {
+  claim result == @shape.sum_along(line, @counts)
+
+  @shape.cells().sum(cell => if @shape.is_on(cell, line) { @counts[cell] } else { 0 })
+}
+
+// What a line's total leaves for its blanks, once its published counts are taken away.
+pub fn Table.leftover(self, line: Line) -> Int {
+  @total(line) - @published_on(line).sum(cell => @counts[cell])
+}
+
+// The same table, with these cells blanked out too.
+pub fn Table.hiding(self, cells: [Cell]) -> Table {
+  claim result.shape == @shape and result.counts == @counts
+  claim every cell in 0..@counts.size {
+    result.is_blank[cell] == (@is_blank[cell] or cells.has(cell))
+  }
+
+  Table { ..self, is_blank: @shape.cells().map(cell => @is_blank[cell] or cells.has(cell)) }
+}
+
+// The same table, with these cells filled in.
+pub fn Table.showing(self, cells: [Cell]) -> Table {
+  claim result.shape == @shape and result.counts == @counts
+  claim every cell in 0..@counts.size {
+    result.is_blank[cell] == (@is_blank[cell] and not cells.has(cell))
+  }
+
+  Table { ..self, is_blank: @shape.cells().map(cell => @is_blank[cell] and not cells.has(cell)) }
+}
