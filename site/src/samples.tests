@@ -23,3 +23,41 @@ pub fn chain() -> Table {
     " 11  12 [6]",
   ])
 }
+
+// No blank is alone, but the top row leaves nothing for its two, and so all four leak.
+pub fn zeros() -> Table {
+  table_of([
+    "[0] [0] 20",
+    "[4] [1] 15",
+    " 11  12 16",
+  ])
+}
+
+// These zeros are safe, since both can go up while the other two blanks go down.
+pub fn safe_zeros() -> Table {
+  table_of([
+    "[0] [3] 20",
+    "[4] [0] 15",
+    " 11  12 16",
+  ])
+}
+
+// No line has a lone blank or leaves nothing, but C2 is all that joins two safe squares.
+pub fn bridge() -> Table {
+  table_of([
+    "[1] [2]  20  21",
+    "[3] [4] [5]  22",
+    " 23  24 [6] [7]",
+    " 25  26 [1] [2]",
+  ])
+}
+
+// Two zeros join the squares. They could only change in opposite ways, and neither can go down.
+pub fn zero_bridge() -> Table {
+  table_of([
+    "[1] [2]  20 [0]",
+    "[3] [4] [0]  22",
+    " 23  24 [6] [7]",
+    " 25  26 [1] [2]",
+  ])
+}

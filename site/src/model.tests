@@ -1,0 +1,72 @@
+// A slow, plain reading of the rule, to compare the real code with. It fills in the blanks in
+// every way that the totals allow, and shares no reasoning with the search or the deductions.
+import random
+import ./shape { Cell, Shape }
+import ./table { Table }
+
+// Random cells for a table of up to 4 by 4, with many zeros and about half of them blank.
+pub data Sketch { is_tall: Bool, is_wide: Bool, seed: u32 }
+
+pub fn Sketch.table(self) -> Table {
+  shape = Shape { rows: if @is_tall { 4 } else { 3 }, columns: if @is_wide { 4 } else { 3 } }
+  var rng = random.new(@seed)
+  counts = List.filled_by(shape.size(), _ => rng.below(3))
+  Table(shape, counts, List.filled_by(shape.size(), _ => rng.chance(0.55)))
+}
+
+// The totals of the rows, and then of the columns.
+fn totals(shape: Shape, counts: [Int]) -> List<Int> {
+  var sums = List.filled(shape.rows + shape.columns, 0)
+  for cell, count in counts {
+    sums[cell / shape.columns] += count
+    sums[shape.rows + cell % shape.columns] += count
+  }
+
+  sums
+}
+
+pub fn looks_the_same(table: Table, counts: [Int]) -> Bool {
+  for cell, count in counts {
+    if count < 0 or (not table.is_blank[cell] and count != table.counts[cell]) { return false }
+  }
+
+  totals(table.shape, counts) == totals(table.shape, table.counts)
+}
+
+// Tries each number in `cell` and the cells after it, and notes those that can differ.
+fn fill(
+  table: Table,
+  cell: Cell,
+  edit counts: List<Int>,
+  edit left: List<Int>,
+  edit free: Set<Cell>,
+) {
+  if cell == counts.size {
+    if left.any(amount => amount != 0) { return }
+    for at, count in counts {
+      if count != table.counts[at] { _ = free.add(at) }
+    }
+
+    return
+  }
+
+  row = cell / table.shape.columns
+  column = table.shape.rows + cell % table.shape.columns
+  if row > 0 and left[row - 1] != 0 { return }
+  for count in 0..=min(left[row], left[column]) {
+    if not table.is_blank[cell] and count != table.counts[cell] { continue }
+    counts[cell] = count
+    left[row] -= count
+    left[column] -= count
+    fill(table, cell + 1, edit counts, edit left, edit free)
+    left[row] += count
+    left[column] += count
+  }
+}
+
+pub fn leaks(table: Table) -> List<Cell> {
+  var counts = List.filled(table.counts.size, 0), free = Set<Cell>()
+  var left = totals(table.shape, table.counts)
+  fill(table, 0, edit counts, edit left, edit free)
+  table.blanks().filter(cell => not free.has(cell))
+}
