@@ -65,7 +65,18 @@ pub fn Table.total(self, line: Line) -> Int {
 
 // What a line's total leaves for its blanks, once its published counts are taken away.
 pub fn Table.leftover(self, line: Line) -> Int {
-  @total(line) - @published_on(line).sum(cell => @counts[cell])
+  claim result == @shape.sum_along(line, @hidden_counts())
+
+  published = @shape.cells().sum(cell => {
+    if @shape.is_on(cell, line) and not @is_blank[cell] { @counts[cell] } else { 0 }
+  })
+
+  @total(line) - published
+}
+
+// The counts that are blanked out, with 0 in place of the others.
+pub spec fn Table.hidden_counts(self) -> [Int] {
+  range_list(0, @counts.size).map(cell => if @is_blank[cell] { @counts[cell] } else { 0 })
 }
 
 // The same table, with these cells blanked out too.

@@ -1,0 +1,131 @@
+// One step of the reasoning that gives a blank away, as a reader could do it with a pencil.
+import ./balance { has_no_repeats, share, signed }
+import ./shape { Cell, Line, Shape }
+import ./table { Table }
+
+// The lines whose totals a step uses. That's usually one, but may be some rows against some
+// columns.
+pub type Group { pub readonly lines: List<Line> }
+  claim has_no_repeats(@lines)
+
+pub fn Group.new(take lines: List<Line>) -> Group {
+  proved require has_no_repeats(lines)
+
+  Group { lines }
+}
+
+// Whether the group's totals say anything of this cell. One that's in two of its lines cancels out.
+pub fn Group.bears_on(self, shape: Shape, cell: Cell) -> Bool {
+  @lines.has(shape.row_of(cell)) != @lines.has(shape.column_of(cell))
+}
+
+// What the `added` lines leave for their blanks, less what the `taken` ones leave, is `value`. Each
+// of `cells` holds that value, since there's only one of them, or else the value is 0.
+pub data Deduction { added: List<Line>, taken: List<Line>, cells: List<Cell>, value: Int }
+
+pub fn Deduction.is_forced_by_zero(self) -> Bool { @cells.size > 1 }
+
+// Works out what it can from one group's totals.
+pub fn deduce(table: Table, group: Group) -> Deduction? {
+  claim if result is some(found) { is_sound(table, found) }
+
+  cells = table.blanks().filter(cell => group.bears_on(table.shape, cell))
+  adds_rows = group.lines.has(table.shape.row_of(try cells.first()))
+
+  // With blanks on both sides of the subtraction, they could all rise together.
+  if cells.any(cell => group.lines.has(table.shape.row_of(cell)) != adds_rows) { return none }
+
+  net = net_leftover(table, group.lines)
+  value = if adds_rows { -net } else { net }
+  if cells.size > 1 and value != 0 { return none }
+
+  proof is_forced(table, group.lines, cells, adds_rows, value)
+  Deduction {
+    added: group.lines.filter(line => line.is_row() == adds_rows),
+    taken: group.lines.filter(line => line.is_row() != adds_rows),
+    cells,
+    value,
+  }
+}
+
+// Each cell that the deduction names does leak, and does hold the value that it says.
+pub spec fn is_sound(table: Table, deduction: Deduction) -> Bool {
+  every cell in deduction.cells {
+    table.hides(cell) and table.leaks(cell) and table.counts[cell] == deduction.value
+  }
+}
+
+// What the columns leave for their blanks, less what the rows leave.
+fn net_leftover(table: Table, lines: [Line]) -> Int {
+  claim result
+    == lines.sum(line => signed(line, table.shape.sum_along(line, table.hidden_counts())))
+
+  var net = 0
+  for line in lines {
+    net += if line.is_row() { -table.leftover(line) } else { table.leftover(line) }
+  }
+
+  net
+}
+
+// The sum of `counts` over `cells`.
+spec fn sum_in(table: Table, cells: [Cell], counts: [Int]) -> Int {
+  range_list(0, table.shape.size())
+    .sum(cell => if cells.has(cell) { counts.get(cell) else 0 } else { 0 })
+}
+
+spec fn are_all_that_remain(table: Table, lines: [Line], cells: [Cell], adds_rows: Bool) -> Bool {
+  every cell in 0..table.shape.size() {
+    in_row = lines.has(table.shape.row_of(cell))
+    in_column = lines.has(table.shape.column_of(cell))
+    cells.has(cell) == (table.is_blank[cell] and in_row != in_column)
+      and (not cells.has(cell) or in_row == adds_rows)
+  }
+}
+
+proof fn is_forced(table: Table, lines: [Line], cells: [Cell], adds_rows: Bool, value: Int) {
+  require has_no_repeats(lines) and are_all_that_remain(table, lines, cells, adds_rows)
+  require every cell in cells { table.hides(cell) }
+  require cells.size == 1 or value == 0
+  require lines.sum(line => signed(line, table.shape.sum_along(line, table.hidden_counts())))
+    == if adds_rows { -value } else { value }
+  claim every cell in cells { table.leaks(cell) and table.counts[cell] == value }
+
+  balance.by_lines_or_cells(table.shape, lines, table.hidden_counts())
+  prove sum_in(table, cells, table.counts) == value by { cases adds_rows }
+  prove every cell in cells { table.counts[cell] == value } by {
+    shares_out(table, cells, table.counts, cell, value)
+  }
+
+  prove every cell in cells { table.leaks(cell) } by {
+    prove every counts: List<Int> {
+      if table.fits(counts) { counts[cell] == value }
+    } by {
+      keeps_sum(table, lines, cells, adds_rows, counts)
+      shares_out(table, cells, counts, cell, value)
+    }
+  }
+}
+
+proof fn keeps_sum(table: Table, lines: [Line], cells: [Cell], adds_rows: Bool, counts: [Int]) {
+  require has_no_repeats(lines) and are_all_that_remain(table, lines, cells, adds_rows)
+  require table.fits(counts)
+  claim sum_in(table, cells, counts) == sum_in(table, cells, table.counts) by { cases adds_rows }
+
+  balance.shifts_cancel(table, lines, counts)
+}
+
+// A sum goes wholly to its only term, and a sum of 0 leaves nothing for any term.
+proof fn shares_out(table: Table, cells: [Cell], counts: [Int], cell: Cell, value: Int) {
+  require table.keeps_cells(counts) and table.shape.has(cell) and cells.has(cell)
+  require sum_in(table, cells, counts) == value and (cells.size == 1 or value == 0)
+  claim counts[cell] == value
+
+  all = range_list(0, table.shape.size())
+  sum_differs_at(all, cell, other => if other == cell { counts[cell] } else { 0 }, _ => 0)
+  sum_le(
+    all,
+    other => if other == cell { counts[cell] } else { 0 },
+    other => if cells.has(other) { counts.get(other) else 0 } else { 0 },
+  )
+}
