@@ -1,0 +1,95 @@
+// A verdict on each blank in a table, with the evidence for it.
+import json { Json }
+import ./deduction { Deduction, Group, is_sound }
+import ./planner
+import ./shape { Cell }
+import ./table { Table }
+import ./twin
+
+// The ways in which a blank can leak, from the plainest.
+pub type Kind = lone | chain | zero
+pub Kind is Json
+
+// `before` is the table as a reader has it by then, with the earlier steps' answers filled in.
+pub data Step { before: Table, deduction: Deduction }
+
+pub type Verdict = leak(steps: List<Step>) | safe(twin: List<Int>)
+
+pub data Finding { key cell: Cell, verdict: Verdict }
+
+pub fn Finding.is_leak(self) -> Bool { @verdict is :leak(_) }
+
+// A leak's kind is that of its demonstration. A safe blank has none.
+pub fn Finding.kind(self) -> Kind? {
+  :leak(steps) = @verdict else return none
+  if steps.any(step => step.deduction.is_forced_by_zero()) { return :zero }
+  if steps is [only] and only.deduction.taken.is_empty() { :lone } else { :chain }
+}
+
+pub fn Finding.step_count(self) -> Int {
+  if @verdict is :leak(steps) { steps.size } else { 0 }
+}
+
+pub fn audit(table: Table) -> List<Finding> {
+  claim result.map(finding => finding.cell) == table.blanks()
+  claim every finding in result { finding.is_leak() == table.leaks(finding.cell) }
+  claim every finding in result { is_shown(table, finding) }
+
+  plans = planner.plans(table)
+  table.blanks().map(cell => judge(table, cell, plans.get(cell) else []))
+}
+
+// A safe blank comes with another table that fits, and a leak with steps that all tell the truth.
+spec fn is_shown(table: Table, finding: Finding) -> Bool {
+  match finding.verdict {
+    :safe(counts) =>
+      table.fits(counts) and counts.get(finding.cell) != table.counts.get(finding.cell)
+    :leak(steps) => every step in steps { is_sound(table, step.deduction) }
+  }
+}
+
+fn judge(table: Table, cell: Cell, plan: [Group]) -> Finding {
+  require table.hides(cell)
+  claim result.cell == cell and result.is_leak() == table.leaks(cell) and is_shown(table, result)
+
+  if twin.find(table, cell) is some(counts) { return Finding { cell, verdict: :safe(counts) } }
+
+  steps = carry_out(table, plan)
+  if not steps.any(step => step.deduction.cells.has(cell)) { panic("a plan missed its blank") }
+  Finding { cell, verdict: :leak(steps) }
+}
+
+fn carry_out(table: Table, plan: [Group]) -> List<Step> {
+  claim every step in result { is_sound(table, step.deduction) }
+
+  var steps = List<Step>(), known = List<Cell>()
+  for group in plan {
+    invariant every cell in known { table.leaks(cell) }
+    invariant every step in steps { is_sound(table, step.deduction) }
+
+    before = table.showing(known)
+    found = deduction.deduce(before, group) else continue
+    proof known_leaks_add_nothing(table, known, before)
+    known.extend(found.cells)
+    steps.push(Step { before, deduction: found })
+  }
+
+  steps
+}
+
+// Filling in blanks that leak tells a reader nothing new, so what leaks then had leaked already.
+proof fn known_leaks_add_nothing(table: Table, known: [Cell], filled: Table) {
+  require every cell in known { table.leaks(cell) }
+  require filled.shape == table.shape and filled.counts == table.counts
+  require every cell in 0..table.counts.size {
+    filled.is_blank[cell] == (table.is_blank[cell] and not known.has(cell))
+  }
+
+  claim every cell: Cell {
+    if filled.leaks(cell) { table.leaks(cell) }
+  }
+
+  prove every counts: List<Int> {
+    if table.fits(counts) { filled.fits(counts) }
+  }
+}

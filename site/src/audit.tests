@@ -1,0 +1,49 @@
+import random
+import ./model { Sketch }
+import ./samples
+import ./shape { Shape }
+
+// Each leak's cell and kind, and the cells that each step of its demonstration finds.
+fn leaks(table: Table) -> List<(Cell, Kind, List<List<Cell>>)> {
+  audit(table).filter_map(finding => {
+    :leak(steps) = finding.verdict else return none
+    (finding.cell, try finding.kind(), steps.map(step => step.deduction.cells))
+  })
+}
+
+expect leaks(samples.chain()) == [(5, :chain, [[8], [5]]), (8, :lone, [[8]])]
+expect leaks(samples.bridge()) == [(6, :chain, [[6]])]
+expect leaks(samples.zero_bridge()) == [(3, :zero, [[3, 6]]), (6, :zero, [[3, 6]])]
+expect leaks(samples.safe_zeros()) == []
+
+test "whatever rests on a zero is forced by zero too" {
+  expect leaks(samples.zeros()) == [
+    (0, :zero, [[0, 1]]),
+    (1, :zero, [[0, 1]]),
+    (3, :zero, [[0, 1], [3]]),
+    (4, :zero, [[0, 1], [4]]),
+  ]
+}
+
+test "a zero that's alone in its line is a lone blank" {
+  table = samples.table_of(["[0] [0] [0]", "10 [1] [2]"])
+  expect leaks(table)[0] == (0, :lone, [[0]])
+  expect leaks(table)[1] == (1, :zero, [[0, 1, 2]])
+}
+
+test "a demonstration leaves out the steps that it doesn't need" {
+  table = samples.table_of(["[1] 10 10 10", "10 [2] [3] 10", "10 10 [4] [5]"])
+  expect leaks(table).map(leak => leak.2) == [[[0]], [[5]], [[5], [6]], [[11], [10]], [[11]]]
+}
+
+test "the verdicts agree with trying every way to fill in the blanks" (sketch: Sketch) {
+  table = sketch.table()
+  expect leaks(table).map(leak => leak.0) == model.leaks(table)
+}
+
+test "every leak in a large table has a demonstration that ends at it" (seed: u32) {
+  var rng = random.new(seed)
+  counts = List.filled_by(56, _ => rng.below(3))
+  table = Table(Shape { rows: 8, columns: 7 }, counts, List.filled_by(56, _ => rng.chance(0.33)))
+  for (cell, _, steps) in leaks(table) { expect steps[steps.size - 1].has(cell) }
+}

@@ -1,0 +1,66 @@
+// Finds a short way to each leak. It only proposes steps, and `audit` carries them out.
+import ./deduction { Deduction, Group }
+import ./shape { Cell }
+import ./table { Table }
+import ./twin { Nudge }
+
+// `needs` has the positions of all the earlier moves that this one rests on.
+data Move { group: Group, deduction: Deduction, needs: List<Int> }
+
+// For each blank that can be worked out, the groups of lines to use, in order.
+pub fn plans(table: Table) -> Map<Cell, List<Group>> {
+  var moves = List<Move>(), found_by = Map<Cell, Int>()
+  loop {
+    move = easiest_move(table, moves, found_by) else break
+    for cell in move.deduction.cells { _ = found_by.get_or_insert(cell, moves.size) }
+    moves.push(move)
+  }
+
+  Map.of(found_by.keys(), cell => {
+    last = found_by[cell]
+    (cell, (moves[last].needs + [last]).map(at => moves[at].group))
+  })
+}
+
+// A person looks at one line at a time for as long as that works, and only then at several.
+fn easiest_move(table: Table, moves: [Move], found_by: Map<Cell, Int>) -> Move? {
+  single_lines = table.shape.lines().map(line => Group([line]))
+  var options = single_lines.filter_map(group => move_with(table, moves, found_by, group))
+  if options.is_empty() {
+    groups = pinning_groups(table.showing(found_by.keys()))
+    options = groups.filter_map(group => move_with(table, moves, found_by, group))
+  }
+
+  options.min_by(move => {
+    (move.needs.size, move.group.lines.size, move.deduction.is_forced_by_zero())
+  })
+}
+
+// Returns none unless the group gives away a blank that isn't known yet.
+fn move_with(table: Table, moves: [Move], found_by: Map<Cell, Int>, group: Group) -> Move? {
+  known = found_by.keys().filter(cell => group.bears_on(table.shape, cell))
+
+  // A line that leaves nothing needs no help from the zeros that have been found on it.
+  for helpers in [known.filter(cell => table.counts[cell] > 0), copy known] {
+    found = deduction.deduce(table.showing(helpers), group) else continue
+    if found.cells.all(cell => found_by.has(cell)) { return none }
+
+    needs = helpers.flat_map(cell => moves[found_by[cell]].needs + [found_by[cell]])
+    return Move { group, deduction: found, needs: Set.of(needs).keys().sorted() }
+  }
+
+  none
+}
+
+// Wherever the search for a twin gets stuck, the lines that it reached are worth trying together.
+fn pinning_groups(table: Table) -> List<Group> {
+  var groups = List<Group>()
+  for cell in table.blanks() {
+    for nudge in Nudge.all {
+      if nudge == :down and table.counts[cell] == 0 { continue }
+      if twin.search(table, cell, nudge) is :pinned_by(lines) { groups.push(Group(lines)) }
+    }
+  }
+
+  groups
+}
