@@ -53,7 +53,7 @@ fn move_with(table: Table, moves: [Move], found_by: Map<Cell, Int>, group: Group
 }
 
 // Wherever the search for a twin gets stuck, the lines that it reached are worth trying together.
-fn pinning_groups(table: Table) -> List<Group> {
+pub fn pinning_groups(table: Table) -> List<Group> {
   var groups = List<Group>()
   for cell in table.blanks() {
     for nudge in Nudge.all {
