@@ -33,7 +33,8 @@ pub fn looks_the_same(table: Table, counts: [Int]) -> Bool {
   totals(table.shape, counts) == totals(table.shape, table.counts)
 }
 
-// Tries each number in `cell` and the cells after it, and notes those that can differ.
+// Tries each number in `cell` and the cells after it, and notes those that can differ. `left` is
+// what each line still has to get from its blanks.
 fn fill(
   table: Table,
   cell: Cell,
@@ -53,8 +54,11 @@ fn fill(
   row = cell / table.shape.columns
   column = table.shape.rows + cell % table.shape.columns
   if row > 0 and left[row - 1] != 0 { return }
+  if not table.is_blank[cell] {
+    return fill(table, cell + 1, edit counts, edit left, edit free)
+  }
+
   for count in 0..=min(left[row], left[column]) {
-    if not table.is_blank[cell] and count != table.counts[cell] { continue }
     counts[cell] = count
     left[row] -= count
     left[column] -= count
@@ -65,8 +69,9 @@ fn fill(
 }
 
 pub fn leaks(table: Table) -> List<Cell> {
-  var counts = List.filled(table.counts.size, 0), free = Set<Cell>()
-  var left = totals(table.shape, table.counts)
+  var counts = copy table.counts, free = Set<Cell>()
+  hidden = List.filled_by(counts.size, cell => if table.is_blank[cell] { counts[cell] } else { 0 })
+  var left = totals(table.shape, hidden)
   fill(table, 0, edit counts, edit left, edit free)
   table.blanks().filter(cell => not free.has(cell))
 }

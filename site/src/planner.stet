@@ -1,6 +1,6 @@
 // Finds a short way to each leak. It only proposes steps, and `audit` carries them out.
 import ./deduction { Deduction, Group }
-import ./shape { Cell }
+import ./shape { Cell, Line }
 import ./table { Table }
 import ./twin { Nudge }
 
@@ -58,9 +58,22 @@ pub fn pinning_groups(table: Table) -> List<Group> {
   for cell in table.blanks() {
     for nudge in Nudge.all {
       if nudge == :down and table.counts[cell] == 0 { continue }
-      if twin.search(table, cell, nudge) is :pinned_by(lines) { groups.push(Group(lines)) }
+      :pinned_by(lines) = twin.search(table, cell, nudge) else continue
+      groups.push(Group(lines))
+      groups.push(the_rest(table, lines))
     }
   }
 
   groups
+}
+
+// The other lines that have blanks say the same from the far side, and may need fewer steps first.
+fn the_rest(table: Table, lines: [Line]) -> Group {
+  var rest = List<Line>()
+  for line in table.shape.lines() {
+    if lines.has(line) or rest.has(line) or table.blanks_on(line).is_empty() { continue }
+    rest.push(line)
+  }
+
+  Group(rest)
 }
