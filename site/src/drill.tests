@@ -1,0 +1,50 @@
+import ./audit { Kind }
+
+// Marks every leak but those of one kind, hands in, and returns the kinds that the table had.
+fn play(edit drill: Drill, blind_to: Kind?) -> List<Kind> {
+  findings = audit.audit(drill.round.table)
+  for finding in findings {
+    if finding.is_leak() and finding.kind() != blind_to { drill.round.toggle_mark(finding.cell) }
+  }
+
+  drill.hand_in()
+  findings.filter_map(finding => finding.kind())
+}
+
+test "a trainee who misses nothing gets longer and longer chains" {
+  var drill = Drill(1), depths = List<Int>()
+  for seed in 0..13 {
+    depths.push(audit.audit(drill.round.table).map(finding => finding.step_count()).max() else 0)
+    _ = play(edit drill, none)
+    drill.deal(u32(seed))
+  }
+
+  expect depths == [2, 2, 3, 3, 4, 4, 5, 5, 6, 6, 7, 7, 7]
+}
+
+test "a trainee who overlooks one kind is soon given mostly that kind" {
+  blind_spot = each(Kind.lone, Kind.chain, Kind.zero)
+  var drill = Drill(1)
+  for seed in 0..8 {
+    kinds = play(edit drill, blind_spot)
+    if seed >= 3 {
+      expect kinds.count(kind => kind == blind_spot) * 2 >= kinds.size
+    }
+
+    drill.deal(u32(seed))
+  }
+}
+
+test "handing in twice counts once" {
+  var drill = Drill(1)
+  drill.hand_in()
+  once = copy drill
+  drill.hand_in()
+  expect drill == once and drill.progress.tables == 1
+}
+
+test "a drill reads back as it was saved" {
+  var drill = Drill(1)
+  _ = play(edit drill, :chain)
+  expect json.decode<Drill>(json.encode(drill)) == drill
+}

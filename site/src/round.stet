@@ -1,0 +1,77 @@
+// One table, and what the trainee has done with it so far.
+import json { Json }
+import ./level { Level }
+import ./shape { Cell }
+import ./table { Table }
+
+// She marks the leaks, reviews her marks, and then hides extra cells and has her repair checked.
+pub type Stage = spot | review | protect | repair_checked
+pub Stage is Json
+
+// The seed also chooses the table's names.
+pub type Round {
+  pub readonly seed: u32,
+  pub readonly level: Level,
+  pub readonly table: Table,
+  pub readonly stage: Stage = :spot,
+  pub readonly marks: List<Cell> = [],
+  pub readonly extras: List<Cell> = [],
+}
+  claim every cell in @marks { @table.hides(cell) }
+  claim every cell in @extras { @table.shape.has(cell) and not @table.hides(cell) }
+
+pub Round is Json
+
+pub fn Round.new(seed: u32, rank: Level, take table: Table) -> Round {
+  Round { seed, level: rank, table }
+}
+
+pub fn Round.toggle_mark(edit self, cell: Cell) {
+  // Once the answers have been shown, the marks are final.
+  claim if old @stage != :spot { identical(self, old self) }
+
+  if @stage == :spot and @table.hides(cell) { @marks = toggled(@marks, cell) }
+}
+
+// Returns false if the marks had been handed in already.
+pub fn Round.hand_in(edit self) -> Bool {
+  claim result == (old @stage == :spot) and @stage != :spot
+
+  if @stage != :spot { return false }
+  @stage = :review
+  true
+}
+
+pub fn Round.review(edit self) {
+  if @stage != :spot { @stage = :review }
+}
+
+pub fn Round.protect(edit self) {
+  if @stage != :spot { @stage = :protect }
+}
+
+pub fn Round.is_repairing(self) -> Bool { @stage is :protect | :repair_checked }
+
+// A repair that's been changed has to be checked again.
+pub fn Round.toggle_extra(edit self, cell: Cell) {
+  claim @extras == old @extras or @stage == :protect
+
+  if not @is_repairing() or not @table.shape.has(cell) or @table.hides(cell) { return }
+  @extras = toggled(@extras, cell)
+  @stage = :protect
+}
+
+pub fn Round.check_repair(edit self) {
+  if @stage == :protect { @stage = :repair_checked }
+}
+
+// The table as it would be published now.
+pub fn Round.published(self) -> Table {
+  if @is_repairing() { @table.hiding(@extras) } else { @table }
+}
+
+fn toggled(cells: [Cell], cell: Cell) -> List<Cell> {
+  claim every other: Cell { result.has(other) == (cells.has(other) != (other == cell)) }
+
+  if cells.has(cell) { cells.filter(other => other != cell) } else { cells + [cell] }
+}
