@@ -1,0 +1,23 @@
+// Helpers for the page tests.
+import json
+import test_tabs { BrowserTab, css, open_blank_tab }
+import ./drill { Drill }
+import ./progress { Progress }
+import ./round { Round }
+import ./table { Table }
+
+// Opens the page with this table on the desk.
+pub fn open_with(table: Table, progress: Progress = Progress {}) -> BrowserTab {
+  tab = open_blank_tab()
+  tab.store(:local, "drill", json.encode(Drill { progress, round: Round(1, progress.level, table) }))
+  tab.visit("/")
+  tab
+}
+
+// What each cell shows, in reading order.
+pub fn cells(tab: BrowserTab) -> Text { tab.texts(css(".sheet .cell")).join(" ") }
+
+// Presses each of some cells, such as "C2 C3".
+pub fn press(tab: BrowserTab, names: Str) {
+  for name in names.words() { tab.click(css(".cell[aria-label^='{name},']")) }
+}

@@ -1,0 +1,82 @@
+/* The sheet is paper in dark mode too. Its cells have fixed sizes, so that lines can be drawn over them. */
+.sheet {
+  --label-width: 7.5rem;
+  --row-height: clamp(2.9rem, 21rem / var(--rows), 4.25rem);
+  --figure-size: 1.2rem;
+  position: relative;
+  padding: 1.5rem 1.75rem 1.1rem;
+  border-radius: 3px;
+  background: var(--paper);
+  color: var(--bar);
+  box-shadow: 0 1px 2px #0003, 0 14px 30px -14px #0005;
+}
+
+header p { color: #6b6557; font-size: 0.72rem; letter-spacing: 0.12em; text-transform: uppercase }
+header h2 { margin: 0.15rem 0 0.8rem; font-size: 1.45rem; line-height: 1.2 }
+footer { margin-top: 0.75rem; color: #6b6557; font-size: 0.82rem }
+
+.grid { position: relative }
+
+table { display: table; width: 100%; table-layout: fixed; border-collapse: separate; border-spacing: 0 }
+tr { background: none }
+th, td { height: var(--row-height); padding: 0; border: 0; color: inherit; text-align: center; vertical-align: middle }
+th { font-size: 0.92rem; font-weight: 600; white-space: nowrap }
+th small { color: #7a7364; font: 0.72rem var(--font-figures) }
+td { position: relative; font: var(--figure-size) var(--font-figures) }
+
+.corner { width: var(--label-width) }
+thead th, thead td { height: 2.9rem; padding-bottom: 0.3rem; vertical-align: bottom; box-shadow: inset 0 -2px var(--bar) }
+thead small { display: block }
+tbody th, tfoot th { text-align: start }
+tbody small { margin-inline: 0.2rem 0.55rem }
+tbody th, tbody td { box-shadow: inset 0 -1px #e9e3d2 }
+tbody .total { box-shadow: inset 0 -1px #e9e3d2, inset 1px 0 var(--bar) }
+tfoot th, tfoot td { box-shadow: inset 0 1px var(--bar), inset 0 -2px var(--bar) }
+.total, .grand { font-weight: 700 }
+.grand { color: #7a7364 }
+
+.cell {
+  position: relative;
+  z-index: 2;
+  display: grid;
+  place-items: center;
+  width: min(100% - 0.3rem, 4rem);
+  height: min(var(--row-height) - 0.7rem, 2.5rem);
+  min-height: 0;
+  margin: auto;
+  padding: 0;
+  border-radius: 4px;
+  font: inherit;
+  transition: background-color 0.2s, color 0.2s, box-shadow 0.2s;
+}
+
+.cell[data-ink=blank], .cell[data-ink=marked] { font-size: 0.8rem }
+.cell[data-ink=blank] { background: var(--bar); color: #c9c3b4 }
+.cell[data-ink=blank]:hover { background: #45413a }
+.cell[data-ink=marked] { background: var(--leak); color: white; font-weight: 700 }
+
+/* A marked blank drips, so that it differs by more than its color. */
+.cell[data-ink=marked]::after {
+  content: "";
+  position: absolute;
+  right: 22%;
+  bottom: -0.55rem;
+  width: 0.55rem;
+  height: 0.55rem;
+  border-radius: 0 50% 50% 50%;
+  background: var(--leak);
+  rotate: 45deg;
+  animation: drip 0.35s ease-out;
+}
+
+@keyframes drip { from { translate: 0 -0.6rem } }
+
+@media (max-width: 36rem) {
+  .sheet { --label-width: 4.4rem; --row-height: 2.6rem; --figure-size: 0.88rem; padding: 0.9rem 0.4rem 0.7rem }
+  header, footer { padding-inline: 0.4rem }
+  header p { font-size: 0.62rem }
+  header h2 { margin-bottom: 0.2rem; font-size: 1.15rem }
+  th, th small { font-size: 0.66rem }
+  tbody small { margin-inline: 0 0.25rem }
+  .cell[data-ink=blank], .cell[data-ink=marked] { font-size: 0.7rem }
+}

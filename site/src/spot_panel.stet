@@ -1,0 +1,23 @@
+// What's beside the table while the trainee marks its leaks.
+import ./trainee
+
+pub view SpotPanel() {
+  live marks = trainee.round.marks.sorted()
+
+  <h2>"Which blanks can still be worked out?"</h2>
+  <p>
+    "The small counts have been blanked out, but the totals are published. "
+    "Press every blank that " <strong>"only one number"</strong> " could fill."
+  </p>
+  <p class="tally" role="status">
+    if @marks.is_empty() {
+      "Nothing is marked yet. At least one blank leaks."
+    } else {
+      "Marked as leaks: {@marks.map(cell => trainee.cell_name(cell)).join(", ")}"
+    }
+  </p>
+  <footer>
+    <button class="primary" disabled={@marks.is_empty()} on.click={trainee.hand_in()}>"Check my marks"</button>
+    <button class="ghost" on.click={trainee.deal()}>"Skip this table"</button>
+  </footer>
+}
