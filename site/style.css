@@ -43,16 +43,41 @@ h1, h2, h3 { font-family: var(--font-heading); letter-spacing: -0.01em }
 .desk { display: grid; grid-template-columns: minmax(0, 1fr) 26rem; align-items: start; gap: 1.5rem }
 
 .panel {
+  display: grid;
+  gap: 0.9rem;
   padding: 1.25rem 1.5rem 1.5rem;
   border: 1px solid var(--rule);
   border-radius: 10px;
   background: var(--panel);
 
+  h2, p { margin: 0 }
   h2 { font-size: 1.45rem; line-height: 1.2 }
   footer { display: flex; flex-wrap: wrap; gap: 0.5rem; margin-top: 0.25rem }
 }
 
 .tally { padding: 0.6rem 0.8rem; border: 1px dashed var(--rule); border-radius: var(--radius) }
+
+.outcomes { display: grid; grid-template-columns: auto 1fr; gap: 0.4rem 0.9rem; margin: 0 }
+.outcomes dt { display: flex; align-items: center; gap: 0.45rem; height: 1.9rem; color: inherit }
+
+.chips { display: flex; flex-wrap: wrap; gap: 0.3rem; margin: 0 }
+.chips button { padding-inline: 0.5rem; font-family: var(--font-figures) }
+.chips [aria-pressed=true] { background: var(--foreground); color: var(--background) }
+
+.seal {
+  display: grid;
+  place-items: center;
+  width: 1.2rem;
+  height: 1.2rem;
+  border-radius: 50%;
+  color: white;
+
+  svg { width: 65%; height: 65%; stroke-width: 3.5 }
+  &[data-outcome=caught] { background: #1b7a50 }
+  &[data-outcome=missed] { background: #bf2e1f; svg { fill: white } }
+  &[data-outcome=false_alarm] { background: #b06f00 }
+  &[data-outcome=rightly_left] { background: #7a7364 }
+}
 
 @media (max-width: 62rem) {
   .desk { grid-template-columns: minmax(0, 1fr); gap: 0.75rem }

@@ -1,4 +1,5 @@
 // A drill for census reviewers, in spotting the blanked-out counts that a table's totals give away.
+import ./review_panel { ReviewPanel }
 import ./sheet { Sheet }
 import ./spot_panel { SpotPanel }
 import ./trainee
@@ -18,7 +19,7 @@ view Page() {
           if trainee.round.stage == :spot {
             <SpotPanel/>
           } else {
-            <button on.click={trainee.deal()}>"Next table"</button>
+            <ReviewPanel/>
           }
         </section>
       </div>

@@ -8,16 +8,18 @@ const places: List<Text> = [
   "Quarley", "Rookhope", "Saltney", "Thornlea", "Ulverne", "Vetchley", "Wrenfold", "Yarrow",
 ]
 
-const districts: List<Text> = ["Upper Varn", "Ossmark", "Tavish Vale", "The Kelt Isles", "Drue Coast"]
+const districts: List<Text> = [
+  "Upper Varn", "Ossmark", "Tavish Vale", "The Kelt Isles", "Drue Coast",
+]
 
-table Subject | title: Str | answers: Str {
-  travel   | "Commuters by way of getting to work" | "Walk Cycle Bus Train Car Ferry Tram Taxi"
-  heating  | "Households by main heating fuel" | "Gas Oil Wood Peat Solar Coal Pump None"
-  language | "Residents by language spoken at home" | "Varn Oss Kelti Miran Drue Sael Tuvi Hask"
-  illness  | "Patients by long-term condition" | "Heart Lung Sight Joints Liver Skin Blood Nerve"
-  crops    | "Smallholdings by main crop" | "Oats Flax Hops Rye Beet Plums Kale Peas"
-  homes    | "Households by type of home" | "Flat House Cabin Barge Farm Lodge Van Hostel"
-  work     | "Workers by place of work" | "Farm Port Mine Mill Shop School Clinic Home"
+table Subject | title: Str                             | answers: Str {
+  travel      | "Commuters by way of getting to work"  | "Walk Cycle Bus Train Car Ferry Tram Taxi"
+  heating     | "Households by main heating fuel"      | "Gas Oil Wood Peat Solar Coal Pump None"
+  language    | "Residents by language spoken at home" | "Varn Oss Kelti Miran Drue Sael Tuvi Hask"
+  illness     | "Patients by long-term condition"      | "Heart Lung Sight Joints Liver Skin Blood Nerve"
+  crops       | "Smallholdings by main crop"           | "Oats Flax Hops Rye Beet Plums Kale Peas"
+  homes       | "Households by type of home"           | "Flat House Cabin Barge Farm Lodge Van Hostel"
+  work        | "Workers by place of work"             | "Farm Port Mine Mill Shop School Clinic Home"
 }
 
 pub data Names { title: Text, district: Text, rows: List<Text>, columns: List<Text> }

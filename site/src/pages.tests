@@ -9,7 +9,11 @@ import ./table { Table }
 // Opens the page with this table on the desk.
 pub fn open_with(table: Table, progress: Progress = Progress {}) -> BrowserTab {
   tab = open_blank_tab()
-  tab.store(:local, "drill", json.encode(Drill { progress, round: Round(1, progress.level, table) }))
+  tab.store(:local, "drill", json.encode(Drill {
+    progress,
+    round: Round(1, progress.level, table),
+  }))
+
   tab.visit("/")
   tab
 }
@@ -20,4 +24,23 @@ pub fn cells(tab: BrowserTab) -> Text { tab.texts(css(".sheet .cell")).join(" ")
 // Presses each of some cells, such as "C2 C3".
 pub fn press(tab: BrowserTab, names: Str) {
   for name in names.words() { tab.click(css(".cell[aria-label^='{name},']")) }
+}
+
+pub fn hand_in(tab: BrowserTab, marks: Str) {
+  press(tab, marks)
+  tab.click("Check my marks")
+}
+
+// The lines that are drawn over the sheet, such as "C3-C2".
+pub fn links(tab: BrowserTab) -> List<Text> {
+  List.filled_by(tab.count(css(".links line")), at => {
+    link = css(".links line:nth-of-type({at + 1})")
+    "{end_of(tab, link, "1")}-{end_of(tab, link, "2")}"
+  })
+}
+
+fn end_of(tab: BrowserTab, link: Str, end: Str) -> Text {
+  column = (tab.attribute(link, "x{end}") else "").to_int() else panic("no x")
+  row = (tab.attribute(link, "y{end}") else "").to_int() else panic("no y")
+  "{Char(u8(65 + column))}{row + 1}"
 }

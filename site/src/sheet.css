@@ -17,6 +17,20 @@ footer { margin-top: 0.75rem; color: #6b6557; font-size: 0.82rem }
 
 .grid { position: relative }
 
+.overlay {
+  position: absolute;
+  right: 0;
+  bottom: 0;
+  width: calc(100% - var(--label-width));
+  height: calc((var(--rows) + 1) * var(--row-height));
+  mix-blend-mode: multiply;
+  pointer-events: none;
+}
+
+[data-band=added] { fill: #ffd83d; opacity: 0.38 }
+[data-band=taken] { fill: #6db4ff; opacity: 0.3 }
+line { stroke: var(--leak); stroke-width: 6px; opacity: 0.35; vector-effect: non-scaling-stroke }
+
 table { display: table; width: 100%; table-layout: fixed; border-collapse: separate; border-spacing: 0 }
 tr { background: none }
 th, td { height: var(--row-height); padding: 0; border: 0; color: inherit; text-align: center; vertical-align: middle }
@@ -54,6 +68,10 @@ tfoot th, tfoot td { box-shadow: inset 0 1px var(--bar), inset 0 -2px var(--bar)
 .cell[data-ink=blank] { background: var(--bar); color: #c9c3b4 }
 .cell[data-ink=blank]:hover { background: #45413a }
 .cell[data-ink=marked] { background: var(--leak); color: white; font-weight: 700 }
+.cell[data-ink=known] { background: #fde9e4; color: var(--leak); font-weight: 700; box-shadow: inset 0 0 0 2px var(--leak) }
+.cell[data-ink=just_found] { background: var(--leak); color: white; font-weight: 700 }
+.cell.on-show::before { content: ""; position: absolute; inset: -4px; border: 2px solid var(--bar); border-radius: 7px }
+.cell :global(.seal) { position: absolute; top: -0.45rem; right: -0.45rem; box-shadow: 0 0 0 2px var(--paper) }
 
 /* A marked blank drips, so that it differs by more than its color. */
 .cell[data-ink=marked]::after {

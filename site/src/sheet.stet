@@ -1,14 +1,21 @@
 // The census table, drawn as a sheet of paper.
 import ./names
+import ./outcomes { Seal }
 import ./shape { Cell, Line }
 import ./trainee
+import ./viewing
 
 live table = trainee.round.table
 
 pub view Sheet() {
   live layout = @table.shape
 
-  <section id="sheet" class="sheet light" style.--rows={@layout.rows} style.--columns={@layout.columns}>
+  <section
+    id="sheet"
+    class="sheet light"
+    style.--rows={@layout.rows}
+    style.--columns={@layout.columns}
+  >
     <header>
       <p>"Census of {trainee.labels.district} · Draft for review"</p>
       <h2 id="sheet-title">{trainee.labels.title}</h2>
@@ -30,7 +37,9 @@ pub view Sheet() {
         <tbody>
           for row in 0..@layout.rows {
             <tr>
-              <th scope="row"><small>{names.of_line(:row(row))}</small>{trainee.labels.rows[row]}</th>
+              <th scope="row">
+                <small>{names.of_line(:row(row))}</small>{trainee.labels.rows[row]}
+              </th>
               for column in 0..@layout.columns { <Count cell={@layout.cell_at(row, column)}/> }
               <Total line={:row(row)}/>
             </tr>
@@ -44,27 +53,68 @@ pub view Sheet() {
           </tr>
         </tfoot>
       </table>
+      <Overlay/>
     </div>
     <footer><p>"A blank may be any whole number from 0 up. All figures are invented."</p></footer>
   </section>
 }
 
+// The highlighted lines and the links between cells. One unit is one cell.
+view Overlay() {
+  live layout = @table.shape
+
+  <svg
+    class="overlay"
+    viewBox="0 0 {@layout.columns + 1} {@layout.rows + 1}"
+    preserveAspectRatio="none"
+    aria-hidden="true"
+  >
+    for i, line in @layout.lines() key i {
+      band = viewing.on_sheet.band(line) else continue
+      match line {
+        :row(row) => <rect data-band={band} y={row} width={@layout.columns + 1} height="1"/>
+        :column(column) => <rect data-band={band} x={column} width="1" height={@layout.rows + 1}/>
+      }
+    }
+    <g class="links" transform="translate(0.5 0.5)">
+      for i, link in viewing.on_sheet.links() key i {
+        <line
+          x1={@layout.column_index(link.from)}
+          y1={@layout.row_index(link.from)}
+          x2={@layout.column_index(link.to)}
+          y2={@layout.row_index(link.to)}
+        />
+      }
+    </g>
+  </svg>
+}
+
 view Count(cell: Cell) {
-  live is_marked = trainee.round.marks.has(cell)
+  live face = viewing.on_sheet.face(cell)
+  live outcome = viewing.on_sheet.outcome(cell)
+  live is_spotting = trainee.round.stage == :spot
+
+  fn press() {
+    if @is_spotting { trainee.toggle_mark(cell) } else { viewing.look_at(cell) }
+  }
 
   <td>
     if @table.hides(cell) {
       <button
         class="plain cell"
-        data-ink={if @is_marked { "marked" } else { "blank" }}
+        class.on-show={viewing.is_on_show(cell)}
+        data-ink={@face.ink}
         aria-label="{trainee.cell_name(cell)}, blank"
-        aria-pressed={@is_marked}
-        on.click={trainee.toggle_mark(cell)}
+        aria-pressed={
+          if @is_spotting { trainee.round.marks.has(cell) } else { viewing.is_on_show(cell) }
+        }
+        on.click={press()}
       >
-        {trainee.cell_name(cell)}
+        {@face.text}
+        if @outcome is some(outcome) { <Seal outcome={outcome}/> }
       </button>
     } else {
-      <span class="cell">{@table.counts.get(cell) else 0}</span>
+      <span class="cell">{@face.text}</span>
     }
   </td>
 }

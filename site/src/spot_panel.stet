@@ -17,7 +17,9 @@ pub view SpotPanel() {
     }
   </p>
   <footer>
-    <button class="primary" disabled={@marks.is_empty()} on.click={trainee.hand_in()}>"Check my marks"</button>
+    <button class="primary" disabled={@marks.is_empty()} on.click={trainee.hand_in()}>
+      "Check my marks"
+    </button>
     <button class="ghost" on.click={trainee.deal()}>"Skip this table"</button>
   </footer>
 }

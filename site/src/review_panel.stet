@@ -1,0 +1,51 @@
+// What's beside the table once the marks are in.
+import ./evidence { Evidence }
+import ./outcomes { Seal }
+import ./score { Outcome, Score }
+import ./shape { Cell }
+import ./trainee
+import ./viewing
+
+pub view ReviewPanel() {
+  live result = Score(trainee.findings, trainee.round.marks)
+
+  <h2>{headline(@result)}</h2>
+  if viewing.exhibit is some(exhibit) {
+    <Evidence exhibit={exhibit}/>
+  } else {
+    <p>"Press any blank to see why it leaks, or why it’s safe."</p>
+  }
+  <dl class="outcomes">
+    for outcome in [Outcome.missed, :false_alarm, :caught, :rightly_left] {
+      <Blanks outcome={outcome}/>
+    }
+  </dl>
+  <footer><button class="primary" on.click={trainee.deal()}>"Next table"</button></footer>
+}
+
+fn headline(result: Score) -> Text {
+  leaks = result.leaks()
+  if result.is_clean() { return "A clean table. You caught every leak." }
+
+  caught = "You caught {leaks.caught} of {leaks.seen().with_noun("leak", "leaks")}"
+  if result.false_alarms == 0 { return "{caught}." }
+  "{caught}, with {result.false_alarms.with_noun("false alarm", "false alarms")}."
+}
+
+view Blanks(outcome: Outcome) {
+  live findings =
+    trainee.findings.filter(finding => score.outcome(finding, trainee.round.marks) == outcome)
+
+  if not @findings.is_empty() {
+    <dt><Seal outcome={outcome}/>{outcomes.label(outcome)}</dt>
+    <dd class="chips" data-outcome={outcome}>
+      for finding in @findings { <Chip cell={finding.cell}/> }
+    </dd>
+  }
+}
+
+pub view Chip(cell: Cell) {
+  <button class="small" aria-pressed={viewing.is_on_show(cell)} on.click={viewing.look_at(cell)}>
+    {trainee.cell_name(cell)}
+  </button>
+}

@@ -1,0 +1,74 @@
+import test_tabs { BrowserTab, css }
+import ./pages { cells, hand_in, links, open_with, press }
+import ./samples
+
+with test_tabs
+
+fn step(tab: BrowserTab) -> List<Text> { tab.texts(css(".step p")) }
+
+fn listed(tab: BrowserTab, outcome: Str) -> List<Text> {
+  tab.texts(css("dd[data-outcome={outcome}] button"))
+}
+
+test "every blank is listed under its outcome" {
+  tab = open_with(samples.chain())
+  hand_in(tab, "C3 A1")
+  expect tab.is_visible("You caught 1 of 2 leaks, with 1 false alarm.")
+  expect listed(tab, "missed") == ["C2"] and listed(tab, "caught") == ["C3"]
+  expect listed(tab, "false_alarm") == ["A1"] and listed(tab, "rightly_left") == ["B1", "A2", "B2"]
+  expect tab.texts(css(".cell:has([data-outcome=missed])")) == ["C2"]
+}
+
+test "a missed leak is demonstrated a step at a time" {
+  tab = open_with(samples.chain())
+  hand_in(tab, "C3")
+  expect tab.is_visible("How C2 leaks") and tab.is_visible("Chained subtraction")
+  expect step(tab) == [
+    "C3 is the only blank in the Rookhope row, so the total gives it away.",
+    "C3 = 29 − 11 − 12 = 6",
+  ]
+  expect cells(tab) == "A1 B1 20 A2 B2 C2 11 12 6" and links(tab) == []
+  expect tab.attribute(css("[data-band=added]"), "y") == some("2")
+
+  tab.click("Next step")
+  expect step(tab) == [
+    "We now know C3. That makes C2 the last unknown in the Hops column, so the total gives it away.",
+    "C2 = 31 − 20 − 6 = 5",
+  ]
+  expect cells(tab) == "A1 B1 20 A2 B2 5 11 12 6" and links(tab) == ["C3-C2"]
+  expect tab.attribute(css("[data-band=added]"), "x") == some("2")
+  expect tab.texts(css(".deduced")) == ["6"] and tab.is_visible("Step 2 of 2")
+
+  tab.click("Back")
+  expect tab.is_visible("Step 1 of 2") and cells(tab) == "A1 B1 20 A2 B2 C2 11 12 6"
+}
+
+test "another blank's demonstration starts from its first step" {
+  tab = open_with(samples.zeros())
+  hand_in(tab, "A1 B1")
+  tab.click("Next step")
+  press(tab, "B2")
+  expect tab.is_visible("How B2 leaks") and tab.is_visible("Forced by zero")
+  expect step(tab) == [
+    "The Nethercot row’s total is used up, which leaves nothing for A1 and B1. No count can be negative, so both are 0.",
+    "A1 + B1 = 20 − 20 = 0",
+  ]
+}
+
+test "a leak that no single line shows is demonstrated with several" {
+  tab = open_with(samples.bridge())
+  hand_in(tab, "A1")
+  expect step(tab) == [
+    "The unknowns in columns C and D add up to 21. Those in rows 3 and 4 are all among them, and add up to 16. Only C2 is left.",
+    "C2 = 21 − 16 = 5",
+  ]
+  expect tab.count(css("[data-band=added][x]")) == 2 and tab.count(css("[data-band=taken][y]")) == 2
+}
+
+test "a clean table shows no evidence until she asks, and her marks stay as they were" {
+  tab = open_with(samples.chain())
+  hand_in(tab, "C2 C3")
+  expect tab.is_visible("A clean table. You caught every leak.") and step(tab) == []
+  press(tab, "C3")
+  expect tab.is_visible("Lone blank") and listed(tab, "caught") == ["C2", "C3"]
+}
