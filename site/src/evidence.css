@@ -25,4 +25,9 @@ h3 { font-size: 1.2rem }
 
 .stepper { display: flex; align-items: center; justify-content: space-between; gap: 0.5rem }
 .position { color: var(--muted-foreground); font-size: 0.85rem }
-.next:not([aria-disabled=true]) { border-color: var(--ink); color: var(--ink); font-weight: 600 }
+.next:not([aria-disabled=true]) { background: var(--ink); color: var(--card); font-weight: 600 }
+
+.two-tables { display: grid; grid-template-columns: 1fr 1fr; gap: 0.5rem }
+.two-tables button { display: grid; gap: 0; height: auto; padding: 0.4rem; border: 1px solid var(--ink); background: none; font-family: var(--font-figures) }
+.two-tables small { color: inherit; font-family: var(--font-sans) }
+.two-tables [aria-pressed=true] { background: var(--ink); color: var(--card) }

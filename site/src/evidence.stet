@@ -2,6 +2,7 @@
 import icons { Icon }
 import ./audit { Step }
 import ./scene { Exhibit }
+import ./shape { Cell }
 import ./trainee
 import ./viewing
 import ./wording
@@ -20,9 +21,33 @@ pub view Evidence(exhibit: Exhibit) {
         </header>
         <Demonstration steps={steps} at={exhibit.step}/>
       }
-      :safe(_) => <header><h3>"{@name} is safe"</h3></header>
+      :safe(twin) => {
+        <header><h3>"Why {@name} is safe"</h3><span class="kind">"Two values fit"</span></header>
+        <TwoTables cell={exhibit.finding.cell} twin={twin} shows_twin={exhibit.shows_twin}/>
+      }
     }
   </section>
+}
+
+view TwoTables(cell: Cell, twin: [Int], shows_twin: Bool) {
+  name = trainee.cell_name(cell)
+  real = trainee.round.table.counts
+  changed = viewing.on_sheet.loop_cells()
+  rising = changed.filter(other => twin[other] > real[other]).map(other => trainee.cell_name(other))
+  falling = changed.filter(other => twin[other] < real[other]).map(other => trainee.cell_name(other))
+
+  <p class="reason">
+    "Add 1 to {wording.in_a_list(rising)}, and take 1 from {wording.in_a_list(falling)}. "
+    "No total changes, so a reader can’t tell these two tables apart."
+  </p>
+  <div class="two-tables" role="group" aria-label="The table to show">
+    <button aria-pressed={not shows_twin} on.click={viewing.show_twin(false)}>
+      <small>"Real table"</small>" {name} = {real[cell]}"
+    </button>
+    <button aria-pressed={shows_twin} on.click={viewing.show_twin(true)}>
+      <small>"Its twin"</small>" {name} = {twin[cell]}"
+    </button>
+  </div>
 }
 
 view Demonstration(steps: [Step], at: Int) {

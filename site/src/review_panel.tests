@@ -72,3 +72,27 @@ test "a clean table shows no evidence until she asks, and her marks stay as they
   press(tab, "C3")
   expect tab.is_visible("Lone blank") and listed(tab, "caught") == ["C2", "C3"]
 }
+
+test "a false alarm is answered with two tables that have the same totals" {
+  tab = open_with(samples.chain())
+  hand_in(tab, "C2 C3 B1")
+  expect tab.is_visible("Why B1 is safe")
+  expect tab.has_text(css(".reason"), "Add 1 to B1 and A2, and take 1 from A1 and B2.")
+  expect cells(tab) == "2 3 20 4 1 5 11 12 6"
+  expect links(tab) == ["A1-B1", "A2-B2", "A1-A2", "B1-B2"]
+
+  tab.click("Its twin B1 = 4")
+  expect cells(tab) == "1 4 20 5 0 5 11 12 6"
+  expect tab.texts(css(".shift")) == ["−1", "+1", "+1", "−1"]
+  expect tab.texts(css(".total")) == ["25", "10", "29", "17", "16", "31"]
+
+  tab.click("Real table B1 = 3")
+  expect cells(tab) == "2 3 20 4 1 5 11 12 6" and tab.count(css(".shift")) == 0
+}
+
+test "a twin never takes from a zero" {
+  tab = open_with(samples.table_of(["[0] [3] 20", "[4] [0] 15", "11 12 [6]"]))
+  hand_in(tab, "C3 B1")
+  tab.click("Its twin B1 = 2")
+  expect cells(tab) == "1 2 20 3 1 15 11 12 6"
+}

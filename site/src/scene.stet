@@ -5,16 +5,17 @@ import ./round { Round }
 import ./score { Outcome }
 import ./shape { Cell, Line }
 
-// One blank's evidence, and how far the trainee has stepped through it.
-pub data Exhibit { finding: Finding, step: Int = 0 }
+// One blank's evidence. A leak's is shown a step at a time, and a safe blank's a table at a time.
+pub data Exhibit { finding: Finding, step: Int = 0, shows_twin: Bool = false }
 
 // `findings` are the verdicts on the table as it was dealt.
 pub data Scene { round: Round, findings: List<Finding>, exhibit: Exhibit? }
 
 // The style sheet has a look for each of these.
-pub type Ink = published | blank | marked | known | just_found
+pub type Ink = published | blank | marked | known | just_found | peeked | on_loop
 
-pub data Face { text: Text, ink: Ink }
+// `shift` is how far the number is from the real one.
+pub data Face { text: Text, ink: Ink, shift: Int = 0 }
 
 // Whether a step adds up a line, or takes it away.
 pub type Band = added | taken
@@ -32,19 +33,38 @@ pub fn Scene.steps(self) -> List<Step> {
   steps[..step + 1].list()
 }
 
+fn Scene.twin(self) -> List<Int>? {
+  :safe(counts) = try @exhibit?.finding.verdict else return none
+  counts
+}
+
+// The cells in which the twin differs from the real table.
+pub fn Scene.loop_cells(self) -> List<Cell> {
+  twin = @twin() else return []
+  @round.table.shape.cells().filter(cell => twin[cell] != @round.table.counts[cell])
+}
+
 pub fn Scene.face(self, cell: Cell) -> Face {
   table = @round.table
   count = "{table.counts[cell]}"
+  if not table.hides(cell) { return Face { text: count, ink: :published } }
+  if @twin() is some(twin) { return @face_beside_twin(cell, twin[cell]) }
+
   steps = @steps()
   if steps.last() is some(step) and step.deduction.cells.has(cell) {
     return Face { text: count, ink: :just_found }
   }
 
   if found_by(steps).has(cell) { return Face { text: count, ink: :known } }
-  if not table.hides(cell) { return Face { text: count, ink: :published } }
 
   is_marked = @round.stage == :spot and @round.marks.has(cell)
   Face { text: names.of_cell(table.shape, cell), ink: if is_marked { :marked } else { :blank } }
+}
+
+fn Scene.face_beside_twin(self, cell: Cell, in_twin: Int) -> Face {
+  real = @round.table.counts[cell]
+  shown = if @exhibit?.shows_twin == some(true) { in_twin } else { real }
+  Face { text: "{shown}", ink: if in_twin == real { :peeked } else { :on_loop }, shift: shown - real }
 }
 
 // How her mark on this blank turned out, while she's reviewing them.
@@ -60,8 +80,20 @@ pub fn Scene.band(self, line: Line) -> Band? {
   if deduction.taken.has(line) { :taken } else { none }
 }
 
+pub fn Scene.links(self) -> List<Link> { @loop_links() + @chain_links() }
+
+// Each line that the loop enters has two of its cells, one going up and one down.
+fn Scene.loop_links(self) -> List<Link> {
+  layout = @round.table.shape
+  cells = @loop_cells()
+  layout.lines().filter_map(line => {
+    [from, to] = cells.filter(cell => layout.is_on(cell, line)) else return none
+    Link { from, to }
+  })
+}
+
 // Joins each blank that's been worked out to those that it went on to give away.
-pub fn Scene.links(self) -> List<Link> {
+fn Scene.chain_links(self) -> List<Link> {
   steps = @steps()
   var links = List<Link>()
   for at, step in steps {

@@ -30,6 +30,7 @@ footer { margin-top: 0.75rem; color: #6b6557; font-size: 0.82rem }
 [data-band=added] { fill: #ffd83d; opacity: 0.38 }
 [data-band=taken] { fill: #6db4ff; opacity: 0.3 }
 line { stroke: var(--leak); stroke-width: 6px; opacity: 0.35; vector-effect: non-scaling-stroke }
+.is-loop line { stroke: #27a56c; opacity: 0.3 }
 
 table { display: table; width: 100%; table-layout: fixed; border-collapse: separate; border-spacing: 0 }
 tr { background: none }
@@ -70,8 +71,25 @@ tfoot th, tfoot td { box-shadow: inset 0 1px var(--bar), inset 0 -2px var(--bar)
 .cell[data-ink=marked] { background: var(--leak); color: white; font-weight: 700 }
 .cell[data-ink=known] { background: #fde9e4; color: var(--leak); font-weight: 700; box-shadow: inset 0 0 0 2px var(--leak) }
 .cell[data-ink=just_found] { background: var(--leak); color: white; font-weight: 700 }
+.cell[data-ink=peeked] { background: var(--bar); color: #e9e3d2 }
+.cell[data-ink=on_loop] { background: var(--safe); color: white; font-weight: 700 }
 .cell.on-show::before { content: ""; position: absolute; inset: -4px; border: 2px solid var(--bar); border-radius: 7px }
 .cell :global(.seal) { position: absolute; top: -0.45rem; right: -0.45rem; box-shadow: 0 0 0 2px var(--paper) }
+
+.shift {
+  position: absolute;
+  z-index: 3;
+  top: 50%;
+  left: max(50% - 2.5rem, -0.1rem);
+  margin-top: 0.45rem;
+  padding-inline: 0.25rem;
+  border: 1px solid var(--safe);
+  border-radius: 1rem;
+  background: var(--paper);
+  color: var(--safe);
+  font-size: 0.68rem;
+  font-weight: 700;
+}
 
 /* A marked blank drips, so that it differs by more than its color. */
 .cell[data-ink=marked]::after {

@@ -76,7 +76,7 @@ view Overlay() {
         :column(column) => <rect data-band={band} x={column} width="1" height={@layout.rows + 1}/>
       }
     }
-    <g class="links" transform="translate(0.5 0.5)">
+    <g class="links" class.is-loop={viewing.exhibit?.finding.is_leak() == some(false)} transform="translate(0.5 0.5)">
       for i, link in viewing.on_sheet.links() key i {
         <line
           x1={@layout.column_index(link.from)}
@@ -113,6 +113,7 @@ view Count(cell: Cell) {
         {@face.text}
         if @outcome is some(outcome) { <Seal outcome={outcome}/> }
       </button>
+      if @face.shift != 0 { <span class="shift">if @face.shift > 0 { "+1" } else { "−1" }</span> }
     } else {
       <span class="cell">{@face.text}</span>
     }

@@ -35,4 +35,8 @@ pub fn go_to_step(step: Int) {
   if 0 <= step < shown.finding.step_count() { show(Exhibit { ..shown, step }) }
 }
 
+pub fn show_twin(shows_twin: Bool) {
+  if @exhibit is some(shown) { show(Exhibit { ..shown, shows_twin }) }
+}
+
 fn show(take next: Exhibit) { @choice = Choice { round: trainee.round, exhibit: next } }
