@@ -43,9 +43,7 @@ h1, h2, h3 { font-family: var(--font-heading); letter-spacing: -0.01em }
 .desk { display: grid; grid-template-columns: minmax(0, 1fr) 26rem; align-items: start; gap: 1.5rem }
 
 .panel {
-  display: grid;
-  gap: 0.9rem;
-  padding: 1.25rem 1.5rem 1.5rem;
+  padding: 0.6rem 1.5rem 1.5rem;
   border: 1px solid var(--rule);
   border-radius: 10px;
   background: var(--panel);
@@ -55,6 +53,10 @@ h1, h2, h3 { font-family: var(--font-heading); letter-spacing: -0.01em }
   footer { display: flex; flex-wrap: wrap; gap: 0.5rem; margin-top: 0.25rem }
 }
 
+.panel-body { display: grid; gap: 0.9rem; margin: 0; padding-top: 1rem }
+.panel [role=tab] { flex: 1; justify-content: center }
+
+.hint { color: var(--doubt); font-weight: 600 }
 .tally { padding: 0.6rem 0.8rem; border: 1px dashed var(--rule); border-radius: var(--radius) }
 
 .outcomes { display: grid; grid-template-columns: auto 1fr; gap: 0.4rem 0.9rem; margin: 0 }

@@ -1,7 +1,6 @@
 // A drill for census reviewers, in spotting the blanked-out counts that a table's totals give away.
-import ./review_panel { ReviewPanel }
+import ./panel { Panel }
 import ./sheet { Sheet }
-import ./spot_panel { SpotPanel }
 import ./trainee
 
 view Page() {
@@ -15,13 +14,7 @@ view Page() {
     <main>
       <div class="desk">
         <Sheet key={trainee.round.seed}/>
-        <section class="panel">
-          if trainee.round.stage == :spot {
-            <SpotPanel/>
-          } else {
-            <ReviewPanel/>
-          }
-        </section>
+        <Panel/>
       </div>
     </main>
   </div>

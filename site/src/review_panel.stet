@@ -20,7 +20,9 @@ pub view ReviewPanel() {
       <Blanks outcome={outcome}/>
     }
   </dl>
-  <footer><button class="primary" on.click={trainee.deal()}>"Next table"</button></footer>
+  <footer>
+    <button class="primary" on.click={trainee.protect()}>"Protect this table"</button>
+  </footer>
 }
 
 fn headline(result: Score) -> Text {

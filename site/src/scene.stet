@@ -8,11 +8,10 @@ import ./shape { Cell, Line }
 // One blank's evidence. A leak's is shown a step at a time, and a safe blank's a table at a time.
 pub data Exhibit { finding: Finding, step: Int = 0, shows_twin: Bool = false }
 
-// `findings` are the verdicts on the table as it was dealt.
 pub data Scene { round: Round, findings: List<Finding>, exhibit: Exhibit? }
 
 // The style sheet has a look for each of these.
-pub type Ink = published | blank | marked | known | just_found | peeked | on_loop
+pub type Ink = published | blank | marked | leaking | extra | known | just_found | peeked | on_loop
 
 // `shift` is how far the number is from the real one.
 pub data Face { text: Text, ink: Ink, shift: Int = 0 }
@@ -45,9 +44,9 @@ pub fn Scene.loop_cells(self) -> List<Cell> {
 }
 
 pub fn Scene.face(self, cell: Cell) -> Face {
-  table = @round.table
-  count = "{table.counts[cell]}"
-  if not table.hides(cell) { return Face { text: count, ink: :published } }
+  count = "{@round.table.counts[cell]}"
+  is_extra = @round.is_repairing() and @round.extras.has(cell)
+  if not @round.table.hides(cell) and not is_extra { return Face { text: count, ink: :published } }
   if @twin() is some(twin) { return @face_beside_twin(cell, twin[cell]) }
 
   steps = @steps()
@@ -57,8 +56,33 @@ pub fn Scene.face(self, cell: Cell) -> Face {
 
   if found_by(steps).has(cell) { return Face { text: count, ink: :known } }
 
+  // She may see the real counts while she repairs, but a demonstration shows what a reader sees.
+  can_peek = @round.is_repairing() and steps.is_empty()
+  text = if can_peek { count } else { names.of_cell(@round.table.shape, cell) }
+  if is_extra { return Face { text, ink: :extra } }
+  if can_peek { return Face { text, ink: if @is_leak(cell) { :leaking } else { :peeked } } }
+
   is_marked = @round.stage == :spot and @round.marks.has(cell)
-  Face { text: names.of_cell(table.shape, cell), ink: if is_marked { :marked } else { :blank } }
+  Face { text, ink: if is_marked { :marked } else { :blank } }
+}
+
+fn Scene.is_leak(self, cell: Cell) -> Bool {
+  @findings.any(finding => finding.cell == cell and finding.is_leak())
+}
+
+pub type Action = mark | hide | look
+
+// What pressing a cell does now, if anything.
+pub fn Scene.action(self, cell: Cell) -> Action? {
+  is_blank = @round.table.hides(cell)
+  match @round.stage {
+    :spot => if is_blank { :mark } else { none }
+    :review => if is_blank { :look } else { none }
+    :protect => if is_blank { none } else { :hide }
+    :repair_checked if is_blank or @round.extras.has(cell) => :look
+    // A stray press shouldn't undo a repair that's been accepted.
+    :repair_checked => if @round.table.blanks().any(blank => @is_leak(blank)) { :hide } else { none }
+  }
 }
 
 fn Scene.face_beside_twin(self, cell: Cell, in_twin: Int) -> Face {
@@ -109,9 +133,11 @@ fn Scene.chain_links(self) -> List<Link> {
   links
 }
 
-// The review opens on her plainest mistake, since a longer chain often rests on it.
+// The review opens on a missed leak if there is one, and otherwise on a false alarm.
 pub fn first_mistake(findings: [Finding], marks: [Cell]) -> Finding? {
   missed = findings.filter(finding => score.outcome(finding, marks) == :missed)
-  missed.min_by(finding => finding.step_count())
-    else findings.first_where(finding => score.outcome(finding, marks) == :false_alarm)
+  plainest(missed) else findings.first_where(finding => score.outcome(finding, marks) == :false_alarm)
 }
+
+// The leak to explain first is the one with the fewest steps, since the others often rest on it.
+pub fn plainest(leaks: [Finding]) -> Finding? { leaks.min_by(finding => finding.step_count()) }

@@ -61,19 +61,27 @@ tfoot th, tfoot td { box-shadow: inset 0 1px var(--bar), inset 0 -2px var(--bar)
   margin: auto;
   padding: 0;
   border-radius: 4px;
+  color: inherit;
   font: inherit;
+  opacity: 1;
   transition: background-color 0.2s, color 0.2s, box-shadow 0.2s;
 }
 
+.cell[aria-disabled=true] { cursor: default }
+.cell[data-ink=published] { background: none }
+.cell[data-ink=published]:not([aria-disabled=true]):hover { box-shadow: inset 0 0 0 2px var(--pencil) }
 .cell[data-ink=blank], .cell[data-ink=marked] { font-size: 0.8rem }
 .cell[data-ink=blank] { background: var(--bar); color: #c9c3b4 }
 .cell[data-ink=blank]:hover { background: #45413a }
 .cell[data-ink=marked] { background: var(--leak); color: white; font-weight: 700 }
 .cell[data-ink=known] { background: #fde9e4; color: var(--leak); font-weight: 700; box-shadow: inset 0 0 0 2px var(--leak) }
-.cell[data-ink=just_found] { background: var(--leak); color: white; font-weight: 700 }
+.cell[data-ink=extra] { background: var(--pencil); color: white; outline: 1px dashed #fffa; outline-offset: -4px }
+.cell[data-ink=just_found], .cell[data-ink=leaking] { background: var(--leak); color: white; font-weight: 700 }
 .cell[data-ink=peeked] { background: var(--bar); color: #e9e3d2 }
 .cell[data-ink=on_loop] { background: var(--safe); color: white; font-weight: 700 }
 .cell.on-show::before { content: ""; position: absolute; inset: -4px; border: 2px solid var(--bar); border-radius: 7px }
+.cell.hinted::before { content: ""; position: absolute; inset: -4px; border: 3px dashed #d99000; border-radius: 7px }
+.cell:focus-visible { outline: 3px solid var(--pencil); outline-offset: 3px }
 .cell :global(.seal) { position: absolute; top: -0.45rem; right: -0.45rem; box-shadow: 0 0 0 2px var(--paper) }
 
 .shift {
@@ -91,8 +99,8 @@ tfoot th, tfoot td { box-shadow: inset 0 1px var(--bar), inset 0 -2px var(--bar)
   font-weight: 700;
 }
 
-/* A marked blank drips, so that it differs by more than its color. */
-.cell[data-ink=marked]::after {
+/* A red blank drips, so that it differs by more than its color. */
+.cell[data-ink=marked]::after, .cell[data-ink=leaking]::after {
   content: "";
   position: absolute;
   right: 22%;
@@ -107,7 +115,30 @@ tfoot th, tfoot td { box-shadow: inset 0 1px var(--bar), inset 0 -2px var(--bar)
 
 @keyframes drip { from { translate: 0 -0.6rem } }
 
+.stamp {
+  position: absolute;
+  top: 1.1rem;
+  right: 1.5rem;
+  padding: 0.1rem 0.8rem;
+  border: 5px double var(--safe);
+  border-radius: 8px;
+  color: var(--safe);
+  font: 700 1.5rem var(--font-figures);
+  letter-spacing: 0.12em;
+  text-transform: uppercase;
+  opacity: 0.88;
+  rotate: -7deg;
+  animation: stamp 0.25s ease-in;
+}
+
+@keyframes stamp { from { scale: 2.2; opacity: 0 } }
+
+@media (prefers-reduced-motion: reduce) {
+  .stamp, .cell::after { animation: none !important }
+}
+
 @media (max-width: 36rem) {
+  .stamp { top: -0.7rem; right: 0.5rem; background: var(--paper); font-size: 0.9rem; opacity: 1 }
   .sheet { --label-width: 4.4rem; --row-height: 2.6rem; --figure-size: 0.88rem; padding: 0.9rem 0.4rem 0.7rem }
   header, footer { padding-inline: 0.4rem }
   header p { font-size: 0.62rem }

@@ -1,6 +1,8 @@
 // The census table, drawn as a sheet of paper.
 import ./names
 import ./outcomes { Seal }
+import ./scene { Face }
+import ./score { Outcome }
 import ./shape { Cell, Line }
 import ./trainee
 import ./viewing
@@ -19,6 +21,7 @@ pub view Sheet() {
     <header>
       <p>"Census of {trainee.labels.district} · Draft for review"</p>
       <h2 id="sheet-title">{trainee.labels.title}</h2>
+      if trainee.is_accepted { <strong class="stamp">"Cleared"</strong> }
     </header>
     <div class="grid">
       <table aria-labelledby="sheet-title">
@@ -92,32 +95,53 @@ view Overlay() {
 view Count(cell: Cell) {
   live face = viewing.on_sheet.face(cell)
   live outcome = viewing.on_sheet.outcome(cell)
-  live is_spotting = trainee.round.stage == :spot
+  live action = viewing.on_sheet.action(cell)
+
+  live is_pressed: Bool? = match @action {
+    some(:mark) => trainee.round.marks.has(cell)
+    some(:hide) => trainee.round.extras.has(cell)
+    some(:look) => viewing.is_on_show(cell)
+    none => none
+  }
 
   fn press() {
-    if @is_spotting { trainee.toggle_mark(cell) } else { viewing.look_at(cell) }
+    match @action else return {
+      :mark => trainee.toggle_mark(cell)
+      :hide => trainee.toggle_extra(cell)
+      :look => viewing.look_at(cell)
+    }
   }
 
   <td>
-    if @table.hides(cell) {
-      <button
-        class="plain cell"
-        class.on-show={viewing.is_on_show(cell)}
-        data-ink={@face.ink}
-        aria-label="{trainee.cell_name(cell)}, blank"
-        aria-pressed={
-          if @is_spotting { trainee.round.marks.has(cell) } else { viewing.is_on_show(cell) }
-        }
-        on.click={press()}
-      >
-        {@face.text}
-        if @outcome is some(outcome) { <Seal outcome={outcome}/> }
-      </button>
-      if @face.shift != 0 { <span class="shift">if @face.shift > 0 { "+1" } else { "−1" }</span> }
-    } else {
-      <span class="cell">{@face.text}</span>
-    }
+    <button
+      class="plain cell"
+      class.on-show={viewing.is_on_show(cell)}
+      class.hinted={viewing.hints.has(cell)}
+      data-ink={@face.ink}
+      aria-label="{trainee.cell_name(cell)}, {spoken(@face, @outcome)}"
+      aria-pressed={@is_pressed}
+      aria-disabled={@action is none}
+      on.click={press()}
+    >
+      {@face.text}
+      if @outcome is some(outcome) { <Seal outcome={outcome}/> }
+    </button>
+    if @face.shift != 0 { <span class="shift">if @face.shift > 0 { "+1" } else { "−1" }</span> }
   </td>
+}
+
+// What a screen reader says in place of a cell's colors.
+fn spoken(face: Face, outcome: Outcome?) -> Text {
+  look = match face.ink {
+    :published => face.text
+    :blank | :marked => "blank"
+    :leaking => "blank that leaks, {face.text}"
+    :extra => "extra blank, {face.text}"
+    :known | :just_found => "worked out as {face.text}"
+    :peeked | :on_loop => "blank, {face.text}"
+  }
+
+  if outcome is some(known) { "{look}, {outcomes.label(known)}" } else { look }
 }
 
 view Total(line: Line) {

@@ -3,6 +3,7 @@ import storage
 import ./audit
 import ./drill { Drill }
 import ./names { Names }
+import ./repair
 import ./shape { Cell }
 
 // Everyone's first table is the same, so that it survives a reload before anything is saved.
@@ -14,15 +15,32 @@ pub live round = @saved.value.round
 pub live progress = @saved.value.progress
 pub live labels = Names(@round.seed)
 
-// The verdicts on the table as it was dealt.
 live dealt = @round.table
-pub live findings = audit.audit(@dealt)
+live is_repairing = @round.is_repairing()
+
+// The verdicts are on the table as it was dealt, until she has a repair checked.
+live judged = if @round.stage == :repair_checked { @round.published() } else { @dealt }
+pub live findings = audit.audit(@judged)
+
+// The leaks among the original blanks, which leaves out any extra cells that she has hidden.
+pub live open_leaks = @findings.filter(finding => finding.is_leak() and @dealt.hides(finding.cell))
+
+pub live is_accepted = @round.stage == :repair_checked and repair.closes_all_leaks(@dealt, @round.extras)
+pub live smallest_repair: List<Cell>? = if @is_repairing { repair.smallest(@dealt) } else { none }
 
 pub fn cell_name(cell: Cell) -> Text { names.of_cell(@dealt.shape, cell) }
 
 pub fn toggle_mark(cell: Cell) { @saved.change(drill => drill.round.toggle_mark(cell)) }
 
 pub fn hand_in() { @saved.change(drill => drill.hand_in()) }
+
+pub fn review() { @saved.change(drill => drill.round.review()) }
+
+pub fn protect() { @saved.change(drill => drill.round.protect()) }
+
+pub fn toggle_extra(cell: Cell) { @saved.change(drill => drill.round.toggle_extra(cell)) }
+
+pub fn check_repair() { @saved.change(drill => drill.round.check_repair()) }
 
 pub fn deal() {
   seed = new_seed()

@@ -1,4 +1,4 @@
-// Which blank's evidence is on show. None of this is saved.
+// Which blank's evidence is on show, and the help that the trainee has asked for. None of this is saved.
 import ./round { Round }
 import ./scene { Exhibit, Scene }
 import ./shape { Cell }
@@ -9,10 +9,21 @@ data Choice { round: Round, exhibit: Exhibit }
 
 var choice: Choice? = none
 
-live opening: Exhibit? = if trainee.round.stage == :review {
-  scene.first_mistake(trainee.findings, trainee.round.marks).map(finding => Exhibit { finding })
-} else {
-  none
+// Help lasts for as long as the table that it was given for.
+data Help { seed: u32, hints: Int = 0 }
+
+var given: Help? = none
+
+live help = if @given is some(kept) and kept.seed == trainee.round.seed { kept } else { Help { seed: trainee.round.seed } }
+
+live all_hints: List<Cell> = if trainee.round.stage == :protect { trainee.smallest_repair else [] } else { [] }
+pub live hints = @all_hints[..min(@help.hints, @all_hints.size)].list()
+pub live hints_left = @all_hints.size - @hints.size
+
+live opening: Exhibit? = match trainee.round.stage {
+  :review => scene.first_mistake(trainee.findings, trainee.round.marks).map(finding => Exhibit { finding })
+  :repair_checked => scene.plainest(trainee.open_leaks).map(finding => Exhibit { finding })
+  :spot | :protect => none
 }
 
 pub live exhibit: Exhibit? = if @choice is some(made) and made.round == trainee.round {
@@ -38,5 +49,7 @@ pub fn go_to_step(step: Int) {
 pub fn show_twin(shows_twin: Bool) {
   if @exhibit is some(shown) { show(Exhibit { ..shown, shows_twin }) }
 }
+
+pub fn give_hint() { @given = Help { ..@help, hints: @hints.size + 1 } }
 
 fn show(take next: Exhibit) { @choice = Choice { round: trainee.round, exhibit: next } }

@@ -1,0 +1,102 @@
+import test_tabs { BrowserTab, css }
+import ./pages { cells, hand_in, open_with, press }
+import ./samples
+import ./table { Table }
+
+with test_tabs
+
+const accepted = "Repair accepted. Every leak is closed."
+
+fn start_repairing(table: Table) -> BrowserTab {
+  tab = open_with(table)
+  hand_in(tab, "A1")
+  tab.click("Protect this table")
+  tab
+}
+
+fn check(tab: BrowserTab, extras: Str) {
+  press(tab, extras)
+  tab.click("Check my repair")
+}
+
+test "she sees the real counts, and which of them leak, while she repairs" {
+  tab = start_repairing(samples.chain())
+  expect cells(tab) == "2 3 20 4 1 5 11 12 6"
+  expect tab.texts(css("[data-ink=leaking]")) == ["5", "6"]
+  expect tab.has_text(css(".panel"), "This table needs at least 1 extra cell.")
+  expect tab.is_disabled("Check my repair")
+  press(tab, "B3 C1 A3 C1")
+  expect tab.texts(css(".tally")) == ["Also hidden: A3 and B3"]
+  expect tab.texts(css("[data-ink=extra]")) == ["11", "12"]
+}
+
+test "either of the smallest repairs is accepted" {
+  tab = start_repairing(samples.chain())
+  check(tab, each("A3", "B3"))
+  expect tab.is_visible(accepted) and tab.count(css(".stamp")) == 1
+  expect tab.is_disabled("C1, 20")
+  expect tab.texts(css(".cost")) == ["You hid 1 extra cell, and it can’t be done with fewer."]
+}
+
+test "a larger repair is accepted too, and she may try again with fewer" {
+  tab = start_repairing(samples.chain())
+  check(tab, "A3 B3 C1")
+  expect tab.is_visible(accepted)
+  expect tab.texts(css(".cost")) == ["You hid 3 extra cells. It can be done with 1."]
+  tab.click("Try with fewer")
+  expect tab.count(css(".stamp")) == 0
+    and tab.texts(css(".tally")) == ["Also hidden: C1, A3 and B3"]
+}
+
+test "a repaired blank is shown with two values" {
+  tab = start_repairing(samples.chain())
+  check(tab, "A3")
+  press(tab, "C3")
+  tab.click("Its twin C3 = 7")
+  expect cells(tab) == "2 3 20 5 1 4 10 12 7"
+}
+
+test "a repair that leaves a leak is refused, with a demonstration on the repaired table" {
+  tab = start_repairing(samples.chain())
+  check(tab, "C1")
+  expect tab.is_visible("1 blank still leaks.") and tab.texts(css(".chips button")) == ["C3"]
+  expect tab.is_visible("How C3 leaks") and tab.count(css(".stamp")) == 0
+  expect cells(tab) == "A1 B1 C1 A2 B2 C2 11 12 6"
+
+  check(tab, "B3")
+  expect tab.is_visible(accepted)
+}
+
+test "an extra cell that can be worked out isn't called safe" {
+  tab = start_repairing(samples.table_of(["[1] 10 13", "11 12 14", "15 16 17"]))
+  check(tab, "B1 A2 B2 C3")
+  expect tab.is_visible(accepted)
+  expect tab.has_text(css(".cost"), "Hiding C3 protects nothing")
+  press(tab, "C3")
+  expect tab.is_visible("How C3 leaks") and tab.is_visible(accepted)
+}
+
+test "the hints add up to a repair, and don't carry over to the next table" {
+  tab = start_repairing(samples.table_of(["[1] 10", "11 12"]))
+  tab.click("Hint")
+  expect tab.texts(css(".hint")) == ["One of the smallest repairs hides B1, and 2 more."]
+  expect tab.texts(css(".hinted")) == ["10"]
+  tab.click("Hint")
+  tab.click("Hint")
+  expect tab.texts(css(".hinted")) == ["10", "11", "12"] and tab.is_disabled("Hint")
+  check(tab, "B1 A2 B2")
+  tab.click("Next table")
+  hand_in(tab, tab.texts(css("[data-ink=blank]"))[0])
+  tab.click("Protect this table")
+  expect tab.count(css(".hinted")) == 0
+}
+
+test "going back to the review shows the original table, and keeps her repair" {
+  tab = start_repairing(samples.chain())
+  press(tab, "A3")
+  tab.click("2. Review")
+  expect cells(tab) == "A1 B1 20 A2 B2 C2 11 12 6" and tab.is_disabled("1. Spot")
+  tab.reload()
+  tab.click("3. Protect")
+  expect tab.texts(css(".tally")) == ["Also hidden: A3"]
+}
