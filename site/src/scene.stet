@@ -97,6 +97,12 @@ pub fn Scene.outcome(self, cell: Cell) -> Outcome? {
   score.outcome(try @findings.first_where(finding => finding.cell == cell), @round.marks)
 }
 
+// What a line leaves for its unknown blanks, at the step that's on show if there is one.
+pub fn Scene.leftover(self, line: Line) -> Int {
+  steps = @steps()
+  if steps.last() is some(step) { step.before.leftover(line) } else { @round.published().leftover(line) }
+}
+
 pub fn Scene.band(self, line: Line) -> Band? {
   steps = @steps()
   deduction = (try steps.last()).deduction

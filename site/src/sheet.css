@@ -13,7 +13,9 @@
 
 header p { color: #6b6557; font-size: 0.72rem; letter-spacing: 0.12em; text-transform: uppercase }
 header h2 { margin: 0.15rem 0 0.8rem; font-size: 1.45rem; line-height: 1.2 }
-footer { margin-top: 0.75rem; color: #6b6557; font-size: 0.82rem }
+footer { display: flex; flex-wrap: wrap; justify-content: space-between; gap: 0 1rem; margin-top: 0.75rem; color: #6b6557; font-size: 0.82rem }
+footer p { margin: 0 }
+footer button { font-size: inherit }
 
 .grid { position: relative }
 
@@ -49,6 +51,23 @@ tbody .total { box-shadow: inset 0 -1px #e9e3d2, inset 1px 0 var(--bar) }
 tfoot th, tfoot td { box-shadow: inset 0 1px var(--bar), inset 0 -2px var(--bar) }
 .total, .grand { font-weight: 700 }
 .grand { color: #7a7364 }
+
+.total button {
+  position: relative;
+  display: grid;
+  place-content: center;
+  justify-items: center;
+  width: 100%;
+  height: 100%;
+  padding: 0;
+  background: none;
+  color: inherit;
+  font: inherit;
+  line-height: 1.1;
+}
+
+.total button:hover { color: var(--pencil) }
+.leftover { margin: 0; color: var(--pencil); font: italic 600 0.75em / 1.1 var(--font-heading); white-space: nowrap }
 
 .cell {
   position: relative;

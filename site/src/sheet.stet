@@ -1,4 +1,5 @@
 // The census table, drawn as a sheet of paper.
+import ./cursor { Place }
 import ./names
 import ./outcomes { Seal }
 import ./scene { Face }
@@ -11,6 +12,13 @@ live table = trainee.round.table
 
 pub view Sheet() {
   live layout = @table.shape
+  var focus = Place { row: 0, column: 0 }
+
+  fn move_focus(event: KeyEvent) {
+    next = @focus.after(event.key, @layout) else return
+    event.prevent_default()
+    Window.focus(next.id())
+  }
 
   <section
     id="sheet"
@@ -24,7 +32,7 @@ pub view Sheet() {
       if trainee.is_accepted { <strong class="stamp">"Cleared"</strong> }
     </header>
     <div class="grid">
-      <table aria-labelledby="sheet-title">
+      <table role="grid" aria-labelledby="sheet-title" on.keydown={move_focus(event)}>
         <thead>
           <tr>
             <td class="corner"></td>
@@ -43,22 +51,43 @@ pub view Sheet() {
               <th scope="row">
                 <small>{names.of_line(:row(row))}</small>{trainee.labels.rows[row]}
               </th>
-              for column in 0..@layout.columns { <Count cell={@layout.cell_at(row, column)}/> }
-              <Total line={:row(row)}/>
+              for column in 0..@layout.columns {
+                <Count
+                  cell={@layout.cell_at(row, column)}
+                  place={Place { row, column }}
+                  focus={edit @focus}
+                />
+              }
+              <Total
+                line={:row(row)}
+                place={Place { row, column: @layout.columns }}
+                focus={edit @focus}
+              />
             </tr>
           }
         </tbody>
         <tfoot>
           <tr>
             <th scope="row">"Total"</th>
-            for column in 0..@layout.columns { <Total line={:column(column)}/> }
+            for column in 0..@layout.columns {
+              <Total
+                line={:column(column)}
+                place={Place { row: @layout.rows, column }}
+                focus={edit @focus}
+              />
+            }
             <td class="grand">{@table.counts.sum()}</td>
           </tr>
         </tfoot>
       </table>
       <Overlay/>
     </div>
-    <footer><p>"A blank may be any whole number from 0 up. All figures are invented."</p></footer>
+    <footer>
+      <p>"A blank may be any whole number from 0 up. All figures are invented."</p>
+      <button class="link" on.click={viewing.toggle_all_pencils()}>
+        if viewing.is_all_penciled { "Rub out the pencil" } else { "Pencil in what’s left" }
+      </button>
+    </footer>
   </section>
 }
 
@@ -79,7 +108,11 @@ view Overlay() {
         :column(column) => <rect data-band={band} x={column} width="1" height={@layout.rows + 1}/>
       }
     }
-    <g class="links" class.is-loop={viewing.exhibit?.finding.is_leak() == some(false)} transform="translate(0.5 0.5)">
+    <g
+      class="links"
+      class.is-loop={viewing.exhibit?.finding.is_leak() == some(false)}
+      transform="translate(0.5 0.5)"
+    >
       for i, link in viewing.on_sheet.links() key i {
         <line
           x1={@layout.column_index(link.from)}
@@ -92,7 +125,7 @@ view Overlay() {
   </svg>
 }
 
-view Count(cell: Cell) {
+view Count(cell: Cell, place: Place, edit focus: Place) {
   live face = viewing.on_sheet.face(cell)
   live outcome = viewing.on_sheet.outcome(cell)
   live action = viewing.on_sheet.action(cell)
@@ -114,6 +147,9 @@ view Count(cell: Cell) {
 
   <td>
     <button
+      id={place.id()}
+      tabindex={if @focus == place { 0 } else { -1 }}
+      on.focus={@focus = place}
       class="plain cell"
       class.on-show={viewing.is_on_show(cell)}
       class.hinted={viewing.hints.has(cell)}
@@ -126,7 +162,11 @@ view Count(cell: Cell) {
       {@face.text}
       if @outcome is some(outcome) { <Seal outcome={outcome}/> }
     </button>
-    if @face.shift != 0 { <span class="shift">if @face.shift > 0 { "+1" } else { "−1" }</span> }
+    if @face.shift != 0 {
+      <span class="shift">
+        if @face.shift > 0 { "+1" } else { "−1" }
+      </span>
+    }
   </td>
 }
 
@@ -144,6 +184,23 @@ fn spoken(face: Face, outcome: Outcome?) -> Text {
   if outcome is some(known) { "{look}, {outcomes.label(known)}" } else { look }
 }
 
-view Total(line: Line) {
-  <td class="total">{@table.total(line)}</td>
+view Total(line: Line, place: Place, edit focus: Place) {
+  live total = @table.total(line)
+  live leftover = viewing.on_sheet.leftover(line)
+  live note = if viewing.is_penciled(line) { ", {@leftover} left" } else { "" }
+
+  <td class="total">
+    <button
+      id={place.id()}
+      tabindex={if @focus == place { 0 } else { -1 }}
+      on.focus={@focus = place}
+      class="plain"
+      aria-label="{trainee.labels.of(line)} total, {@total}{@note}"
+      aria-pressed={viewing.is_penciled(line)}
+      on.click={viewing.toggle_pencil(line)}
+    >
+      {@total}
+      if viewing.is_penciled(line) { <small class="leftover">"{@leftover} left"</small> }
+    </button>
+  </td>
 }

@@ -1,7 +1,7 @@
 // Which blank's evidence is on show, and the help that the trainee has asked for. None of this is saved.
 import ./round { Round }
 import ./scene { Exhibit, Scene }
-import ./shape { Cell }
+import ./shape { Cell, Line }
 import ./trainee
 
 // A choice lapses when the round changes, even if another tab changed it.
@@ -10,7 +10,7 @@ data Choice { round: Round, exhibit: Exhibit }
 var choice: Choice? = none
 
 // Help lasts for as long as the table that it was given for.
-data Help { seed: u32, hints: Int = 0 }
+data Help { seed: u32, hints: Int = 0, penciled: List<Line> = [] }
 
 var given: Help? = none
 
@@ -51,5 +51,18 @@ pub fn show_twin(shows_twin: Bool) {
 }
 
 pub fn give_hint() { @given = Help { ..@help, hints: @hints.size + 1 } }
+
+pub fn is_penciled(line: Line) -> Bool { @help.penciled.has(line) }
+
+pub fn toggle_pencil(line: Line) {
+  others = @help.penciled.filter(other => other != line)
+  @given = Help { ..@help, penciled: if is_penciled(line) { others } else { others + [line] } }
+}
+
+pub live is_all_penciled = trainee.round.table.shape.lines().all(line => is_penciled(line))
+
+pub fn toggle_all_pencils() {
+  @given = Help { ..@help, penciled: if @is_all_penciled { [] } else { trainee.round.table.shape.lines() } }
+}
 
 fn show(take next: Exhibit) { @choice = Choice { round: trainee.round, exhibit: next } }

@@ -1,0 +1,42 @@
+import test_tabs { css }
+import ./pages { hand_in, open_with, press }
+import ./samples
+
+with test_tabs
+
+test "pressing a total pencils in what it leaves, and pressing it again rubs that out" {
+  tab = open_with(samples.chain())
+  tab.click("Hops column total, 31")
+  expect tab.texts(css(".leftover")) == ["11 left"]
+  tab.click("Hops column total, 31, 11 left")
+  expect tab.count(css(".leftover")) == 0
+}
+
+test "the pencil follows a demonstration and a repair, and is gone on the next table" {
+  tab = open_with(samples.chain())
+  tab.click("Pencil in what’s left")
+  expect tab.texts(css(".leftover")).join(", ")
+    == "5 left, 10 left, 6 left, 6 left, 4 left, 11 left"
+  hand_in(tab, "C3")
+  tab.click("Next step")
+  expect tab.texts(css(".leftover")).join(", ") == "5 left, 10 left, 0 left, 6 left, 4 left, 5 left"
+  tab.click("Protect this table")
+  press(tab, "A3")
+  expect tab.texts(css(".leftover")).join(", ")
+    == "5 left, 10 left, 17 left, 17 left, 4 left, 11 left"
+  tab.click("Skip")
+  expect tab.count(css(".leftover")) == 0
+}
+
+test "the arrow keys move among the counts and totals, and stop at the edges" {
+  tab = open_with(samples.chain())
+  tab.focus("A1, blank")
+  for key in ["up", "left", "down", "right", "right", "space"] { tab.press(key) }
+  expect tab.texts(css(".tally")) == ["Marked as leaks: C2"]
+  for key in ["down", "down", "down", "right"] { tab.press(key) }
+  expect tab.is_focused("Hops column total, 31")
+  for key in ["up", "right", "right", "down"] { tab.press(key) }
+  expect tab.is_focused("Rookhope row total, 29")
+  tab.press("tab")
+  expect tab.is_focused("Pencil in what’s left")
+}
