@@ -35,7 +35,7 @@ h1, h2, h3 { font-family: var(--font-heading); letter-spacing: -0.01em }
 
   h1 { font-size: clamp(1.6rem, 4vw, 2.2rem); line-height: 1.2 }
   em { color: var(--leak) }
-  p { color: var(--muted-foreground) }
+  hgroup p { color: var(--muted-foreground) }
 }
 
 .redacted { padding-inline: 0.2em; border-radius: 3px; background: var(--foreground); color: var(--desk) }

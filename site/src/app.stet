@@ -1,5 +1,7 @@
 // A drill for census reviewers, in spotting the blanked-out counts that a table's totals give away.
+import ./ladder { Ladder }
 import ./panel { Panel }
+import ./record { Record }
 import ./sheet { Sheet }
 import ./trainee
 
@@ -10,12 +12,14 @@ view Page() {
         <h1><span class="redacted">"Hidden"</span> " Cells That " <em>"Leak"</em></h1>
         <p>"A drill for census table reviewers"</p>
       </hgroup>
+      <Ladder/>
     </header>
     <main>
       <div class="desk">
         <Sheet key={trainee.round.seed}/>
         <Panel/>
       </div>
+      <Record/>
     </main>
   </div>
 }

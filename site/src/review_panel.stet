@@ -1,5 +1,6 @@
 // What's beside the table once the marks are in.
 import ./evidence { Evidence }
+import ./ladder { LevelNews }
 import ./outcomes { Seal }
 import ./score { Outcome, Score }
 import ./shape { Cell }
@@ -10,6 +11,7 @@ pub view ReviewPanel() {
   live result = Score(trainee.findings, trainee.round.marks)
 
   <h2>{headline(@result)}</h2>
+  <LevelNews/>
   if viewing.exhibit is some(exhibit) {
     <Evidence exhibit={exhibit}/>
   } else {

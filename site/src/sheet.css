@@ -57,6 +57,7 @@ tfoot th, tfoot td { box-shadow: inset 0 1px var(--bar), inset 0 -2px var(--bar)
   display: grid;
   place-content: center;
   justify-items: center;
+  gap: 0;
   width: 100%;
   height: 100%;
   padding: 0;
@@ -74,7 +75,7 @@ tfoot th, tfoot td { box-shadow: inset 0 1px var(--bar), inset 0 -2px var(--bar)
   z-index: 2;
   display: grid;
   place-items: center;
-  width: min(100% - 0.3rem, 4rem);
+  width: min(80%, 4rem);
   height: min(var(--row-height) - 0.7rem, 2.5rem);
   min-height: 0;
   margin: auto;
@@ -162,6 +163,9 @@ tfoot th, tfoot td { box-shadow: inset 0 1px var(--bar), inset 0 -2px var(--bar)
   header, footer { padding-inline: 0.4rem }
   header p { font-size: 0.62rem }
   header h2 { margin-bottom: 0.2rem; font-size: 1.15rem }
+  .cell { width: 88% }
+  .cell :global(.seal) { top: -0.35rem; right: -0.1rem; width: 0.9rem; height: 0.9rem }
+  .shift { margin-top: 0.5rem; font-size: 0.55rem }
   th, th small { font-size: 0.66rem }
   tbody small { margin-inline: 0 0.25rem }
   .cell[data-ink=blank], .cell[data-ink=marked] { font-size: 0.7rem }

@@ -2,6 +2,7 @@
 import storage
 import ./audit
 import ./drill { Drill }
+import ./level { Level }
 import ./names { Names }
 import ./repair
 import ./shape { Cell }
@@ -46,5 +47,12 @@ pub fn deal() {
   seed = new_seed()
   @saved.change(drill => drill.deal(seed))
 }
+
+pub fn jump_to(rank: Level) {
+  seed = new_seed()
+  @saved.change(drill => drill.jump_to(rank, seed))
+}
+
+pub fn start_over() { @saved.set(Drill(new_seed())) }
 
 fn new_seed() -> u32 { u32(Random.below(1 << 32)) }

@@ -1,0 +1,32 @@
+import test_tabs { css }
+import ./pages { cells, hand_in, open_with }
+import ./progress { Progress }
+import ./samples
+
+with test_tabs
+
+test "a second clean table in a row brings longer chains and a larger table" {
+  tab = open_with(samples.chain(), progress: Progress { clean_run: 1 })
+  expect tab.is_visible("1 more clean table to move up")
+  hand_in(tab, "C2 C3")
+  expect tab.texts(css(".news")) == ["You’re up to level 2. The next table has a chain of 3 steps."]
+  expect tab.is_visible("Level 2: chains of 3 steps")
+    and tab.is_visible("2 clean tables in a row to move up")
+  tab.click("Protect this table")
+  tab.click("Skip")
+  expect tab.count(css(".cell")) == 20
+}
+
+test "a third flawed table in a row eases off" {
+  tab = open_with(samples.chain(), progress: Progress { level: 4, flawed_run: 2 })
+  hand_in(tab, "C3")
+  expect tab.texts(css(".news")) == ["Let’s ease off to level 3, with chains of 4 steps."]
+}
+
+test "she can jump to another level, and pressing her own keeps her table" {
+  tab = open_with(samples.chain())
+  tab.click("Level 1")
+  expect cells(tab) == "A1 B1 20 A2 B2 C2 11 12 C3"
+  tab.click("Level 6")
+  expect tab.count(css(".cell")) == 56 and tab.is_visible("This is the top level")
+}

@@ -1,0 +1,57 @@
+import test_tabs { BrowserTab, css, wait }
+import ./pages { hand_in, open_with }
+import ./progress { Progress }
+import ./samples
+import ./score { Tally }
+
+with test_tabs
+
+fn figures(tab: BrowserTab) -> List<Text> { tab.texts(css(".figures")) }
+
+fn in_focus(tab: BrowserTab) -> Text? {
+  if tab.count(css(".is-focus")) == 0 { none } else { tab.attribute(css(".is-focus"), "data-kind") }
+}
+
+test "a table's leaks go on the record by kind, and only once" {
+  tab = open_with(samples.chain())
+  expect figures(tab) == ["None met yet", "None met yet", "None met yet"] and in_focus(tab) is none
+  hand_in(tab, "C3 A1 B1")
+  tab.reload()
+  tab.click("3. Protect")
+  tab.click("2. Review")
+  expect figures(tab)
+    == ["Caught 1 of 1 Lately 1 of 1", "Caught 0 of 1 Lately 0 of 1", "None met yet"]
+  expect tab.texts(css(".overall")) == ["1 table reviewed, with 2 false alarms."]
+  expect in_focus(tab) == some("chain")
+    and tab.texts(css(".focus strong")) == ["chained subtractions"]
+}
+
+test "the overall and recent figures are kept apart" {
+  zero = progress.Record { overall: Tally { caught: 9, missed: 5 }, recent: [Tally { caught: 2 }] }
+  tab = open_with(samples.zeros(), progress: Progress { zero })
+  hand_in(tab, "A1")
+  expect figures(tab)[2] == "Caught 10 of 18 Lately 3 of 6"
+  wait(1s)
+  caught = tab.bounding_box(css("[data-kind=zero] .caught")).width
+  missed = tab.bounding_box(css("[data-kind=zero] .missed")).width
+  expect (caught / missed - 10.0 / 8.0).abs() < 0.02
+}
+
+test "after she misses a zero, the next table is built around zeros" {
+  tab = open_with(samples.zeros())
+  hand_in(tab, "A1")
+  tab.click("Protect this table")
+  tab.click("Skip")
+  hand_in(tab, tab.texts(css("[data-ink=blank]"))[0])
+  expect figures(tab)[2] != "Caught 1 of 4 Lately 1 of 4"
+}
+
+test "starting over asks first" {
+  tab = open_with(samples.chain(), progress: Progress { level: 3, tables: 5 })
+  tab.click("Start over")
+  tab.click("Cancel")
+  expect tab.is_visible("5 tables reviewed, with 0 false alarms.")
+  tab.click("Start over")
+  tab.click("Erase my record")
+  expect tab.count(css(".overall")) == 0 and tab.is_visible("Level 1: chains of 2 steps")
+}
