@@ -38,9 +38,19 @@ h1, h2, h3 { font-family: var(--font-heading); letter-spacing: -0.01em }
   hgroup p { color: var(--muted-foreground) }
 }
 
-.redacted { padding-inline: 0.2em; border-radius: 3px; background: var(--foreground); color: var(--desk) }
+.redacted {
+  padding-inline: 0.2em;
+  border-radius: 3px;
+  background: var(--foreground);
+  color: var(--desk);
+}
 
-.desk { display: grid; grid-template-columns: minmax(0, 1fr) 26rem; align-items: start; gap: 1.5rem }
+.desk {
+  display: grid;
+  grid-template-columns: minmax(0, 1fr) 26rem;
+  align-items: start;
+  gap: 1.5rem;
+}
 
 .panel {
   padding: 0.6rem 1.5rem 1.5rem;

@@ -12,7 +12,10 @@ pub fn Place.after(self, key: Str, layout: Shape) -> Place? {
   // The grand total, in the last corner, isn't a button.
   if list_keys.move_for(key, :row) is some(move) {
     count = layout.columns + (if @row < layout.rows { 1 } else { 0 })
-    return Place { ..self, column: try list_keys.item_after(move, @column, count, :stop, _ => true) }
+    return Place {
+      ..self,
+      column: try list_keys.item_after(move, @column, count, :stop, _ => true),
+    }
   }
 
   move = try list_keys.move_for(key, :column)

@@ -11,7 +11,14 @@
 
 .is-safe { --ink: var(--safe) }
 
-header { display: flex; flex-wrap: wrap; align-items: baseline; justify-content: space-between; gap: 0 0.75rem }
+header {
+  display: flex;
+  flex-wrap: wrap;
+  align-items: baseline;
+  justify-content: space-between;
+  gap: 0 0.75rem;
+}
+
 h3 { font-size: 1.2rem }
 .kind { color: var(--ink); font-size: 0.8rem; font-weight: 600 }
 
@@ -20,7 +27,14 @@ h3 { font-size: 1.2rem }
 /* A short reason takes as much room as a usual one, so that the buttons stay under the pointer. */
 .step:not(:last-child) .reason { min-height: 3lh }
 .sum { font: 0.95rem / 1.6 var(--font-figures) }
-.sum strong { padding: 0.1em 0.45em; border-radius: 4px; background: var(--ink); color: var(--card) }
+
+.sum strong {
+  padding: 0.1em 0.45em;
+  border-radius: 4px;
+  background: var(--ink);
+  color: var(--card);
+}
+
 .deduced { color: var(--ink); font-weight: 700; text-decoration: underline }
 
 .stepper { display: flex; align-items: center; justify-content: space-between; gap: 0.5rem }
@@ -28,6 +42,16 @@ h3 { font-size: 1.2rem }
 .next:not([aria-disabled=true]) { background: var(--ink); color: var(--card); font-weight: 600 }
 
 .two-tables { display: grid; grid-template-columns: 1fr 1fr; gap: 0.5rem }
-.two-tables button { display: grid; gap: 0; height: auto; padding: 0.4rem; border: 1px solid var(--ink); background: none; font-family: var(--font-figures) }
+
+.two-tables button {
+  display: grid;
+  gap: 0;
+  height: auto;
+  padding: 0.4rem;
+  border: 1px solid var(--ink);
+  background: none;
+  font-family: var(--font-figures);
+}
+
 .two-tables small { color: inherit; font-family: var(--font-sans) }
 .two-tables [aria-pressed=true] { background: var(--ink); color: var(--card) }

@@ -34,7 +34,8 @@ view TwoTables(cell: Cell, twin: [Int], shows_twin: Bool) {
   real = trainee.round.table.counts
   changed = viewing.on_sheet.loop_cells()
   rising = changed.filter(other => twin[other] > real[other]).map(other => trainee.cell_name(other))
-  falling = changed.filter(other => twin[other] < real[other]).map(other => trainee.cell_name(other))
+  falling =
+    changed.filter(other => twin[other] < real[other]).map(other => trainee.cell_name(other))
 
   <p class="reason">
     "Add 1 to {wording.in_a_list(rising)}, and take 1 from {wording.in_a_list(falling)}. "

@@ -1,5 +1,19 @@
-.ladder { display: flex; align-items: end; justify-content: space-between; gap: 1rem; width: min(100%, 26rem) }
-.ladder p { display: grid; margin: 0; color: var(--foreground); font-size: 0.9rem; line-height: 1.3 }
+.ladder {
+  display: flex;
+  align-items: end;
+  justify-content: space-between;
+  gap: 1rem;
+  width: min(100%, 26rem);
+}
+
+.ladder p {
+  display: grid;
+  margin: 0;
+  color: var(--foreground);
+  font-size: 0.9rem;
+  line-height: 1.3;
+}
+
 .ladder small { color: var(--muted-foreground) }
 
 .rungs { display: flex; align-items: end; gap: 3px }

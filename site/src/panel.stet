@@ -27,7 +27,14 @@ fn go_to(chosen: Part) {
 
 pub view Panel() {
   <section class="panel">
-    <tabs.Tabs id="parts" aria-label="Parts of the drill" items={Part.all} selected={@part} disabled={@locked} on.select={go_to(value)}>
+    <tabs.Tabs
+      id="parts"
+      aria-label="Parts of the drill"
+      items={Part.all}
+      selected={@part}
+      disabled={@locked}
+      on.select={go_to(value)}
+    >
       view label(tab) { {tab.label} }
     </tabs.Tabs>
     <tabs.Panel id="parts" class="panel-body">

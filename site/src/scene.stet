@@ -13,8 +13,8 @@ pub data Scene { round: Round, findings: List<Finding>, exhibit: Exhibit? }
 // The style sheet has a look for each of these.
 pub type Ink = published | blank | marked | leaking | extra | known | just_found | peeked | on_loop
 
-// `shift` is how far the number is from the real one.
-pub data Face { text: Text, ink: Ink, shift: Int = 0 }
+// The text is a count, or else the cell's name. `shift` is how far a count is from the real one.
+pub data Face { text: Text, ink: Ink, is_name: Bool = false, shift: Int = 0 }
 
 // Whether a step adds up a line, or takes it away.
 pub type Band = added | taken
@@ -57,13 +57,14 @@ pub fn Scene.face(self, cell: Cell) -> Face {
   if found_by(steps).has(cell) { return Face { text: count, ink: :known } }
 
   // She may see the real counts while she repairs, but a demonstration shows what a reader sees.
-  can_peek = @round.is_repairing() and steps.is_empty()
-  text = if can_peek { count } else { names.of_cell(@round.table.shape, cell) }
-  if is_extra { return Face { text, ink: :extra } }
-  if can_peek { return Face { text, ink: if @is_leak(cell) { :leaking } else { :peeked } } }
+  if @round.is_repairing() and steps.is_empty() {
+    ink: Ink = if is_extra { :extra } else if @is_leak(cell) { :leaking } else { :peeked }
+    return Face { text: count, ink }
+  }
 
   is_marked = @round.stage == :spot and @round.marks.has(cell)
-  Face { text, ink: if is_marked { :marked } else { :blank } }
+  ink: Ink = if is_extra { :extra } else if is_marked { :marked } else { :blank }
+  Face { text: names.of_cell(@round.table.shape, cell), ink, is_name: true }
 }
 
 fn Scene.is_leak(self, cell: Cell) -> Bool {
@@ -81,14 +82,22 @@ pub fn Scene.action(self, cell: Cell) -> Action? {
     :protect => if is_blank { none } else { :hide }
     :repair_checked if is_blank or @round.extras.has(cell) => :look
     // A stray press shouldn't undo a repair that's been accepted.
-    :repair_checked => if @round.table.blanks().any(blank => @is_leak(blank)) { :hide } else { none }
+    :repair_checked => if @round.table.blanks().any(blank => @is_leak(blank)) {
+      :hide
+    } else {
+      none
+    }
   }
 }
 
 fn Scene.face_beside_twin(self, cell: Cell, in_twin: Int) -> Face {
   real = @round.table.counts[cell]
   shown = if @exhibit?.shows_twin == some(true) { in_twin } else { real }
-  Face { text: "{shown}", ink: if in_twin == real { :peeked } else { :on_loop }, shift: shown - real }
+  Face {
+    text: "{shown}",
+    ink: if in_twin == real { :peeked } else { :on_loop },
+    shift: shown - real,
+  }
 }
 
 // How her mark on this blank turned out, while she's reviewing them.
@@ -100,7 +109,11 @@ pub fn Scene.outcome(self, cell: Cell) -> Outcome? {
 // What a line leaves for its unknown blanks, at the step that's on show if there is one.
 pub fn Scene.leftover(self, line: Line) -> Int {
   steps = @steps()
-  if steps.last() is some(step) { step.before.leftover(line) } else { @round.published().leftover(line) }
+  if steps.last() is some(step) {
+    step.before.leftover(line)
+  } else {
+    @round.published().leftover(line)
+  }
 }
 
 pub fn Scene.band(self, line: Line) -> Band? {
@@ -142,7 +155,8 @@ fn Scene.chain_links(self) -> List<Link> {
 // The review opens on a missed leak if there is one, and otherwise on a false alarm.
 pub fn first_mistake(findings: [Finding], marks: [Cell]) -> Finding? {
   missed = findings.filter(finding => score.outcome(finding, marks) == :missed)
-  plainest(missed) else findings.first_where(finding => score.outcome(finding, marks) == :false_alarm)
+  plainest(missed)
+    else findings.first_where(finding => score.outcome(finding, marks) == :false_alarm)
 }
 
 // The leak to explain first is the one with the fewest steps, since the others often rest on it.

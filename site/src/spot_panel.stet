@@ -9,7 +9,9 @@ pub view SpotPanel() {
     "The small counts have been blanked out, but the totals are published. "
     "Press every blank that " <strong>"only one number"</strong> " could fill."
   </p>
-  <p class="muted">"To save some arithmetic, press a total and see what it leaves for its blanks."</p>
+  <p class="muted">
+    "To save some arithmetic, press a total and see what it leaves for its blanks."
+  </p>
   <p class="tally" role="status">
     if @marks.is_empty() {
       "Nothing is marked yet. At least one blank leaks."

@@ -26,7 +26,9 @@ pub live findings = audit.audit(@judged)
 // The leaks among the original blanks, which leaves out any extra cells that she has hidden.
 pub live open_leaks = @findings.filter(finding => finding.is_leak() and @dealt.hides(finding.cell))
 
-pub live is_accepted = @round.stage == :repair_checked and repair.closes_all_leaks(@dealt, @round.extras)
+pub live is_accepted =
+  @round.stage == :repair_checked and repair.closes_all_leaks(@dealt, @round.extras)
+
 pub live smallest_repair: List<Cell>? = if @is_repairing { repair.smallest(@dealt) } else { none }
 
 pub fn cell_name(cell: Cell) -> Text { names.of_cell(@dealt.shape, cell) }

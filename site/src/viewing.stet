@@ -1,4 +1,5 @@
-// Which blank's evidence is on show, and the help that the trainee has asked for. None of this is saved.
+// Which blank's evidence is on show, and the help that the trainee has asked for. None of this is
+// saved.
 import ./round { Round }
 import ./scene { Exhibit, Scene }
 import ./shape { Cell, Line }
@@ -14,14 +15,24 @@ data Help { seed: u32, hints: Int = 0, penciled: List<Line> = [] }
 
 var given: Help? = none
 
-live help = if @given is some(kept) and kept.seed == trainee.round.seed { kept } else { Help { seed: trainee.round.seed } }
+live help = if @given is some(kept) and kept.seed == trainee.round.seed {
+  kept
+} else {
+  Help { seed: trainee.round.seed }
+}
 
-live all_hints: List<Cell> = if trainee.round.stage == :protect { trainee.smallest_repair else [] } else { [] }
+live all_hints: List<Cell> = if trainee.round.stage == :protect {
+  trainee.smallest_repair else []
+} else {
+  []
+}
+
 pub live hints = @all_hints[..min(@help.hints, @all_hints.size)].list()
 pub live hints_left = @all_hints.size - @hints.size
 
 live opening: Exhibit? = match trainee.round.stage {
-  :review => scene.first_mistake(trainee.findings, trainee.round.marks).map(finding => Exhibit { finding })
+  :review =>
+    scene.first_mistake(trainee.findings, trainee.round.marks).map(finding => Exhibit { finding })
   :repair_checked => scene.plainest(trainee.open_leaks).map(finding => Exhibit { finding })
   :spot | :protect => none
 }
@@ -62,7 +73,10 @@ pub fn toggle_pencil(line: Line) {
 pub live is_all_penciled = trainee.round.table.shape.lines().all(line => is_penciled(line))
 
 pub fn toggle_all_pencils() {
-  @given = Help { ..@help, penciled: if @is_all_penciled { [] } else { trainee.round.table.shape.lines() } }
+  @given = Help {
+    ..@help,
+    penciled: if @is_all_penciled { [] } else { trainee.round.table.shape.lines() },
+  }
 }
 
 fn show(take next: Exhibit) { @choice = Choice { round: trainee.round, exhibit: next } }

@@ -1,0 +1,143 @@
+.total {
+  position: relative;
+  display: grid;
+  place-content: center;
+  justify-items: center;
+  gap: 0;
+  width: 100%;
+  height: 100%;
+  padding: 0;
+  background: none;
+  color: inherit;
+  font: inherit;
+  font-weight: 700;
+  line-height: 1.1;
+}
+
+.total:hover { color: var(--pencil) }
+
+.leftover {
+  margin: 0;
+  color: var(--pencil);
+  font: italic 600 0.75em / 1.1 var(--font-heading);
+  white-space: nowrap;
+}
+
+.cell {
+  position: relative;
+  z-index: 2;
+  display: grid;
+  place-items: center;
+  width: min(80%, 4rem);
+  height: min(var(--row-height) - 0.7rem, 2.5rem);
+  min-height: 0;
+  margin: auto;
+  padding: 0;
+  border-radius: 4px;
+  color: inherit;
+  font: inherit;
+  opacity: 1;
+  transition: background-color 0.2s, color 0.2s, box-shadow 0.2s;
+}
+
+.cell[aria-disabled=true] { cursor: default }
+.cell[data-ink=published] { background: none }
+
+.cell[data-ink=published]:not([aria-disabled=true]):hover {
+  box-shadow: inset 0 0 0 2px var(--pencil);
+}
+
+.cell.is-name { font-size: 0.8rem }
+.cell[data-ink=blank] { background: var(--bar); color: #c9c3b4 }
+.cell[data-ink=blank]:hover { background: #45413a }
+.cell[data-ink=marked] { background: var(--leak); color: white; font-weight: 700 }
+
+.cell[data-ink=known] {
+  background: #fde9e4;
+  color: var(--leak);
+  font-weight: 700;
+  box-shadow: inset 0 0 0 2px var(--leak);
+}
+
+.cell[data-ink=extra] {
+  background: var(--pencil);
+  color: white;
+  outline: 1px dashed #fffa;
+  outline-offset: -4px;
+}
+
+.cell[data-ink=just_found], .cell[data-ink=leaking] {
+  background: var(--leak);
+  color: white;
+  font-weight: 700;
+}
+
+.cell[data-ink=peeked] { background: var(--bar); color: #e9e3d2 }
+.cell[data-ink=on_loop] { background: var(--safe); color: white; font-weight: 700 }
+
+.cell.on-show::before {
+  content: "";
+  position: absolute;
+  inset: -4px;
+  border: 2px solid var(--bar);
+  border-radius: 7px;
+}
+
+.cell.hinted::before {
+  content: "";
+  position: absolute;
+  inset: -4px;
+  border: 3px dashed #d99000;
+  border-radius: 7px;
+}
+
+.cell:focus-visible { outline: 3px solid var(--pencil); outline-offset: 3px }
+
+.cell :global(.seal) {
+  position: absolute;
+  top: -0.45rem;
+  right: -0.45rem;
+  box-shadow: 0 0 0 2px var(--paper);
+}
+
+.shift {
+  position: absolute;
+  z-index: 3;
+  top: 50%;
+  left: max(50% - 2.5rem, -0.1rem);
+  margin-top: 0.45rem;
+  padding-inline: 0.25rem;
+  border: 1px solid var(--safe);
+  border-radius: 1rem;
+  background: var(--paper);
+  color: var(--safe);
+  font-size: 0.68rem;
+  font-weight: 700;
+}
+
+/* A red blank drips, so that it differs by more than its color. */
+.cell[data-ink=marked]::after, .cell[data-ink=leaking]::after {
+  content: "";
+  position: absolute;
+  right: 22%;
+  bottom: -0.55rem;
+  width: 0.55rem;
+  height: 0.55rem;
+  border-radius: 0 50% 50% 50%;
+  background: var(--leak);
+  rotate: 45deg;
+  animation: drip 0.35s ease-out;
+}
+
+@keyframes drip { from { translate: 0 -0.6rem } }
+
+@media (prefers-reduced-motion: reduce) {
+  .cell[data-ink]::after { animation: none }
+}
+
+@media (max-width: 36rem) {
+  .cell { width: 88% }
+  .cell :global(.seal) { top: -0.35rem; right: -0.1rem; width: 0.9rem; height: 0.9rem }
+  .shift { margin-top: 0.5rem; font-size: 0.55rem }
+  .cell.is-name { font-size: 0.7rem }
+}

@@ -1,0 +1,85 @@
+// The counts and the totals on the sheet, each of which is a button.
+import ./cursor { Place }
+import ./outcomes { Seal }
+import ./scene { Face }
+import ./score { Outcome }
+import ./shape { Cell, Line }
+import ./trainee
+import ./viewing
+
+pub view Count(cell: Cell, place: Place, edit focus: Place) {
+  live face = viewing.on_sheet.face(cell)
+  live outcome = viewing.on_sheet.outcome(cell)
+  live action = viewing.on_sheet.action(cell)
+
+  live is_pressed: Bool? = match @action {
+    some(:mark) => trainee.round.marks.has(cell)
+    some(:hide) => trainee.round.extras.has(cell)
+    some(:look) => viewing.is_on_show(cell)
+    none => none
+  }
+
+  fn press() {
+    match @action else return {
+      :mark => trainee.toggle_mark(cell)
+      :hide => trainee.toggle_extra(cell)
+      :look => viewing.look_at(cell)
+    }
+  }
+
+  <button
+    id={place.id()}
+    tabindex={if @focus == place { 0 } else { -1 }}
+    on.focus={@focus = place}
+    class="plain cell"
+    class.is-name={@face.is_name}
+    class.on-show={viewing.is_on_show(cell)}
+    class.hinted={viewing.hints.has(cell)}
+    data-ink={@face.ink}
+    aria-label="{trainee.cell_name(cell)}, {spoken(@face, @outcome)}"
+    aria-pressed={@is_pressed}
+    aria-disabled={@action is none}
+    on.click={press()}
+  >
+    {@face.text}
+    if @outcome is some(outcome) { <Seal outcome={outcome}/> }
+  </button>
+  if @face.shift != 0 {
+    <span class="shift">
+      if @face.shift > 0 { "+1" } else { "−1" }
+    </span>
+  }
+}
+
+// What a screen reader says in place of a cell's colors.
+fn spoken(face: Face, outcome: Outcome?) -> Text {
+  look = match face.ink {
+    :published => face.text
+    :blank | :marked => "blank"
+    :leaking => "blank that leaks, {face.text}"
+    :extra => "extra blank, {face.text}"
+    :known | :just_found => "worked out as {face.text}"
+    :peeked | :on_loop => "blank, {face.text}"
+  }
+
+  if outcome is some(known) { "{look}, {outcomes.label(known)}" } else { look }
+}
+
+pub view Total(line: Line, place: Place, edit focus: Place) {
+  live total = trainee.round.table.total(line)
+  live leftover = viewing.on_sheet.leftover(line)
+  live note = if viewing.is_penciled(line) { ", {@leftover} left" } else { "" }
+
+  <button
+    id={place.id()}
+    tabindex={if @focus == place { 0 } else { -1 }}
+    on.focus={@focus = place}
+    class="plain total"
+    aria-label="{trainee.labels.of(line)} total, {@total}{@note}"
+    aria-pressed={viewing.is_penciled(line)}
+    on.click={viewing.toggle_pencil(line)}
+  >
+    {@total}
+    if viewing.is_penciled(line) { <small class="leftover">"{@leftover} left"</small> }
+  </button>
+}
