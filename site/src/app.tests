@@ -1,5 +1,5 @@
-import test_tabs { css, open_tab }
-import ./pages { cells, open_with, press }
+import test_tabs { css, open_blank_tab, open_tab, wait }
+import ./pages { cells, hand_in, open_with, press }
 import ./samples
 
 with test_tabs
@@ -25,4 +25,67 @@ test "a first visit gets a table, and skipping it gets another" {
   first = cells(tab)
   tab.click("Skip this table")
   expect cells(tab) != first and tab.count(css(".sheet .cell")) == 16
+}
+
+test "nothing on the page gives the answers away before the marks are in" {
+  tab = open_with(samples.table_of(["[7] [8] 20", "[9] [5] 21", "22 23 [6]"]))
+  expect tab.count(css(".sheet .seal, .evidence, .links line, [data-band]")) == 0
+  expect tab.count(css(".cell[aria-label$=', blank']")) == 5
+  expect tab.is_disabled("2. Review") and tab.is_disabled("3. Protect")
+}
+
+test "two tabs work on the same table, and it's scored once" {
+  first = open_with(samples.chain())
+  second = open_tab("/")
+  press(first, "C3")
+  hand_in(second, "A1")
+  expect first.is_visible("You caught 1 of 2 leaks, with 1 false alarm.")
+  expect first.texts(css(".overall")) == ["1 table reviewed, with 1 false alarm."]
+
+  first.click("Next step")
+  second.click("Level 3")
+  expect cells(first) == cells(second) and first.count(css(".evidence")) == 0
+}
+
+test "a saved table that's been damaged gives way to the first one" {
+  expected = cells(open_tab("/", browser: "fresh"))
+  tab = open_with(samples.chain())
+  saved = tab.stored(:local, "drill") else panic("nothing was saved")
+  tab.store(:local, "drill", saved.replace("[2,3,", each("[3,", "[-2,3,")))
+  tab.reload()
+  expect cells(tab) == expected
+}
+
+test "the drill goes on when the browser can't save" {
+  tab = open_with(samples.chain())
+  tab.set_storage_full(true)
+  hand_in(tab, "C2 C3")
+  expect tab.is_visible("A clean table. You caught every leak.")
+}
+
+test "the focus stays in the panel when its button goes" {
+  tab = open_with(samples.chain())
+  hand_in(tab, "C3")
+  expect tab.is_focused(css(".panel-body"))
+}
+
+test "the largest table fits a phone, and a new one is scrolled into view" {
+  tab = open_blank_tab()
+  tab.resize(360, 640)
+  tab.visit("/")
+  tab.click("Level 6")
+  tab.click("Pencil in what’s left")
+  expect not tab.overflows_horizontally(css("html"))
+    and not tab.overflows_horizontally(css(".sheet"))
+  tab.scroll_by(css("html"), 0.0, 600.0)
+  tab.click("Skip this table")
+  wait(1s)
+  expect tab.bounding_box(css(".sheet")).y >= -1.0
+}
+
+test "pressing things at random breaks nothing" {
+  set_time_limit(120s)
+  tab = open_with(samples.bridge())
+  hand_in(tab, "A1")
+  tab.run_random_steps(150)
 }

@@ -19,7 +19,7 @@ pub view ProtectPanel() {
   <h2>"Hide extra cells to close the leaks"</h2>
   <p>
     "The red blanks leak in the original table. Press published counts to hide them too, "
-    "until every blank could hold more than one number."
+    "until each red blank could hold more than one number."
   </p>
   <p class="muted">
     "Any repair that works is accepted. "
@@ -32,11 +32,6 @@ pub view ProtectPanel() {
       "Also hidden: {listed(@extras)}"
     }
   </p>
-  if not viewing.hints.is_empty() {
-    <p class="hint" role="status">
-      "One of the smallest repairs hides {listed(viewing.hints)}{more_hints()}."
-    </p>
-  }
   <footer>
     <button class="primary" disabled={@extras.is_empty()} on.click={trainee.check_repair()}>
       "Check my repair"
@@ -46,6 +41,11 @@ pub view ProtectPanel() {
     </button>
     <button class="ghost" on.click={trainee.deal()}>"Skip"</button>
   </footer>
+  if not viewing.hints.is_empty() {
+    <p class="hint" role="status">
+      "One of the smallest repairs hides {listed(viewing.hints)}{more_hints()}."
+    </p>
+  }
 }
 
 fn more_hints() -> Text {
@@ -73,9 +73,9 @@ pub view AcceptedPanel() {
   live fewest = trainee.smallest_repair?.size else @extras.size
   live needless = trainee.findings.filter(finding => finding.is_leak()).map(finding => finding.cell)
 
-  <h2>"Repair accepted. Every leak is closed."</h2>
+  <h2>"Repair accepted"</h2>
   <p class="cost">
-    "You hid {count_cells(@extras)}"
+    "Every original blank is now safe. You hid {count_cells(@extras)}"
     if @extras.size == @fewest {
       ", and it can’t be done with fewer."
     } else {

@@ -5,7 +5,7 @@ import ./table { Table }
 
 with test_tabs
 
-const accepted = "Repair accepted. Every leak is closed."
+const accepted = "Repair accepted"
 
 fn start_repairing(table: Table) -> BrowserTab {
   tab = open_with(table)
@@ -35,14 +35,16 @@ test "either of the smallest repairs is accepted" {
   check(tab, each("A3", "B3"))
   expect tab.is_visible(accepted) and tab.count(css(".stamp")) == 1
   expect tab.is_disabled("C1, 20")
-  expect tab.texts(css(".cost")) == ["You hid 1 extra cell, and it can’t be done with fewer."]
+  expect tab.texts(css(".cost"))
+    == ["Every original blank is now safe. You hid 1 extra cell, and it can’t be done with fewer."]
 }
 
 test "a larger repair is accepted too, and she may try again with fewer" {
   tab = start_repairing(samples.chain())
   check(tab, "A3 B3 C1")
   expect tab.is_visible(accepted)
-  expect tab.texts(css(".cost")) == ["You hid 3 extra cells. It can be done with 1."]
+  expect tab.texts(css(".cost"))
+    == ["Every original blank is now safe. You hid 3 extra cells. It can be done with 1."]
   tab.click("Try with fewer")
   expect tab.count(css(".stamp")) == 0
     and tab.texts(css(".tally")) == ["Also hidden: C1, A3 and B3"]

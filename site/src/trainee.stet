@@ -48,6 +48,7 @@ pub fn check_repair() { @saved.change(drill => drill.round.check_repair()) }
 pub fn deal() {
   seed = new_seed()
   @saved.change(drill => drill.deal(seed))
+  show_sheet()
 }
 
 pub fn jump_to(rank: Level) {
@@ -55,6 +56,12 @@ pub fn jump_to(rank: Level) {
   @saved.change(drill => drill.jump_to(rank, seed))
 }
 
-pub fn start_over() { @saved.set(Drill(new_seed())) }
+pub fn start_over() {
+  @saved.set(Drill(new_seed()))
+  show_sheet()
+}
+
+// On a phone, the button that was pressed may be a screen below the new table.
+fn show_sheet() { Window.scroll_into_view("sheet") }
 
 fn new_seed() -> u32 { u32(Random.below(1 << 32)) }
