@@ -39,12 +39,13 @@ pub fn audit(table: Table) -> List<Finding> {
   table.blanks().map(cell => judge(table, cell, plans.get(cell) else []))
 }
 
-// A safe blank comes with another table that fits, and a leak with steps that all tell the truth.
+// A safe blank comes with another table that fits, and a leak with true steps that reach it.
 spec fn is_shown(table: Table, finding: Finding) -> Bool {
   match finding.verdict {
     :safe(counts) =>
       table.fits(counts) and counts.get(finding.cell) != table.counts.get(finding.cell)
-    :leak(steps) => every step in steps { is_sound(table, step.deduction) }
+    :leak(steps) => steps.any(step => step.deduction.cells.has(finding.cell))
+      and every step in steps { is_sound(table, step.deduction) }
   }
 }
 

@@ -7,8 +7,8 @@ import ./shape { Line, Shape }
 import ./table { Table }
 
 // A blank stays under the least published count even in a twin, which is one away.
-pub const largest_blank = 8
-pub const least_published = 10
+const largest_blank = 8
+const least_published = 10
 
 // A pattern needed a row or a column, and they had all been used.
 pub data OutOfLines {}
