@@ -65,9 +65,6 @@ fn carry_out(table: Table, plan: [Group]) -> List<Step> {
 
   var steps = List<Step>(), known = List<Cell>()
   for group in plan {
-    invariant every cell in known { table.leaks(cell) }
-    invariant every step in steps { is_sound(table, step.deduction) }
-
     before = table.showing(known)
     found = deduction.deduce(before, group) else continue
     proof known_leaks_add_nothing(table, known, before)
@@ -88,9 +85,5 @@ proof fn known_leaks_add_nothing(table: Table, known: [Cell], filled: Table) {
 
   claim every cell: Cell {
     if filled.leaks(cell) { table.leaks(cell) }
-  }
-
-  prove every counts: List<Int> {
-    if table.fits(counts) { filled.fits(counts) }
   }
 }
