@@ -32,6 +32,7 @@ pub fn leaks_among(table: Table, blanks: [Cell]) -> List<Cell> {
   blanks.filter(cell => find(table, cell) is none)
 }
 
+// Looks for a twin in one direction. If there's none, the blank can't move that way by any amount.
 pub fn search(table: Table, cell: Cell, nudge: Nudge) -> Outcome {
   require table.hides(cell) and (nudge == :up or table.counts[cell] > 0)
   claim match result {
@@ -47,24 +48,17 @@ pub fn search(table: Table, cell: Cell, nudge: Nudge) -> Outcome {
   var drafts: List<List<Int>> = [changed(table.counts, cell, excess(start))]
   var done = 0
   while done < lines.size {
-    invariant 0 <= done <= lines.size and drafts.size == lines.size
+    invariant 0 <= done <= lines.size
     invariant has_no_repeats(lines) and lines.has(start) and not lines.has(goal)
-    invariant every at in 0..lines.size { is_draft(table, cell, goal, lines[at], drafts[at]) }
-    invariant every at in 0..lines.size { is_untouched_beyond(table, cell, lines, drafts[at]) }
-    invariant every at in 0..done {
-      is_explored(table, cell, lines[at], lines, table.counts.size)
-    }
+    invariant are_drafts(table, cell, goal, lines, drafts)
+    invariant are_explored(table, cell, lines, done)
 
     line = lines[done]
     for other in 0..table.counts.size {
-      invariant done < lines.size and drafts.size == lines.size and lines[done] == line
+      invariant done < lines.size and lines[done] == line
       invariant has_no_repeats(lines) and lines.has(start) and not lines.has(goal)
-      invariant every at in 0..lines.size { is_draft(table, cell, goal, lines[at], drafts[at]) }
-      invariant every at in 0..lines.size { is_untouched_beyond(table, cell, lines, drafts[at]) }
-      invariant every at in 0..done {
-        is_explored(table, cell, lines[at], lines, table.counts.size)
-      }
-
+      invariant are_drafts(table, cell, goal, lines, drafts)
+      invariant are_explored(table, cell, lines, done)
       invariant is_explored(table, cell, line, lines, other)
 
       if other == cell or not can_mend(table, line, other) { continue }
@@ -111,6 +105,20 @@ pub spec fn cannot_move(table: Table, cell: Cell, nudge: Nudge) -> Bool {
   }
 }
 
+spec fn are_drafts(
+  table: Table,
+  cell: Cell,
+  goal: Line,
+  lines: [Line],
+  drafts: [List<Int>],
+) -> Bool {
+  drafts.size == lines.size and every at in 0..lines.size {
+    is_draft(table, cell, goal, lines[at], drafts[at])
+      and is_untouched_beyond(table, cell, lines, drafts[at])
+  }
+}
+
+// These counts move the nudged blank, and would fit if `out` and `goal` weren't each out by one.
 spec fn is_draft(table: Table, cell: Cell, goal: Line, out: Line, counts: [Int]) -> Bool {
   table.keeps_cells(counts) and counts.get(cell) != table.counts.get(cell) and every line: Line {
     table.shape.sum_along(line, counts) - table.shape.sum_along(line, table.counts)
@@ -125,6 +133,12 @@ spec fn is_untouched_beyond(table: Table, cell: Cell, lines: [Line], counts: [In
     other == cell
       or counts.get(other) == table.counts.get(other)
       or (lines.has(table.shape.row_of(other)) and lines.has(table.shape.column_of(other)))
+  }
+}
+
+spec fn are_explored(table: Table, cell: Cell, lines: [Line], done: Int) -> Bool {
+  every at, line in lines {
+    at >= done or is_explored(table, cell, line, lines, table.counts.size)
   }
 }
 
