@@ -102,3 +102,11 @@ test "going back to the review shows the original table, and keeps her repair" {
   tab.click("3. Protect")
   expect tab.texts(css(".tally")) == ["Also hidden: A3"]
 }
+
+test "a refusal counts only the original blanks, though her extra cell leaks too" {
+  tab = start_repairing(samples.table_of(["[1] 10 13", "11 12 14", "15 16 17"]))
+  press(tab, "C3")
+  expect tab.texts(css(".cell[aria-pressed=true]")) == ["17"]
+  tab.click("Check my repair")
+  expect tab.is_visible("1 blank still leaks.") and tab.texts(css(".chips button")) == ["A1"]
+}

@@ -96,3 +96,22 @@ test "a twin never takes from a zero" {
   tab.click("Its twin B1 = 2")
   expect cells(tab) == "1 2 20 3 1 15 11 12 6"
 }
+
+test "the review opens on the missed leak with the fewest steps" {
+  tab = open_with(samples.chain())
+  hand_in(tab, "A1")
+  expect tab.is_visible("How C3 leaks")
+}
+
+test "three zeros in a line are found together" {
+  tab = open_with(samples.table_of(["[0] [0] [0]", "[1] [2] [3]"]))
+  hand_in(tab, "A2")
+  expect tab.has_text(css(".reason"), "for A1, B1 and C1. No count can be negative, so all are 0.")
+}
+
+test "zeros that no single line shows are demonstrated with several" {
+  tab = open_with(samples.zero_bridge())
+  hand_in(tab, "A1")
+  expect tab.has_text(css(".reason"), "Nothing is left for D1 and C2. No count can be negative")
+  expect tab.texts(css(".sum")) == ["D1 + C2 = 16 − 16 = 0"]
+}
