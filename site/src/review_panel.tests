@@ -62,6 +62,7 @@ test "a leak that no single line shows is demonstrated with several" {
     "The unknowns in columns C and D add up to 21. Those in rows 3 and 4 are all among them, and add up to 16. Only C2 is left.",
     "C2 = 21 − 16 = 5",
   ]
+  expect tab.texts(css(".leftover")) == ["13 left", "3 left", "12 left", "9 left"]
   expect tab.count(css("[data-band=added][x]")) == 2 and tab.count(css("[data-band=taken][y]")) == 2
 }
 
@@ -101,6 +102,18 @@ test "the review opens on the missed leak with the fewest steps" {
   tab = open_with(samples.chain())
   hand_in(tab, "A1")
   expect tab.is_visible("How C3 leaks")
+}
+
+test "a lone blank is explained before a single step that takes several lines" {
+  tab = open_with(samples.table_of([
+    "[1] [2] 20 21",
+    "[3] [4] [5] 22",
+    "23 24 [6] [7]",
+    "25 26 [1] [2]",
+    "27 28 29 [3]",
+  ]))
+  hand_in(tab, "A1")
+  expect tab.is_visible("How D5 leaks")
 }
 
 test "three zeros in a line are found together" {

@@ -116,6 +116,13 @@ pub fn Scene.leftover(self, line: Line) -> Int {
   }
 }
 
+// A step with several lines starts from what each one leaves, so those figures have to be in view.
+pub fn Scene.needs_leftover(self, line: Line) -> Bool {
+  steps = @steps()
+  step = steps.last() else return false
+  not step.deduction.taken.is_empty() and @band(line) is not none
+}
+
 pub fn Scene.band(self, line: Line) -> Band? {
   steps = @steps()
   deduction = (try steps.last()).deduction
@@ -160,4 +167,6 @@ pub fn first_mistake(findings: [Finding], marks: [Cell]) -> Finding? {
 }
 
 // The leak to explain first is the one with the fewest steps, since the others often rest on it.
-pub fn plainest(leaks: [Finding]) -> Finding? { leaks.min_by(finding => finding.step_count()) }
+pub fn plainest(leaks: [Finding]) -> Finding? {
+  leaks.min_by(finding => (finding.step_count(), finding.kind() != some(:lone)))
+}

@@ -68,7 +68,8 @@ fn spoken(face: Face, outcome: Outcome?) -> Text {
 pub view Total(line: Line, place: Place, edit focus: Place) {
   live total = trainee.round.table.total(line)
   live leftover = viewing.on_sheet.leftover(line)
-  live note = if viewing.is_penciled(line) { ", {@leftover} left" } else { "" }
+  live shows_leftover = viewing.is_penciled(line) or viewing.on_sheet.needs_leftover(line)
+  live note = if @shows_leftover { ", {@leftover} left" } else { "" }
 
   <button
     id={place.id()}
@@ -80,6 +81,6 @@ pub view Total(line: Line, place: Place, edit focus: Place) {
     on.click={viewing.toggle_pencil(line)}
   >
     {@total}
-    if viewing.is_penciled(line) { <small class="leftover">"{@leftover} left"</small> }
+    if @shows_leftover { <small class="leftover">"{@leftover} left"</small> }
   </button>
 }
