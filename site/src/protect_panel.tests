@@ -1,5 +1,8 @@
 import test_tabs { BrowserTab, css }
+import ./generator
+import ./names
 import ./pages { cells, hand_in, open_with, press }
+import ./repair
 import ./samples
 import ./table { Table }
 
@@ -50,6 +53,49 @@ test "a larger repair is accepted too, and she may try again with fewer" {
     and tab.texts(css(".tally")) == ["Also hidden: C1, A3 and B3"]
 }
 
+// Each of the two lone blanks is the other's far corner, so hiding B1 and A2 closes both.
+fn two_lone_blanks() -> Table { samples.table_of(["[1] 10 13", "11 [2] 14", "15 16 17"]) }
+
+// One blank needs three more to make a square.
+fn one_lone_blank() -> Table { samples.table_of(["[1] 10 13", "11 12 14", "15 16 17"]) }
+
+test "both panels give the fewest cells for a table that needs several" {
+  (table, needed, fewest) = each((two_lone_blanks(), "B1 A2", 2), (one_lone_blank(), "B1 A2 B2", 3))
+  tab = start_repairing(table)
+  expect tab.has_text(css(".panel"), "This table needs at least {fewest} extra cells.")
+  check(tab, "{needed} C1 C2")
+  expect tab.texts(css(".cost")) == [
+    "Every original blank is now safe. You hid {fewest + 2} extra cells. It can be done with {fewest}.",
+  ]
+
+  tab.click("Try with fewer")
+  check(tab, "C1 C2")
+  expect tab.texts(css(".cost")) == [
+    "Every original blank is now safe. You hid {fewest} extra cells, and it can’t be done with fewer.",
+  ]
+  expect not tab.is_visible("Try with fewer")
+}
+
+test "the hints for a table of the top level make a repair of the size that's asked for" {
+  table = generator.generate(6, :lone, 0)
+  best = repair.smallest(table) else panic("no repair")
+  fewest = best.size
+  expect fewest > 2
+
+  tab = open_with(table)
+  hand_in(tab, names.of_cell(table.shape, table.blanks()[0]))
+  tab.click("Protect this table")
+  expect tab.has_text(css(".panel"), "This table needs at least {fewest} extra cells.")
+  for _ in 0..fewest { tab.click("Hint") }
+  expect tab.is_disabled("Hint")
+    and tab.texts(css(".hinted")) == best.sorted().map(cell => "{table.counts[cell]}")
+  check(tab, best.map(cell => names.of_cell(table.shape, cell)).join(" "))
+  expect tab.has_text(
+    css(".cost"),
+    "You hid {fewest} extra cells, and it can’t be done with fewer.",
+  )
+}
+
 test "a repaired blank is shown with two values" {
   tab = start_repairing(samples.chain())
   check(tab, "A3")
@@ -70,7 +116,7 @@ test "a repair that leaves a leak is refused, with a demonstration on the repair
 }
 
 test "an extra cell that can be worked out isn't called safe" {
-  tab = start_repairing(samples.table_of(["[1] 10 13", "11 12 14", "15 16 17"]))
+  tab = start_repairing(one_lone_blank())
   check(tab, "B1 A2 B2 C3")
   expect tab.is_visible(accepted)
   expect tab.has_text(css(".cost"), "Hiding C3 protects nothing")
@@ -104,7 +150,7 @@ test "going back to the review shows the original table, and keeps her repair" {
 }
 
 test "a refusal counts only the original blanks, though her extra cell leaks too" {
-  tab = start_repairing(samples.table_of(["[1] 10 13", "11 12 14", "15 16 17"]))
+  tab = start_repairing(one_lone_blank())
   press(tab, "C3")
   expect tab.texts(css(".cell[aria-pressed=true]")) == ["17"]
   tab.click("Check my repair")

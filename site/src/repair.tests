@@ -1,3 +1,5 @@
+import ./audit { Kind }
+import ./generator
 import ./model { Sketch }
 import ./samples
 
@@ -42,4 +44,11 @@ test "no repair is smaller than the smallest" (sketch: Sketch) {
   extras = smallest(table) else return
   expect not model.leaks(table.hiding(extras)).any(cell => table.hides(cell))
   expect extras.is_empty() or not can_repair(table, [], 0, extras.size - 1)
+}
+
+test "no repair of a table that the page deals is smaller than the smallest" {
+  set_time_limit(120s)
+  table = generator.generate(each(1..=6), each(Kind.lone, Kind.chain, Kind.zero), u32(each(0..5)))
+  extras = smallest(table) else panic("no repair")
+  expect closes_all_leaks(table, extras) and not can_repair(table, [], 0, extras.size - 1)
 }
