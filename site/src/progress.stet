@@ -14,13 +14,27 @@ pub const recent_tables = 3
 pub data Record is Json { overall: Tally = Tally {}, recent: List<Tally> = [] }
 
 fn Record.add(edit self, tally: Tally) {
+  claim is_recorded(old self, self, tally)
+
   if tally.seen() == 0 { return }
   @overall = @overall.plus(tally)
   @recent.push(tally)
   if @recent.size > recent_tables { _ = @recent.remove(0) }
 }
 
+// A table that has this kind of leak joins the recent ones, and pushes out the oldest of three.
+spec fn is_recorded(before: Record, after: Record, tally: Tally) -> Bool {
+  kept = if before.recent.size < 3 { before.recent[..] } else { before.recent[1..] }
+  after.overall.caught == before.overall.caught + tally.caught
+    and after.overall.missed == before.overall.missed + tally.missed
+    and after.recent
+      == if tally.caught + tally.missed == 0 { before.recent } else { kept + [tally] }
+}
+
 pub fn Record.lately(self) -> Tally {
+  claim result.caught == @recent.sum(tally => tally.caught)
+  claim result.missed == @recent.sum(tally => tally.missed)
+
   var sum = Tally {}
   for tally in @recent { sum = sum.plus(tally) }
 
@@ -47,7 +61,7 @@ pub fn Progress.record_of(self, kind: Kind) -> read Record {
 }
 
 pub fn Progress.add(edit self, score: Score) {
-  claim @tables == old @tables + 1
+  claim is_counted(old self, self, score) and climbs(old self, self, score.is_clean())
 
   // The chains get longer only after a clean table, and shorter only after a flawed one.
   claim @level == old @level or @level == old @level + (if score.is_clean() { 1 } else { -1 })
@@ -68,15 +82,85 @@ pub fn Progress.add(edit self, score: Score) {
   if @flawed_run >= flawed_tables_to_fall and @level > 1 { @move_to(@level - 1) }
 }
 
-pub fn Progress.move_to(edit self, rank: Level) { (@level, @clean_run, @flawed_run) = (rank, 0, 0) }
+// The table is counted once, and each of its leaks goes on the record of its own kind.
+pub spec fn is_counted(before: Progress, after: Progress, score: Score) -> Bool {
+  after.tables == before.tables + 1
+    and after.false_alarms == before.false_alarms + score.false_alarms
+    and is_recorded(before.lone, after.lone, score.lone)
+    and is_recorded(before.chain, after.chain, score.chain)
+    and is_recorded(before.zero, after.zero, score.zero)
+}
+
+// Two clean tables in a row raise the level, and three flawed ones lower it. A table of one sort
+// ends the run of the other, and a new level starts with neither.
+pub spec fn climbs(before: Progress, after: Progress, is_clean: Bool) -> Bool {
+  now = (after.level, after.clean_run, after.flawed_run)
+  if is_clean {
+    rises = before.clean_run + 1 >= 2 and before.level < 6
+    if rises {
+      now == (before.level + 1, 0, 0)
+    } else {
+      now == (before.level, before.clean_run + 1, 0)
+    }
+  } else {
+    falls = before.flawed_run + 1 >= 3 and before.level > 1
+    if falls {
+      now == (before.level - 1, 0, 0)
+    } else {
+      now == (before.level, 0, before.flawed_run + 1)
+    }
+  }
+}
+
+// She gets a fair try at a new level: one table can't move her again, and two can't move her down.
+pub proof fn is_given_time(history: [Progress], were_clean: [Bool]) {
+  require history.size == 4 and were_clean.size == 3
+  require every at in 0..3 { climbs(history[at], history[at + 1], were_clean[at]) }
+  claim if history[1].level != history[0].level {
+    history[2].level == history[1].level and history[3].level >= history[1].level
+  }
+}
+
+pub fn Progress.move_to(edit self, rank: Level) {
+  claim identical(self, Progress { ..old self, level: rank, clean_run: 0, flawed_run: 0 })
+
+  (@level, @clean_run, @flawed_run) = (rank, 0, 0)
+}
 
 // The kind that she has lately missed the largest share of, if she's missed any.
 pub fn Progress.overlooked(self) -> Kind? {
+  claim (result is none) == every kind: Kind { @missed_lately(kind) == 0 }
+  claim if result is some(worst) {
+    @missed_lately(worst) > 0 and every kind: Kind {
+      @missed_lately(kind) * @caught_lately(worst) <= @missed_lately(worst) * @caught_lately(kind)
+    }
+  }
+
   most_missed(@lone.lately(), @chain.lately(), @zero.lately())
 }
 
 // The kind to build her next table around. If she overlooks none, the kinds take turns.
-pub fn Progress.focus(self) -> Kind { @overlooked() else Kind.all[@tables % Kind.all.size] }
+pub fn Progress.focus(self) -> Kind {
+  claim if @overlooked() is some(kind) { result == kind } else { Int(result) == @tables % 3 }
+
+  @overlooked() else Kind.all[@tables % Kind.all.size]
+}
+
+spec fn Progress.recent_of(self, kind: Kind) -> [Tally] {
+  match kind {
+    :lone => @lone.recent
+    :chain => @chain.recent
+    :zero => @zero.recent
+  }
+}
+
+spec fn Progress.caught_lately(self, kind: Kind) -> Int {
+  @recent_of(kind).sum(tally => tally.caught)
+}
+
+spec fn Progress.missed_lately(self, kind: Kind) -> Int {
+  @recent_of(kind).sum(tally => tally.missed)
+}
 
 // A tie goes to the plainer kind, since the harder ones are built on it.
 fn most_missed(lone: Tally, chain: Tally, zero: Tally) -> Kind? {

@@ -25,6 +25,12 @@ test "three flawed tables in a row lower it, down to the first" {
   expect after([missed_zero, missed_zero, missed_zero]).level == 1
 }
 
+test "a new level starts both runs afresh" {
+  flawed = List.filled(6, missed_zero)
+  expect List.filled_by(7, count => after(flawed[..count], from: 4).level) == [4, 4, 4, 3, 3, 3, 2]
+  expect List.filled_by(5, count => after(List.filled(count, clean)).level) == [1, 1, 2, 2, 3]
+}
+
 test "the kinds take turns while nothing is missed" {
   expect [after([]), after([clean]), after([clean, clean])].map(it => it.focus()) == Kind.all
 }
