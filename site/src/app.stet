@@ -1,9 +1,13 @@
 // A drill for census reviewers, in spotting the blanked-out counts that a table's totals give away.
+import widgets/dialog
 import ./ladder { Ladder }
 import ./panel { Panel }
 import ./record { Record }
 import ./sheet { Sheet }
 import ./trainee
+
+// Her record is erased only once she has said yes.
+claim before trainee.start_over() { dialog.confirm returned true }
 
 view Page() {
   <div class="page">

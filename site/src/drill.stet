@@ -3,29 +3,63 @@ import json { Json }
 import ./audit
 import ./generator
 import ./level { Level }
-import ./progress { Progress }
+import ./progress { Progress, climbs, is_counted }
 import ./round { Round }
 import ./score { Score }
+import ./shape { Cell }
 
 pub data Drill is Json { progress: Progress, round: Round }
 
 pub fn Drill.new(seed: u32) -> Drill {
+  claim result.progress == Progress {} and result.is_newly_dealt()
+
   Drill { progress: Progress {}, round: round_for(Progress {}, seed) }
 }
 
 pub fn Drill.hand_in(edit self) {
   claim @progress.tables == old @progress.tables + (if old @round.stage == :spot { 1 } else { 0 })
+  claim @round.stage != :spot
+    and @round.table == old @round.table
+    and @round.marks == old @round.marks
+  claim if old @round.stage == :spot {
+    is_counted(old @progress, @progress, Score(audit.audit(@round.table), @round.marks))
+      and climbs(old @progress, @progress, is_clean(@round))
+  } else {
+    identical(self, old self)
+  }
 
   if @round.hand_in() {
     @progress.add(Score(audit.audit(@round.table), @round.marks))
   }
 }
 
-pub fn Drill.deal(edit self, seed: u32) { @round = round_for(@progress, seed) }
+// She marked every blank that leaks, and no other.
+spec fn is_clean(round: Round) -> Bool {
+  every cell: Cell {
+    if round.table.hides(cell) { round.marks.has(cell) == round.table.leaks(cell) }
+  }
+}
+
+pub fn Drill.deal(edit self, seed: u32) {
+  // A table that's skipped isn't scored, and doesn't break a run.
+  claim identical(@progress, old @progress) and @is_newly_dealt()
+
+  @round = round_for(@progress, seed)
+}
 
 pub fn Drill.jump_to(edit self, rank: Level, seed: u32) {
+  claim identical(@progress, Progress { ..old @progress, level: rank, clean_run: 0, flawed_run: 0 })
+  claim @is_newly_dealt()
+
   @progress.move_to(rank)
   @deal(seed)
+}
+
+spec fn Drill.is_newly_dealt(self) -> Bool {
+  @round.level == @progress.level
+    and @round.stage == :spot
+    and @round.marks.is_empty()
+    and @round.extras.is_empty()
 }
 
 fn round_for(progress: Progress, seed: u32) -> Round {

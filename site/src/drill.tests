@@ -35,6 +35,36 @@ test "a trainee who overlooks one kind is soon given mostly that kind" {
   }
 }
 
+type Turn = clean | flawed | skip | jump(Level)
+type Turns = List<Turn> where it.size <= 12
+
+test "the level goes by the tables that were checked since it last changed" (turns: Turns) {
+  var drill = Drill(1), rank = 1, checked = 0, were_clean = List<Bool>()
+  for at, turn in turns {
+    match turn {
+      :clean => _ = play(edit drill, none)
+      :flawed => drill.hand_in()
+      :skip => {}
+      :jump(to) => {
+        drill.jump_to(to, u32(at))
+        (rank, were_clean) = (to, [])
+      }
+    }
+
+    if turn is :clean | :flawed {
+      checked += 1
+      were_clean.push(turn == :clean)
+    }
+
+    if rank < 6 and were_clean is [.., true, true] { (rank, were_clean) = (rank + 1, []) }
+    if rank > 1 and were_clean is [.., false, false, false] { (rank, were_clean) = (rank - 1, []) }
+
+    drill.deal(u32(at))
+    expect drill.progress.level == rank and drill.round.level == rank
+    expect drill.progress.tables == checked
+  }
+}
+
 test "handing in twice counts once" {
   var drill = Drill(1)
   drill.hand_in()

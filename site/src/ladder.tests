@@ -1,5 +1,5 @@
 import test_tabs { css }
-import ./pages { cells, hand_in, open_with }
+import ./pages { cells, hand_in, open_with, press, saved_progress }
 import ./progress { Progress }
 import ./samples
 
@@ -29,4 +29,34 @@ test "she can jump to another level, and pressing her own keeps her table" {
   expect cells(tab) == "A1 B1 20 A2 B2 C2 11 12 C3"
   tab.click("Level 6")
   expect tab.count(css(".cell")) == 56 and tab.is_visible("This is the top level")
+}
+
+test "a jump starts both runs afresh" {
+  tab = open_with(
+    samples.chain(),
+    progress: each(Progress { clean_run: 1 }, Progress { flawed_run: 2 }),
+  )
+  tab.click("Level 3")
+  expect saved_progress(tab) == Progress { level: 3 }
+  expect tab.is_visible("2 clean tables in a row to move up")
+}
+
+test "a table that's skipped before checking isn't scored, even if it has marks" {
+  before = each(Progress { level: 2, clean_run: 1 }, Progress { level: 2, flawed_run: 2 })
+  tab = open_with(samples.chain(), progress: before)
+  press(tab, "C3 A1")
+  tab.click("Skip this table")
+  expect saved_progress(tab) == before and tab.count(css(".cell[aria-pressed=true]")) == 0
+}
+
+test "a repair isn't scored, whether it's skipped, refused or accepted" {
+  tab = open_with(samples.chain())
+  hand_in(tab, "C2 C3")
+  before = saved_progress(tab)
+  tab.click("Protect this table")
+  (extras, way_out) = each(("", "Skip"), ("C1", "Skip"), ("A3", "Next table"))
+  press(tab, extras)
+  if not extras.is_empty() { tab.click("Check my repair") }
+  tab.click(way_out)
+  expect saved_progress(tab) == before and tab.is_visible("1 more clean table to move up")
 }

@@ -18,6 +18,10 @@ pub fn open_with(table: Table, progress: Progress = Progress {}) -> BrowserTab {
   tab
 }
 
+pub fn saved_progress(tab: BrowserTab) -> Progress {
+  json.decode<Drill>(tab.stored(:local, "drill") else panic("nothing was saved")).progress
+}
+
 // What each cell shows, in reading order.
 pub fn cells(tab: BrowserTab) -> Text { tab.texts(css(".sheet .cell")).join(" ") }
 

@@ -23,19 +23,24 @@ pub type Round {
 pub Round is Json
 
 pub fn Round.new(seed: u32, rank: Level, take table: Table) -> Round {
+  claim result == Round { seed, level: rank, table, stage: :spot, marks: [], extras: [] }
+
   Round { seed, level: rank, table }
 }
 
 pub fn Round.toggle_mark(edit self, cell: Cell) {
   // Once the answers have been shown, the marks are final.
   claim if old @stage != :spot { identical(self, old self) }
+  claim identical(self, Round { ..old self, marks: @marks })
+  claim if @stage == :spot and @table.hides(cell) { is_toggled(old @marks, @marks, cell) }
 
   if @stage == :spot and @table.hides(cell) { @marks = toggled(@marks, cell) }
 }
 
 // Returns false if the marks had been handed in already.
 pub fn Round.hand_in(edit self) -> Bool {
-  claim result == (old @stage == :spot) and @stage != :spot
+  claim result == (old @stage == :spot)
+  claim identical(self, Round { ..old self, stage: if result { :review } else { old @stage } })
 
   if @stage != :spot { return false }
   @stage = :review
@@ -43,10 +48,14 @@ pub fn Round.hand_in(edit self) -> Bool {
 }
 
 pub fn Round.review(edit self) {
+  claim keeps_marks(old self, self) and @extras == old @extras
+
   if @stage != :spot { @stage = :review }
 }
 
 pub fn Round.protect(edit self) {
+  claim keeps_marks(old self, self) and @extras == old @extras
+
   if @stage != :spot { @stage = :protect }
 }
 
@@ -55,6 +64,12 @@ pub fn Round.is_repairing(self) -> Bool { @stage is :protect | :repair_checked }
 // A repair that's been changed has to be checked again.
 pub fn Round.toggle_extra(edit self, cell: Cell) {
   claim @extras == old @extras or @stage == :protect
+  claim keeps_marks(old self, self)
+
+  // No published count is out of her reach, so she can make any repair at all.
+  claim if old @is_repairing() and @table.shape.has(cell) and not @table.hides(cell) {
+    is_toggled(old @extras, @extras, cell)
+  }
 
   if not @is_repairing() or not @table.shape.has(cell) or @table.hides(cell) { return }
   @extras = toggled(@extras, cell)
@@ -62,6 +77,8 @@ pub fn Round.toggle_extra(edit self, cell: Cell) {
 }
 
 pub fn Round.check_repair(edit self) {
+  claim keeps_marks(old self, self) and @extras == old @extras
+
   if @stage == :protect { @stage = :repair_checked }
 }
 
@@ -71,7 +88,17 @@ pub fn Round.published(self) -> Table {
 }
 
 fn toggled(cells: [Cell], cell: Cell) -> List<Cell> {
-  claim every other: Cell { result.has(other) == (cells.has(other) != (other == cell)) }
+  claim is_toggled(cells, result, cell)
 
   if cells.has(cell) { cells.filter(other => other != cell) } else { cells + [cell] }
+}
+
+spec fn is_toggled(before: [Cell], after: [Cell], cell: Cell) -> Bool {
+  every other: Cell { after.has(other) == (before.has(other) != (other == cell)) }
+}
+
+// The table and its marks are the same, and they've been neither handed in nor handed back.
+spec fn keeps_marks(before: Round, after: Round) -> Bool {
+  identical(after, Round { ..before, stage: after.stage, extras: after.extras })
+    and (after.stage == :spot) == (before.stage == :spot)
 }

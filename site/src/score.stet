@@ -32,6 +32,11 @@ pub data Score {
 pub fn Score.new(findings: [Finding], marks: [Cell]) -> Score {
   claim result.is_clean()
     == every finding in findings { finding.is_leak() == marks.has(finding.cell) }
+  claim result.false_alarms
+    == findings.count(finding => finding.verdict is :safe(_) and marks.has(finding.cell))
+  claim is_tally_of(result.lone, findings, marks, :lone)
+  claim is_tally_of(result.chain, findings, marks, :chain)
+  claim is_tally_of(result.zero, findings, marks, :zero)
 
   Score {
     lone: tally(findings, marks, :lone),
@@ -46,6 +51,13 @@ fn tally(findings: [Finding], marks: [Cell], kind: Kind) -> Tally {
     caught: findings.count(finding => finding.kind() == some(kind) and marks.has(finding.cell)),
     missed: findings.count(finding => finding.kind() == some(kind) and not marks.has(finding.cell)),
   }
+}
+
+// Each leak of this kind is counted once, and as caught only if it was marked.
+spec fn is_tally_of(counted: Tally, findings: [Finding], marks: [Cell], kind: Kind) -> Bool {
+  counted.caught + counted.missed == findings.count(finding => finding.kind() == some(kind))
+    and counted.caught
+      == findings.count(finding => marks.has(finding.cell) and finding.kind() == some(kind))
 }
 
 pub fn Score.leaks(self) -> Tally { @lone.plus(@chain).plus(@zero) }
