@@ -1,6 +1,6 @@
 // A verdict on each blank in a table, with the evidence for it.
 import json { Json }
-import ./deduction { Deduction, Group, is_sound }
+import ./deduction { Deduction, Group, follows, is_sound, is_subtraction }
 import ./planner
 import ./shape { Cell }
 import ./table { Table }
@@ -44,9 +44,31 @@ spec fn is_shown(table: Table, finding: Finding) -> Bool {
   match finding.verdict {
     :safe(counts) =>
       table.fits(counts) and counts.get(finding.cell) != table.counts.get(finding.cell)
-    :leak(steps) => steps.any(step => step.deduction.cells.has(finding.cell))
-      and every step in steps { is_sound(table, step.deduction) }
+    :leak(steps) => finds(steps, finding.cell) and is_demonstration(table, steps)
   }
+}
+
+// Each step is true, and follows from its own lines, the published counts and the steps before it.
+spec fn is_demonstration(table: Table, steps: [Step]) -> Bool {
+  every at, step in steps {
+    is_sound(table, step.deduction)
+      and is_filled_in(table, steps[..at], step.before)
+      and follows(step.before, step.deduction)
+      and is_subtraction(step.before, step.deduction)
+  }
+}
+
+// `filled` is the table with the answers to these steps filled in, and no other blank.
+spec fn is_filled_in(table: Table, steps: [Step], filled: Table) -> Bool {
+  filled.shape == table.shape
+    and filled.counts == table.counts
+    and every cell in 0..table.counts.size {
+      filled.is_blank[cell] == (table.is_blank[cell] and not finds(steps, cell))
+    }
+}
+
+spec fn finds(steps: [Step], cell: Cell) -> Bool {
+  steps.any(step => step.deduction.cells.has(cell))
 }
 
 fn judge(table: Table, cell: Cell, plan: [Group]) -> Finding {
@@ -61,10 +83,13 @@ fn judge(table: Table, cell: Cell, plan: [Group]) -> Finding {
 }
 
 fn carry_out(table: Table, plan: [Group]) -> List<Step> {
-  claim every step in result { is_sound(table, step.deduction) }
+  claim is_demonstration(table, result)
 
   var steps = List<Step>(), known = List<Cell>()
   for group in plan {
+    invariant is_demonstration(table, steps)
+    invariant every cell: Cell { known.has(cell) == finds(steps, cell) }
+
     before = table.showing(known)
     found = deduction.deduce(before, group) else continue
     proof known_leaks_add_nothing(table, known, before)

@@ -45,13 +45,18 @@ pub spec fn shift(table: Table, lines: [Line], counts: [Int], cell: Cell) -> Int
   share(table.shape, lines, cell, (counts.get(cell) else 0) - (table.counts.get(cell) else 0))
 }
 
-// Counts that fit the totals can shift the cells' shares, but not their sum.
+// Counts that keep these lines' totals can shift the cells' shares, but not their sum.
 pub proof fn shifts_cancel(table: Table, lines: [Line], counts: [Int]) {
-  require has_no_repeats(lines) and table.fits(counts)
+  require has_no_repeats(lines) and table.agrees_on(lines, counts)
   claim range_list(0, table.shape.size()).sum(cell => shift(table, lines, counts, cell)) == 0
 
   by_lines_or_cells(table.shape, lines, counts)
   by_lines_or_cells(table.shape, lines, table.counts)
+  sum_same(
+    lines,
+    line => signed(line, table.shape.sum_along(line, counts)),
+    line => signed(line, table.shape.sum_along(line, table.counts)),
+  )
   prove sum_of_shares(table.shape, lines, counts) == sum_of_shares(table.shape, lines, table.counts)
 }
 

@@ -27,7 +27,8 @@ pub fn Deduction.is_forced_by_zero(self) -> Bool { @cells.size > 1 }
 
 // Works out what it can from one group's totals.
 pub fn deduce(table: Table, group: Group) -> Deduction? {
-  claim if result is some(found) { is_sound(table, found) }
+  claim if result is some(found) { is_sound(table, found) and follows(table, found) }
+  claim if result is some(found) { is_subtraction(table, found) }
 
   cells = table.blanks().filter(cell => group.bears_on(table.shape, cell))
   adds_rows = group.lines.has(table.shape.row_of(try cells.first()))
@@ -40,12 +41,11 @@ pub fn deduce(table: Table, group: Group) -> Deduction? {
   if cells.size > 1 and value != 0 { return none }
 
   proof is_forced(table, group.lines, cells, adds_rows, value)
-  Deduction {
-    added: group.lines.filter(line => line.is_row() == adds_rows),
-    taken: group.lines.filter(line => line.is_row() != adds_rows),
-    cells,
-    value,
-  }
+  added = group.lines.filter(line => line.is_row() == adds_rows)
+  taken = group.lines.filter(line => line.is_row() != adds_rows)
+  prove every line: Line { (added + taken).has(line) == group.lines.has(line) }
+  proof splits_by_side(table, group.lines, adds_rows)
+  Deduction { added, taken, cells, value }
 }
 
 // Each cell that the deduction names does leak, and does hold the value that it says.
@@ -53,6 +53,37 @@ pub spec fn is_sound(table: Table, deduction: Deduction) -> Bool {
   every cell in deduction.cells {
     table.hides(cell) and table.leaks(cell) and table.counts[cell] == deduction.value
   }
+}
+
+// A reader needs only the published counts, and the totals of the lines that the deduction names.
+// Unless it's forced by zero, she doesn't even need to know that no count is negative.
+pub spec fn follows(table: Table, deduction: Deduction) -> Bool {
+  every counts: List<Int> {
+    if table.agrees_on(deduction.added + deduction.taken, counts)
+        and (not deduction.is_forced_by_zero() or every count in counts { count >= 0 }) {
+      every cell in deduction.cells { counts.get(cell) == deduction.value }
+    }
+  }
+}
+
+// It's a sum that she can do. The blanks in the `taken` lines are all in the `added` ones, `cells`
+// are the others there, and `value` is the difference between what those lines leave.
+pub spec fn is_subtraction(table: Table, deduction: Deduction) -> Bool {
+  deduction.value == left_by(table, deduction.added) - left_by(table, deduction.taken)
+    and every cell in 0..table.counts.size {
+      is_added = table.is_blank[cell] and is_on_any(table.shape, cell, deduction.added)
+      is_taken = table.is_blank[cell] and is_on_any(table.shape, cell, deduction.taken)
+      (is_added or not is_taken) and deduction.cells.has(cell) == (is_added and not is_taken)
+    }
+}
+
+spec fn is_on_any(shape: Shape, cell: Cell, lines: [Line]) -> Bool {
+  lines.has(shape.row_of(cell)) or lines.has(shape.column_of(cell))
+}
+
+// What these lines leave for their blanks.
+pub spec fn left_by(table: Table, lines: [Line]) -> Int {
+  lines.sum(line => table.shape.sum_along(line, table.hidden_counts()))
 }
 
 // What the columns leave for their blanks, less what the rows leave.
@@ -83,33 +114,38 @@ spec fn are_all_that_remain(table: Table, lines: [Line], cells: [Cell], adds_row
   }
 }
 
+proof fn splits_by_side(table: Table, lines: [Line], adds_rows: Bool) {
+  spec net = lines.sum(line => signed(line, table.shape.sum_along(line, table.hidden_counts())))
+  claim left_by(table, lines.filter(line => line.is_row() == adds_rows))
+      - left_by(table, lines.filter(line => line.is_row() != adds_rows))
+    == if adds_rows { -net } else { net }
+}
+
 proof fn is_forced(table: Table, lines: [Line], cells: [Cell], adds_rows: Bool, value: Int) {
   require has_no_repeats(lines) and are_all_that_remain(table, lines, cells, adds_rows)
   require every cell in cells { table.hides(cell) }
   require cells.size == 1 or value == 0
   require lines.sum(line => signed(line, table.shape.sum_along(line, table.hidden_counts())))
     == if adds_rows { -value } else { value }
-  claim every cell in cells { table.leaks(cell) and table.counts[cell] == value }
-
-  balance.by_lines_or_cells(table.shape, lines, table.hidden_counts())
-  prove sum_in(table, cells, table.counts) == value by { cases adds_rows }
-  prove every cell in cells { table.counts[cell] == value } by {
-    shares_out(table, cells, table.counts, cell, value)
-  }
-
-  prove every cell in cells { table.leaks(cell) } by {
-    prove every counts: List<Int> {
-      if table.fits(counts) { counts[cell] == value }
-    } by {
-      keeps_sum(table, lines, cells, adds_rows, counts)
+  claim every counts: List<Int> {
+    if table.agrees_on(lines, counts)
+        and (cells.size == 1 or every count in counts { count >= 0 }) {
+      every cell in cells { counts[cell] == value }
+    }
+  } by {
+    keeps_sum(table, lines, cells, adds_rows, counts)
+    prove every cell in cells { counts[cell] == value } by {
       shares_out(table, cells, counts, cell, value)
     }
   }
+
+  balance.by_lines_or_cells(table.shape, lines, table.hidden_counts())
+  prove sum_in(table, cells, table.counts) == value by { cases adds_rows }
 }
 
 proof fn keeps_sum(table: Table, lines: [Line], cells: [Cell], adds_rows: Bool, counts: [Int]) {
   require has_no_repeats(lines) and are_all_that_remain(table, lines, cells, adds_rows)
-  require table.fits(counts)
+  require table.agrees_on(lines, counts)
   claim sum_in(table, cells, counts) == sum_in(table, cells, table.counts) by { cases adds_rows }
 
   balance.shifts_cancel(table, lines, counts)
@@ -117,8 +153,9 @@ proof fn keeps_sum(table: Table, lines: [Line], cells: [Cell], adds_rows: Bool, 
 
 // A sum goes wholly to its only term, and a sum of 0 leaves nothing for any term.
 proof fn shares_out(table: Table, cells: [Cell], counts: [Int], cell: Cell, value: Int) {
-  require table.keeps_cells(counts) and table.shape.has(cell) and cells.has(cell)
-  require sum_in(table, cells, counts) == value and (cells.size == 1 or value == 0)
+  require counts.size == table.counts.size and table.shape.has(cell) and cells.has(cell)
+  require sum_in(table, cells, counts) == value
+  require cells.size == 1 or (value == 0 and every count in counts { count >= 0 })
   claim counts[cell] == value
 
   all = range_list(0, table.shape.size())

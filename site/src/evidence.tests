@@ -5,34 +5,71 @@ import ./generator
 import ./model
 import ./names
 import ./pages { hand_in, open_with, press }
+import ./shape { Cell, Line }
 import ./table { Table }
 
 with test_tabs
 
 fn number(text: Str) -> Int { text.to_int() else panic("{text} isn't a number") }
 
-// A sum such as "A1 + B1 = 20 − 20 = 0" has to be right, and to give each cell's real count.
-fn check_sum(tab: BrowserTab, table: Table) -> List<Text> {
+// The lines that are highlighted as "added" or "taken".
+fn banded(tab: BrowserTab, table: Table, band: Str) -> List<Line> {
+  table.shape.lines().filter(line => {
+    place = match line {
+      :row(row) => "y='{row}'"
+      :column(column) => "x='{column}'"
+    }
+
+    tab.count(css("[data-band={band}][{place}]")) == 1
+  })
+}
+
+// A line's total and then its counts, as far as a reader has them once she knows `known`.
+fn figures(table: Table, line: Line, known: [Cell]) -> List<Int> {
+  cells = table.shape.cells_on(line)
+  seen = cells.filter(cell => not table.is_blank[cell] or known.has(cell))
+  [cells.sum(cell => table.counts[cell])] + seen.map(cell => table.counts[cell])
+}
+
+fn first_less_rest(terms: [Int]) -> Int { terms[0] - terms[1..].sum() }
+
+// A sum such as "A1 + B1 = 20 − 20 = 0" has to be right, and to give each cell's real count. Its
+// figures have to come from the highlighted lines, and the blanks that earlier steps found.
+fn check_sum(tab: BrowserTab, table: Table, known: [Cell]) -> List<Cell> {
   [unknowns, working, answer] = tab.texts(css(".sum"))[0].split_text(" = ").list() else {
     panic("not a sum")
   }
 
   terms = working.split_text(" − ").list().map(term => number(term))
-  expect terms[0] - terms[1..].sum() == number(answer)
+  expect first_less_rest(terms) == number(answer)
   found = table.blanks().filter(cell => unknowns.contains(names.of_cell(table.shape, cell)))
   expect found.all(cell => table.counts[cell] == number(answer))
   expect tab.texts(css("[data-ink=just_found]")) == found.map(_ => "{answer}")
-  found.map(cell => names.of_cell(table.shape, cell))
-}
 
-fn check_demonstration(tab: BrowserTab, table: Table, name: Str) {
-  var found = check_sum(tab, table)
-  while tab.is_visible("Next step") and not tab.is_disabled("Next step") {
-    tab.click("Next step")
-    found = check_sum(tab, table)
+  (added, taken) = (banded(tab, table, "added"), banded(tab, table, "taken"))
+  if added is [line] and taken.is_empty() {
+    expect terms == figures(table, line, known)
+  } else {
+    expect terms == [
+      added.sum(line => first_less_rest(figures(table, line, known))),
+      taken.sum(line => first_less_rest(figures(table, line, known))),
+    ]
   }
 
-  expect found.has(name)
+  shown = tab.texts(css(".cell"))
+  expect table.blanks().filter(cell => shown[cell].to_int() is not none) == (known + found).sorted()
+  found
+}
+
+fn check_demonstration(tab: BrowserTab, table: Table, cell: Cell) {
+  var known = List<Cell>(), found = check_sum(tab, table, [])
+  while tab.is_visible("Next step") and not tab.is_disabled("Next step") {
+    tab.click("Next step")
+    known.extend(found)
+    found = check_sum(tab, table, known)
+  }
+
+  expect found.has(cell)
 }
 
 fn check_two_tables(tab: BrowserTab, table: Table, cell: Cell) {
@@ -52,7 +89,7 @@ test "every blank's evidence holds up" {
     name = names.of_cell(table.shape, cell)
     press(tab, name)
     if tab.is_visible("How {name} leaks") {
-      check_demonstration(tab, table, name)
+      check_demonstration(tab, table, cell)
     } else {
       check_two_tables(tab, table, cell)
     }

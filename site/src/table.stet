@@ -34,6 +34,16 @@ pub spec fn Table.keeps_cells(self, counts: [Int]) -> Bool {
   }
 }
 
+// Whether `counts` repeats the published counts, and the totals of just these lines. Its other
+// numbers may be anything, even negative.
+pub spec fn Table.agrees_on(self, lines: [Line], counts: [Int]) -> Bool {
+  counts.size == @counts.size
+    and every cell in 0..counts.size { @is_blank[cell] or counts[cell] == @counts[cell] }
+    and every line in lines {
+      @shape.sum_along(line, counts) == @shape.sum_along(line, @counts)
+    }
+}
+
 // The rule that the drill is about: only one number in this cell fits the published figures.
 pub spec fn Table.leaks(self, cell: Cell) -> Bool {
   every counts: List<Int> {
