@@ -19,6 +19,30 @@ pub fn Group.bears_on(self, shape: Shape, cell: Cell) -> Bool {
   @lines.has(shape.row_of(cell)) != @lines.has(shape.column_of(cell))
 }
 
+// Whether `cells` could be read off the group's totals, if they were the only blanks that it bears
+// on. That takes a single blank, or zeros that are all on one side of the subtraction.
+pub spec fn Group.isolates(self, table: Table, cells: [Cell]) -> Bool {
+  every cell in cells {
+    table.hides(cell)
+      and @bears_on(table.shape, cell)
+      and every other in cells { @can_pair(table, cell, other) }
+  }
+}
+
+// Whether the group's totals give this blank away, as the table stands.
+pub spec fn Group.gives_away(self, table: Table, cell: Cell) -> Bool {
+  table.hides(cell) and @bears_on(table.shape, cell) and every other in 0..table.counts.size {
+    if table.is_blank[other] and @bears_on(table.shape, other) { @can_pair(table, cell, other) }
+  }
+}
+
+pub spec fn Group.can_pair(self, table: Table, cell: Cell, other: Cell) -> Bool {
+  cell == other
+    or (table.counts.get(cell) == 0
+      and table.counts.get(other) == 0
+      and @lines.has(table.shape.row_of(cell)) == @lines.has(table.shape.row_of(other)))
+}
+
 // What the `added` lines leave for their blanks, less what the `taken` ones leave, is `value`. Each
 // of `cells` holds that value, since there's only one of them, or else the value is 0.
 pub data Deduction { added: List<Line>, taken: List<Line>, cells: List<Cell>, value: Int }
@@ -28,9 +52,15 @@ pub fn Deduction.is_forced_by_zero(self) -> Bool { @cells.size > 1 }
 // Works out what it can from one group's totals.
 pub fn deduce(table: Table, group: Group) -> Deduction? {
   claim if result is some(found) { is_sound(table, found) and follows(table, found) }
-  claim if result is some(found) { is_subtraction(table, found) }
+  claim if result is some(found) { is_subtraction(table, found) and not found.cells.is_empty() }
+
+  // It misses nothing that the group gives away.
+  claim every cell: Cell {
+    group.gives_away(table, cell) == (result is some(found) and found.cells.has(cell))
+  }
 
   cells = table.blanks().filter(cell => group.bears_on(table.shape, cell))
+  proof gives_all_or_none(table, group, cells)
   adds_rows = group.lines.has(table.shape.row_of(try cells.first()))
 
   // With blanks on both sides of the subtraction, they could all rise together.
@@ -38,14 +68,16 @@ pub fn deduce(table: Table, group: Group) -> Deduction? {
 
   net = net_leftover(table, group.lines)
   value = if adds_rows { -net } else { net }
+  proof is_their_sum(table, group.lines, cells, adds_rows, value)
+  proof isolated_by_sum(table, group, cells, adds_rows, value)
   if cells.size > 1 and value != 0 { return none }
 
-  proof is_forced(table, group.lines, cells, adds_rows, value)
   added = group.lines.filter(line => line.is_row() == adds_rows)
   taken = group.lines.filter(line => line.is_row() != adds_rows)
-  prove every line: Line { (added + taken).has(line) == group.lines.has(line) }
+  deduction = Deduction { added, taken, cells, value }
   proof splits_by_side(table, group.lines, adds_rows)
-  Deduction { added, taken, cells, value }
+  proof holds_up(table, group.lines, adds_rows, deduction)
+  deduction
 }
 
 // Each cell that the deduction names does leak, and does hold the value that it says.
@@ -114,6 +146,64 @@ spec fn are_all_that_remain(table: Table, lines: [Line], cells: [Cell], adds_row
   }
 }
 
+proof fn gives_all_or_none(table: Table, group: Group, cells: [Cell]) {
+  require every cell in cells { table.hides(cell) }
+  require every cell: Cell {
+    cells.has(cell) == (table.hides(cell) and group.bears_on(table.shape, cell))
+  }
+
+  claim every cell: Cell {
+    group.gives_away(table, cell) == (cells.has(cell) and group.isolates(table, cells))
+  }
+}
+
+// Several counts add up to 0 exactly when they're all 0.
+proof fn isolated_by_sum(table: Table, group: Group, cells: [Cell], adds_rows: Bool, value: Int) {
+  require every cell in cells {
+    table.hides(cell)
+      and group.bears_on(table.shape, cell)
+      and group.lines.has(table.shape.row_of(cell)) == adds_rows
+  }
+
+  require cells.size == 1 or (cells.size > 1 and cells[0] != cells[1])
+  require sum_in(table, cells, table.counts) == value
+  claim group.isolates(table, cells) == (cells.size == 1 or value == 0)
+
+  if cells.size > 1 and value == 0 {
+    prove every cell in cells { table.counts[cell] == 0 } by {
+      shares_out(table, cells, table.counts, cell, 0)
+    }
+  } else if cells.size > 1 and group.isolates(table, cells) {
+    prove every cell in cells { table.counts[cell] == 0 } by {
+      prove group.can_pair(table, cell, cells[0]) and group.can_pair(table, cell, cells[1])
+    }
+  }
+}
+
+proof fn holds_up(table: Table, lines: [Line], adds_rows: Bool, deduction: Deduction) {
+  spec (added, taken) = (deduction.added, deduction.taken)
+  spec (cells, value) = (deduction.cells, deduction.value)
+
+  require has_no_repeats(lines) and are_all_that_remain(table, lines, cells, adds_rows)
+  require every cell in cells { table.hides(cell) }
+  require sum_in(table, cells, table.counts) == value and (cells.size == 1 or value == 0)
+  require every line: Line {
+    added.has(line) == (lines.has(line) and line.is_row() == adds_rows)
+  }
+
+  require every line: Line {
+    taken.has(line) == (lines.has(line) and line.is_row() != adds_rows)
+  }
+
+  require value == left_by(table, added) - left_by(table, taken)
+
+  claim is_sound(table, deduction) and follows(table, deduction)
+  claim is_subtraction(table, deduction) by { cases adds_rows }
+
+  prove every line in lines { (added + taken).has(line) }
+  is_forced(table, lines, cells, adds_rows, value)
+}
+
 proof fn splits_by_side(table: Table, lines: [Line], adds_rows: Bool) {
   spec net = lines.sum(line => signed(line, table.shape.sum_along(line, table.hidden_counts())))
   claim left_by(table, lines.filter(line => line.is_row() == adds_rows))
@@ -121,12 +211,19 @@ proof fn splits_by_side(table: Table, lines: [Line], adds_rows: Bool) {
     == if adds_rows { -net } else { net }
 }
 
+proof fn is_their_sum(table: Table, lines: [Line], cells: [Cell], adds_rows: Bool, value: Int) {
+  require has_no_repeats(lines) and are_all_that_remain(table, lines, cells, adds_rows)
+  require lines.sum(line => signed(line, table.shape.sum_along(line, table.hidden_counts())))
+    == if adds_rows { -value } else { value }
+  claim sum_in(table, cells, table.counts) == value by { cases adds_rows }
+
+  balance.by_lines_or_cells(table.shape, lines, table.hidden_counts())
+}
+
 proof fn is_forced(table: Table, lines: [Line], cells: [Cell], adds_rows: Bool, value: Int) {
   require has_no_repeats(lines) and are_all_that_remain(table, lines, cells, adds_rows)
   require every cell in cells { table.hides(cell) }
-  require cells.size == 1 or value == 0
-  require lines.sum(line => signed(line, table.shape.sum_along(line, table.hidden_counts())))
-    == if adds_rows { -value } else { value }
+  require sum_in(table, cells, table.counts) == value and (cells.size == 1 or value == 0)
   claim every counts: List<Int> {
     if table.agrees_on(lines, counts)
         and (cells.size == 1 or every count in counts { count >= 0 }) {
@@ -138,9 +235,6 @@ proof fn is_forced(table: Table, lines: [Line], cells: [Cell], adds_rows: Bool, 
       shares_out(table, cells, counts, cell, value)
     }
   }
-
-  balance.by_lines_or_cells(table.shape, lines, table.hidden_counts())
-  prove sum_in(table, cells, table.counts) == value by { cases adds_rows }
 }
 
 proof fn keeps_sum(table: Table, lines: [Line], cells: [Cell], adds_rows: Bool, counts: [Int]) {

@@ -1,4 +1,5 @@
 // Finds a short way to each leak. It only proposes steps, and `audit` carries them out.
+import ./balance
 import ./deduction { Deduction, Group }
 import ./shape { Cell, Line }
 import ./table { Table }
@@ -54,12 +55,28 @@ fn move_with(table: Table, moves: [Move], found_by: Map<Cell, Int>, group: Group
 
 // Wherever the search for a twin gets stuck, the lines that it reached are worth trying together.
 pub fn pinning_groups(table: Table) -> List<Group> {
+  // So if anything leaks, there's a deduction to be made.
+  claim if has_leak(table) {
+    any group in result { gives_any_away(table, group) }
+  }
+
   var groups = List<Group>()
-  for cell in table.blanks() {
-    for nudge in Nudge.all {
+  blanks = table.blanks()
+  for at, cell in blanks {
+    invariant every done in blanks[..at] { is_covered(table, groups, done) }
+
+    for tried, nudge in Nudge.all {
+      invariant every done in blanks[..at] { is_covered(table, groups, done) }
+      invariant tried == 0 or is_covered(table, groups, cell)
+
       if nudge == :down and table.counts[cell] == 0 { continue }
       :pinned_by(lines) = twin.search(table, cell, nudge) else continue
-      groups.push(Group(lines))
+      group = Group(lines)
+      prove if nudge == :up and is_first_to_fall(table, cell) { group.gives_away(table, cell) } by {
+        falls_when_pinned(table, cell, group)
+      }
+
+      groups.push(group)
       groups.push(the_rest(table, lines))
     }
   }
@@ -76,4 +93,51 @@ fn the_rest(table: Table, lines: [Line]) -> Group {
   }
 
   Group(rest)
+}
+
+pub spec fn has_leak(table: Table) -> Bool {
+  any cell in 0..table.counts.size { table.is_blank[cell] and table.leaks(cell) }
+}
+
+pub spec fn gives_any_away(table: Table, group: Group) -> Bool {
+  any cell in 0..table.counts.size { group.gives_away(table, cell) }
+}
+
+// A zero that leaks can be found in one step. So can any other leak, once those are gone.
+spec fn is_first_to_fall(table: Table, cell: Cell) -> Bool {
+  table.hides(cell)
+    and table.leaks(cell)
+    and (table.counts[cell] == 0 or every zero in 0..table.counts.size {
+      not (table.is_blank[zero] and table.counts[zero] == 0 and table.leaks(zero))
+    })
+}
+
+spec fn is_covered(table: Table, groups: [Group], cell: Cell) -> Bool {
+  if is_first_to_fall(table, cell) {
+    any group in groups { group.gives_away(table, cell) }
+  }
+}
+
+// The other blanks that the group bears on are zeros, which could rise only if this one fell.
+proof fn falls_when_pinned(table: Table, cell: Cell, group: Group) {
+  require is_first_to_fall(table, cell) and twin.pins(table, cell, :up, group.lines)
+  claim group.gives_away(table, cell)
+
+  prove every other in 0..table.counts.size {
+    if other != cell and table.is_blank[other] and group.bears_on(table.shape, other) {
+      table.counts[other] == 0 and group.lines.has(table.shape.column_of(other))
+    }
+  }
+
+  prove every other in 0..table.counts.size {
+    if other != cell and table.is_blank[other] and group.bears_on(table.shape, other) {
+      table.leaks(other)
+    }
+  } by {
+    prove every counts: List<Int> {
+      if table.fits(counts) { counts[other] == 0 }
+    } by {
+      balance.cannot_shift_up(table, group.lines, counts, other)
+    }
+  }
 }

@@ -55,6 +55,7 @@ pub fn Table.hides(self, cell: Cell) -> Bool { @shape.has(cell) and @is_blank[ce
 
 pub fn Table.blanks(self) -> List<Cell> {
   claim every cell: Cell { result.has(cell) == @hides(cell) }
+  claim every at in 1..result.size { result[at - 1] < result[at] }
 
   @shape.cells().filter(cell => @is_blank[cell])
 }

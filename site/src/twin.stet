@@ -37,7 +37,7 @@ pub fn search(table: Table, cell: Cell, nudge: Nudge) -> Outcome {
   require table.hides(cell) and (nudge == :up or table.counts[cell] > 0)
   claim match result {
     :twin(counts) => table.fits(counts) and counts[cell] != table.counts[cell]
-    :pinned_by(lines) => has_no_repeats(lines) and cannot_move(table, cell, nudge)
+    :pinned_by(lines) => pins(table, cell, nudge, lines) and cannot_move(table, cell, nudge)
   }
 
   start = if nudge == :up { table.shape.column_of(cell) } else { table.shape.row_of(cell) }
@@ -92,6 +92,14 @@ fn can_mend(table: Table, line: Line, cell: Cell) -> Bool {
 fn changed(take counts: List<Int>, cell: Cell, change: Int) -> List<Int> {
   counts[cell] += change
   counts
+}
+
+// The lines have one end of the nudged blank and not the other, and no other way leads out of them.
+pub spec fn pins(table: Table, cell: Cell, nudge: Nudge, lines: [Line]) -> Bool {
+  has_no_repeats(lines)
+    and lines.has(table.shape.column_of(cell)) == (nudge == :up)
+    and lines.has(table.shape.row_of(cell)) == (nudge == :down)
+    and every line in lines { is_explored(table, cell, line, lines, table.counts.size) }
 }
 
 pub spec fn cannot_move(table: Table, cell: Cell, nudge: Nudge) -> Bool {
@@ -158,10 +166,7 @@ proof fn sums_after_change(shape: Shape, counts: [Int], cell: Cell, change: Int)
 }
 
 proof fn is_pinned(table: Table, cell: Cell, nudge: Nudge, lines: [Line]) {
-  require table.hides(cell) and has_no_repeats(lines)
-  require lines.has(table.shape.column_of(cell)) == (nudge == :up)
-  require lines.has(table.shape.row_of(cell)) == (nudge == :down)
-  require every line in lines { is_explored(table, cell, line, lines, table.counts.size) }
+  require table.hides(cell) and pins(table, cell, nudge, lines)
   claim cannot_move(table, cell, nudge)
 
   prove every counts: List<Int> {
