@@ -1,7 +1,7 @@
 // A verdict on each blank in a table, with the evidence for it.
 import json { Json }
-import ./deduction { Deduction, Group, follows, is_sound, is_subtraction }
-import ./planner
+import ./deduction { Deduction, follows, is_sound, is_subtraction }
+import ./planner { Move, is_workable, reaches }
 import ./shape { Cell }
 import ./table { Table }
 import ./twin
@@ -71,27 +71,37 @@ spec fn finds(steps: [Step], cell: Cell) -> Bool {
   steps.any(step => step.deduction.cells.has(cell))
 }
 
-fn judge(table: Table, cell: Cell, plan: [Group]) -> Finding {
+fn judge(table: Table, cell: Cell, plan: [Move]) -> Finding {
   require table.hides(cell)
+  proved require is_workable(table, plan) and (reaches(plan, cell) or not table.leaks(cell))
   claim result.cell == cell and result.is_leak() == table.leaks(cell) and is_shown(table, result)
 
   if twin.find(table, cell) is some(counts) { return Finding { cell, verdict: :safe(counts) } }
 
-  steps = carry_out(table, plan)
-  if not steps.any(step => step.deduction.cells.has(cell)) { panic("a plan missed its blank") }
-  Finding { cell, verdict: :leak(steps) }
+  Finding { cell, verdict: :leak(carry_out(table, plan)) }
 }
 
-fn carry_out(table: Table, plan: [Group]) -> List<Step> {
+fn carry_out(table: Table, plan: [Move]) -> List<Step> {
+  proved require is_workable(table, plan)
   claim is_demonstration(table, result)
+  claim every cell: Cell {
+    if reaches(plan, cell) { finds(result, cell) }
+  }
 
   var steps = List<Step>(), known = List<Cell>()
-  for group in plan {
+  for at, move in plan {
     invariant is_demonstration(table, steps)
     invariant every cell: Cell { known.has(cell) == finds(steps, cell) }
+    invariant every cell: Cell {
+      if reaches(plan[..at], cell) { known.has(cell) }
+    }
 
     before = table.showing(known)
-    found = deduction.deduce(before, group) else continue
+    prove every cell in move.deduction.cells {
+      known.has(cell) or move.group.gives_away(before, cell)
+    }
+
+    found = deduction.deduce(before, move.group) else continue
     proof known_leaks_add_nothing(table, known, before)
     known.extend(found.cells)
     steps.push(Step { before, deduction: found })

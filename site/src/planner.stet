@@ -6,32 +6,90 @@ import ./table { Table }
 import ./twin { Nudge }
 
 // `needs` has the positions of all the earlier moves that this one rests on.
-data Move { group: Group, deduction: Deduction, needs: List<Int> }
+pub data Move { group: Group, deduction: Deduction, needs: List<Int> }
 
-// For each blank that can be worked out, the groups of lines to use, in order.
-pub fn plans(table: Table) -> Map<Cell, List<Group>> {
+// For each blank that can be worked out, the moves to make, in order.
+pub fn plans(table: Table) -> Map<Cell, List<Move>> {
+  claim every cell: Cell {
+    if table.hides(cell) and table.leaks(cell) { result.has(cell) }
+  }
+
+  claim every cell, plan in result { is_workable(table, plan) and reaches(plan, cell) }
+
   var moves = List<Move>(), found_by = Map<Cell, Int>()
   loop {
+    invariant are_ready(table, moves) and is_index(table, moves, found_by)
+
     move = easiest_move(table, moves, found_by) else break
-    for cell in move.deduction.cells { _ = found_by.get_or_insert(cell, moves.size) }
+    for cell in move.deduction.cells {
+      invariant is_index(table, moves + [move], found_by)
+
+      _ = found_by.get_or_insert(cell, moves.size)
+    }
+
+    proof stay_ready(table, moves, move)
     moves.push(move)
   }
 
-  Map.of(found_by.keys(), cell => {
-    last = found_by[cell]
-    (cell, (moves[last].needs + [last]).map(at => moves[at].group))
-  })
+  Map.of(found_by.keys(), cell => (cell, plan_for(table, moves, found_by[cell])))
+}
+
+// Each move bears only on its own cells, and on blanks that the moves before it have found.
+pub spec fn is_workable(table: Table, plan: [Move]) -> Bool {
+  every at, move in plan {
+    move.group.isolates(table, move.deduction.cells) and every cell in 0..table.counts.size {
+      if table.is_blank[cell] and move.group.bears_on(table.shape, cell) {
+        reaches(plan[..at + 1], cell)
+      }
+    }
+  }
+}
+
+pub spec fn reaches(plan: [Move], cell: Cell) -> Bool {
+  any move in plan { move.deduction.cells.has(cell) }
+}
+
+fn plan_for(table: Table, moves: [Move], last: Int) -> List<Move> {
+  proved require are_ready(table, moves) and 0 <= last < moves.size
+  claim is_workable(table, result) and result.last() == moves[last]
+
+  chosen = moves[last].needs + [last]
+  plan = chosen.map(at => moves[at])
+  proof needs_are_enough(table, moves, chosen, plan)
+  plan
 }
 
 // A person looks at one line at a time for as long as that works, and only then at several.
 fn easiest_move(table: Table, moves: [Move], found_by: Map<Cell, Int>) -> Move? {
-  single_lines = table.shape.lines().map(line => Group([line]))
-  var options = single_lines.filter_map(group => move_with(table, moves, found_by, group))
-  if options.is_empty() {
-    groups = pinning_groups(table.showing(found_by.keys()))
-    options = groups.filter_map(group => move_with(table, moves, found_by, group))
+  proved require are_ready(table, moves) and is_index(table, moves, found_by)
+  claim if result is some(move) {
+    is_next(table, moves, found_by, move)
+  } else {
+    every cell: Cell {
+      if table.hides(cell) and table.leaks(cell) { found_by.has(cell) }
+    }
   }
 
+  single_lines = table.shape.lines().map(line => Group([line]))
+  if easiest_with(table, moves, found_by, single_lines) is some(move) { return move }
+
+  rest = table.showing(found_by.keys())
+  groups = pinning_groups(rest)
+  move = easiest_with(table, moves, found_by, groups)
+  proof if move is none { none_are_left(table, found_by.keys(), rest, groups) }
+  move
+}
+
+fn easiest_with(table: Table, moves: [Move], found_by: Map<Cell, Int>, groups: [Group]) -> Move? {
+  proved require are_ready(table, moves) and is_index(table, moves, found_by)
+  claim if result is some(move) {
+    is_next(table, moves, found_by, move)
+  } else {
+    every group in groups { is_spent(table, found_by.keys(), group) }
+  }
+
+  options = groups.filter_map(group => move_with(table, moves, found_by, group))
+  prove every move in options { is_next(table, moves, found_by, move) }
   options.min_by(move => {
     (move.needs.size, move.group.lines.size, move.deduction.is_forced_by_zero())
   })
@@ -39,18 +97,76 @@ fn easiest_move(table: Table, moves: [Move], found_by: Map<Cell, Int>) -> Move? 
 
 // Returns none unless the group gives away a blank that isn't known yet.
 fn move_with(table: Table, moves: [Move], found_by: Map<Cell, Int>, group: Group) -> Move? {
+  proved require are_ready(table, moves) and is_index(table, moves, found_by)
+  claim if result is some(move) {
+    is_next(table, moves, found_by, move)
+  } else {
+    is_spent(table, found_by.keys(), group)
+  }
+
   known = found_by.keys().filter(cell => group.bears_on(table.shape, cell))
 
   // A line that leaves nothing needs no help from the zeros that have been found on it.
-  for helpers in [known.filter(cell => table.counts[cell] > 0), copy known] {
-    found = deduction.deduce(table.showing(helpers), group) else continue
+  for tried, helpers in [known.filter(cell => table.counts[cell] > 0), copy known] {
+    invariant tried < 2 or is_spent(table, known, group)
+
+    found = deduce_with(table, group, helpers) else continue
     if found.cells.all(cell => found_by.has(cell)) { return none }
 
-    needs = helpers.flat_map(cell => moves[found_by[cell]].needs + [found_by[cell]])
-    return Move { group, deduction: found, needs: Set.of(needs).keys().sorted() }
+    return Move { group, deduction: found, needs: needs_of(table, moves, found_by, helpers) }
+  }
+
+  prove every cell in 0..table.counts.size {
+    opens(table, found_by.keys(), group, cell) == opens(table, known, group, cell)
   }
 
   none
+}
+
+fn deduce_with(table: Table, group: Group, helpers: [Cell]) -> Deduction? {
+  claim if result is some(found) {
+    group.isolates(table, found.cells) and every cell in 0..table.counts.size {
+      if table.is_blank[cell] and group.bears_on(table.shape, cell) {
+        found.cells.has(cell) != helpers.has(cell)
+      }
+    }
+  } else {
+    is_spent(table, helpers, group)
+  }
+
+  deduction.deduce(table.showing(helpers), group)
+}
+
+// The moves that found these blanks, and all that those rest on.
+fn needs_of(table: Table, moves: [Move], found_by: Map<Cell, Int>, helpers: [Cell]) -> List<Int> {
+  proved require are_ready(table, moves) and is_index(table, moves, found_by)
+  proved require every cell in helpers { found_by.has(cell) }
+  claim is_closed(moves, result) and every cell in helpers { result.has(found_by[cell]) }
+
+  needs = helpers.flat_map(cell => moves[found_by[cell]].needs + [found_by[cell]])
+  prove every cell in helpers { needs.has(found_by[cell]) }
+  prove every cell in helpers {
+    every need in moves[found_by[cell]].needs { needs.has(need) }
+  }
+
+  prove every at in needs {
+    any cell in helpers { at == found_by[cell] or moves[found_by[cell]].needs.has(at) }
+  }
+
+  prove every at in needs {
+    0 <= at < moves.size and every need in moves[at].needs { needs.has(need) }
+  }
+
+  in_order(needs)
+}
+
+fn in_order(positions: [Int]) -> List<Int> {
+  claim every at: Int { result.has(at) == positions.has(at) }
+  claim every later, at in result {
+    every earlier in 0..later { result[earlier] <= at }
+  }
+
+  Set.of(positions).keys().sorted()
 }
 
 // Wherever the search for a twin gets stuck, the lines that it reached are worth trying together.
@@ -139,5 +255,96 @@ proof fn falls_when_pinned(table: Table, cell: Cell, group: Group) {
     } by {
       balance.cannot_shift_up(table, group.lines, counts, other)
     }
+  }
+}
+
+spec fn are_ready(table: Table, moves: [Move]) -> Bool {
+  every at, move in moves {
+    is_ready(table, moves, move) and every need in move.needs { need < at }
+  }
+}
+
+// The move can be made once those that it needs have been.
+spec fn is_ready(table: Table, moves: [Move], move: Move) -> Bool {
+  move.group.isolates(table, move.deduction.cells)
+    and is_closed(moves, move.needs)
+    and every cell in 0..table.counts.size {
+      if table.is_blank[cell] and move.group.bears_on(table.shape, cell) {
+        move.deduction.cells.has(cell)
+          or any need in move.needs { moves[need].deduction.cells.has(cell) }
+      }
+    }
+}
+
+// The move can be made now, and finds something new.
+spec fn is_next(table: Table, moves: [Move], found_by: Map<Cell, Int>, move: Move) -> Bool {
+  is_ready(table, moves, move) and any cell in move.deduction.cells { not found_by.has(cell) }
+}
+
+// These moves are in order, and need no others.
+spec fn is_closed(moves: [Move], chosen: [Int]) -> Bool {
+  every later, at in chosen {
+    0 <= at < moves.size
+      and every earlier in 0..later { chosen[earlier] <= at }
+      and every need in moves[at].needs { chosen.has(need) }
+  }
+}
+
+spec fn is_index(table: Table, moves: [Move], found_by: Map<Cell, Int>) -> Bool {
+  every cell, at in found_by {
+    table.hides(cell) and 0 <= at < moves.size and moves[at].deduction.cells.has(cell)
+  }
+}
+
+// The group gives this blank away, once those in `known` are filled in.
+spec fn opens(table: Table, known: [Cell], group: Group, cell: Cell) -> Bool {
+  is_unknown(table, known, group, cell) and every other in 0..table.counts.size {
+    if is_unknown(table, known, group, other) { group.can_pair(table, cell, other) }
+  }
+}
+
+spec fn is_spent(table: Table, known: [Cell], group: Group) -> Bool {
+  every cell in 0..table.counts.size { not opens(table, known, group, cell) }
+}
+
+spec fn is_unknown(table: Table, known: [Cell], group: Group, cell: Cell) -> Bool {
+  table.hides(cell) and group.bears_on(table.shape, cell) and not known.has(cell)
+}
+
+proof fn stay_ready(table: Table, moves: [Move], move: Move) {
+  require are_ready(table, moves) and is_ready(table, moves, move)
+  claim are_ready(table, moves + [move])
+}
+
+proof fn needs_are_enough(table: Table, moves: [Move], chosen: [Int], plan: [Move]) {
+  require are_ready(table, moves) and is_closed(moves, chosen)
+  require plan.size == chosen.size and every at, move in plan { identical(move, moves[chosen[at]]) }
+  claim is_workable(table, plan)
+}
+
+proof fn none_are_left(table: Table, known: [Cell], rest: Table, groups: [Group]) {
+  require rest.shape == table.shape and rest.counts == table.counts
+  require every cell in 0..table.counts.size {
+    rest.is_blank[cell] == (table.is_blank[cell] and not known.has(cell))
+  }
+
+  require if has_leak(rest) {
+    any group in groups { gives_any_away(rest, group) }
+  }
+
+  require every group in groups { is_spent(table, known, group) }
+  claim every cell in 0..table.counts.size {
+    if table.is_blank[cell] and table.leaks(cell) { known.has(cell) }
+  }
+
+  prove every group in groups {
+    every cell in 0..table.counts.size {
+      group.gives_away(rest, cell) == opens(table, known, group, cell)
+    }
+  }
+
+  prove not has_leak(rest)
+  prove every cell in 0..table.counts.size {
+    if table.leaks(cell) { rest.leaks(cell) }
   }
 }
