@@ -79,3 +79,25 @@ pub proof fn cannot_shift_up(table: Table, lines: [Line], counts: [Int], cell: C
     other => shift(table, lines, counts, other),
   )
 }
+
+// And if all the cells can only shift the same way, none can shift at all.
+pub proof fn cannot_shift_together(table: Table, lines: [Line], counts: [Int], cell: Cell) {
+  require has_no_repeats(lines) and table.fits(counts) and table.shape.has(cell)
+  require (every other in 0..table.shape.size() { shift(table, lines, counts, other) >= 0 })
+    or (every other in 0..table.shape.size() { shift(table, lines, counts, other) <= 0 })
+  claim shift(table, lines, counts, cell) == 0
+
+  shifts_cancel(table, lines, counts)
+  cells = range_list(0, table.shape.size())
+  alone = shift(table, lines, counts, cell)
+  if alone > 0 {
+    cannot_shift_up(table, lines, counts, cell)
+  } else if alone < 0 {
+    sum_differs_at(cells, cell, other => if other == cell { alone } else { 0 }, _ => 0)
+    sum_le(
+      cells,
+      other => shift(table, lines, counts, other),
+      other => if other == cell { alone } else { 0 },
+    )
+  }
+}

@@ -50,6 +50,11 @@ pub fn Shape.cells_on(self, line: Line) -> List<Cell> {
 }
 
 pub fn Shape.lines(self) -> List<Line> {
+  claim result.size == @rows + @columns
+  claim every at, line in result {
+    line == if at < @rows { Line.row(at) } else { Line.column(at - @rows) }
+  }
+
   List.filled_by(@rows, row => Line.row(row))
     + List.filled_by(@columns, column => Line.column(column))
 }

@@ -1,0 +1,169 @@
+// Why the search for a repair misses none that's smaller.
+part of repair
+
+// With `extras` hidden, nothing at all leaks.
+spec fn seals(table: Table, extras: [Cell]) -> Bool {
+  every repaired: Table {
+    if is_hiding(table, extras, repaired) { not has_leak(repaired) }
+  }
+}
+
+spec fn is_hiding(table: Table, extras: [Cell], repaired: Table) -> Bool {
+  repaired.shape == table.shape
+    and repaired.counts == table.counts
+    and every cell in 0..table.counts.size {
+      repaired.is_blank[cell] == (table.is_blank[cell] or extras.has(cell))
+    }
+}
+
+// The line's total gives a blank away by itself.
+spec fn is_weak(table: Table, line: Line) -> Bool { gives_any_away(table, Group([line])) }
+
+// A repair hides this cell to some purpose, since a reader can't work it out.
+spec fn relies_on(table: Table, repaired: Table, cell: Cell) -> Bool {
+  is_extra(table, repaired, cell) and not repaired.leaks(cell)
+}
+
+spec fn needs_one_of(table: Table, cells: [Cell]) -> Bool {
+  every repaired: Table {
+    if is_repair(table, repaired) {
+      any cell in cells { relies_on(table, repaired, cell) }
+    }
+  }
+}
+
+// Every repair that relies on this cell is over the budget.
+spec fn is_no_help(table: Table, cell: Cell, budget: Int) -> Bool {
+  every repaired: Table {
+    if is_repair(table, repaired) and relies_on(table, repaired, cell) {
+      cost(table, repaired) > budget
+    }
+  }
+}
+
+proof fn costs_one_more(table: Table, wider: Table, cell: Cell, budget: Int) {
+  require are_published(table, [cell])
+    and is_hiding(table, [cell], wider)
+    and needs_at_least(wider, budget)
+  claim is_no_help(table, cell, budget)
+
+  prove every repaired: Table {
+    if is_repair(table, repaired) and relies_on(table, repaired, cell) {
+      cost(table, repaired) > budget
+    }
+  } by {
+    prove is_repair(wider, repaired)
+    count_differs_at(
+      range_list(0, table.counts.size),
+      cell,
+      other => is_extra(table, repaired, other),
+      other => is_extra(wider, repaired, other),
+    )
+  }
+}
+
+// A group goes on giving its blank away, until another cell that it bears on is in doubt.
+proof fn needs_partners(table: Table, group: Group) {
+  require gives_any_away(table, group)
+  claim every repaired: Table {
+    if is_repair(table, repaired) { has_partner(table, repaired, group) }
+  } by {
+    prove every cell in 0..table.counts.size {
+      if group.gives_away(table, cell) and not has_partner(table, repaired, group) {
+        repaired.leaks(cell)
+      }
+    } by {
+      still_leaks(table, repaired, group, cell)
+    }
+  }
+}
+
+spec fn has_partner(table: Table, repaired: Table, group: Group) -> Bool {
+  any other in 0..table.counts.size {
+    group.bears_on(table.shape, other) and relies_on(table, repaired, other)
+  }
+}
+
+proof fn still_leaks(table: Table, repaired: Table, group: Group, cell: Cell) {
+  require repaired.shape == table.shape and repaired.counts == table.counts
+  require group.gives_away(table, cell) and not has_partner(table, repaired, group)
+  claim repaired.leaks(cell)
+
+  prove every counts: List<Int> {
+    if repaired.fits(counts) { counts[cell] == table.counts[cell] }
+  } by {
+    prove every other in 0..table.counts.size {
+      if group.bears_on(table.shape, other) and not table.is_blank[other] {
+        counts[other] == table.counts[other]
+      }
+    }
+
+    balance.cannot_shift_together(repaired, group.lines, counts, cell)
+  }
+}
+
+proof fn one_for_each_line(table: Table, lines: [Line]) {
+  require has_no_repeats(lines) and every line in lines { is_weak(table, line) }
+  claim needs_at_least(table, lines.count(line => line.is_row()))
+  claim needs_at_least(table, lines.count(line => not line.is_row()))
+
+  prove every repaired: Table {
+    if is_repair(table, repaired) {
+      cost(table, repaired) >= lines.count(line => line.is_row())
+        and cost(table, repaired) >= lines.count(line => not line.is_row())
+    }
+  } by {
+    prove every line in lines { is_mended(table, repaired, line) } by {
+      needs_partners(table, Group([line]))
+    }
+
+    mends_one_each(table, repaired, lines, true)
+    mends_one_each(table, repaired, lines, false)
+  }
+}
+
+spec fn is_mended(table: Table, repaired: Table, line: Line) -> Bool {
+  any cell in 0..table.counts.size {
+    table.shape.is_on(cell, line) and is_extra(table, repaired, cell)
+  }
+}
+
+// Lines that run the same way share no cell, so each of them takes an extra cell of its own.
+proof fn mends_one_each(table: Table, repaired: Table, lines: [Line], in_rows: Bool) {
+  require has_no_repeats(lines) and every line in lines { is_mended(table, repaired, line) }
+  claim lines.count(line => line.is_row() == in_rows) <= extras_on(table, repaired, lines, in_rows)
+
+  if lines.last() is some(last) {
+    rest = lines[..lines.size - 1]
+    mends_one_each(table, repaired, rest, in_rows)
+    prove not rest.has(last)
+    prove every line: Line { lines.has(line) == (rest.has(line) or line == last) }
+    prove extras_on(table, repaired, lines, in_rows)
+      == extras_on(table, repaired, rest, in_rows) + extras_on(table, repaired, [last], in_rows)
+    prove if last.is_row() == in_rows { extras_on(table, repaired, [last], in_rows) >= 1 }
+  }
+}
+
+spec fn extras_on(table: Table, repaired: Table, lines: [Line], in_rows: Bool) -> Int {
+  range_list(0, table.counts.size).count(cell => {
+    line = if in_rows { table.shape.row_of(cell) } else { table.shape.column_of(cell) }
+    is_extra(table, repaired, cell) and lines.has(line)
+  })
+}
+
+// A list can't hide more cells than it has.
+proof fn hides_no_more(size: Int, cells: [Cell]) {
+  require size >= 0
+  claim range_list(0, size).count(cell => cells.has(cell)) <= cells.size
+
+  pigeonhole(range_list(0, size).filter(cell => cells.has(cell)), cell => cell, cells)
+}
+
+// Hiding more never gives more away.
+proof fn hiding_all_is_best(table: Table, hidden: Table) {
+  require hidden.shape == table.shape and hidden.counts == table.counts
+  require every cell in 0..table.counts.size { hidden.is_blank[cell] }
+  claim every repaired: Table {
+    if is_repair(table, repaired) { protects(table, hidden) }
+  }
+}
