@@ -51,7 +51,7 @@ test "a saved table that's been damaged gives way to the first one" {
   expected = cells(open_tab("/", browser: "fresh"))
   tab = open_with(samples.chain())
   saved = tab.stored(:local, "drill") else panic("nothing was saved")
-  tab.store(:local, "drill", saved.replace("[2,3,", each("[3,", "[-2,3,")))
+  tab.store(:local, "drill", saved.replace("[2,3,", each("[3,", "[-2,3,", "[{Int.max_value()},3,")))
   tab.reload()
   expect cells(tab) == expected
 }

@@ -31,6 +31,8 @@ pub fn Finding.step_count(self) -> Int {
 }
 
 pub fn audit(table: Table) -> List<Finding> {
+  claim never panics
+  claim terminates
   claim result.map(finding => finding.cell) == table.blanks()
   claim every finding in result { finding.is_leak() == table.leaks(finding.cell) }
   claim every finding in result { is_shown(table, finding) }
@@ -42,8 +44,9 @@ pub fn audit(table: Table) -> List<Finding> {
 // A safe blank comes with another table that fits, and a leak with true steps that reach it.
 spec fn is_shown(table: Table, finding: Finding) -> Bool {
   match finding.verdict {
-    :safe(counts) =>
-      table.fits(counts) and counts.get(finding.cell) != table.counts.get(finding.cell)
+    :safe(counts) => table.fits(counts)
+      and twin.is_near(table, counts)
+      and counts.get(finding.cell) != table.counts.get(finding.cell)
     :leak(steps) => finds(steps, finding.cell) and is_demonstration(table, steps)
   }
 }

@@ -2,6 +2,7 @@ import random
 import ./model { Sketch }
 import ./samples
 import ./shape { Shape }
+import ./table { largest_count }
 
 // Each leak's cell and kind, and the cells that each step of its demonstration finds.
 fn leaks(table: Table) -> List<(Cell, Kind, List<List<Cell>>)> {
@@ -46,4 +47,10 @@ test "every leak in a large table has a demonstration that ends at it" (seed: u3
   counts = List.filled_by(56, _ => rng.below(3))
   table = Table(Shape { rows: 8, columns: 7 }, counts, List.filled_by(56, _ => rng.chance(0.33)))
   for (cell, _, steps) in leaks(table) { expect steps[steps.size - 1].has(cell) }
+}
+
+test "the largest counts can be added up and worked out" {
+  shape = Shape { rows: 8, columns: 8 }
+  table = Table(shape, List.filled(64, largest_count), List.filled_by(64, cell => cell == 9))
+  expect leaks(table) == [(9, :lone, [[9]])] and table.total(:row(1)) == 8_000_000_000_000
 }

@@ -1,15 +1,15 @@
 // One step of the reasoning that gives a blank away, as a reader could do it with a pencil.
 import ./balance { has_no_repeats, share, signed }
 import ./shape { Cell, Line, Shape }
-import ./table { Table }
+import ./table { Table, largest_total }
 
 // The lines whose totals a step uses. That's usually one, but may be some rows against some
 // columns.
 pub type Group { pub readonly lines: List<Line> }
-  claim has_no_repeats(@lines)
+  claim has_no_repeats(@lines) and @lines.size <= shape.most_lines
 
 pub fn Group.new(take lines: List<Line>) -> Group {
-  proved require has_no_repeats(lines)
+  proved require has_no_repeats(lines) and lines.size <= shape.most_lines
 
   Group { lines }
 }
@@ -120,11 +120,15 @@ pub spec fn left_by(table: Table, lines: [Line]) -> Int {
 
 // What the columns leave for their blanks, less what the rows leave.
 fn net_leftover(table: Table, lines: [Line]) -> Int {
+  proved require lines.size <= shape.most_lines
+  claim result.abs() <= lines.size * largest_total
   claim result
     == lines.sum(line => signed(line, table.shape.sum_along(line, table.hidden_counts())))
 
   var net = 0
-  for line in lines {
+  for at, line in lines {
+    invariant net.abs() <= at * largest_total
+
     net += if line.is_row() { -table.leftover(line) } else { table.leftover(line) }
   }
 
@@ -240,9 +244,16 @@ proof fn is_forced(table: Table, lines: [Line], cells: [Cell], adds_rows: Bool, 
 proof fn keeps_sum(table: Table, lines: [Line], cells: [Cell], adds_rows: Bool, counts: [Int]) {
   require has_no_repeats(lines) and are_all_that_remain(table, lines, cells, adds_rows)
   require table.agrees_on(lines, counts)
-  claim sum_in(table, cells, counts) == sum_in(table, cells, table.counts) by { cases adds_rows }
+  claim sum_in(table, cells, counts) == sum_in(table, cells, table.counts)
 
   balance.shifts_cancel(table, lines, counts)
+  all = range_list(0, table.shape.size())
+  prove every cell in all {
+    moved = if cells.has(cell) { counts[cell] - table.counts[cell] } else { 0 }
+    balance.shift(table, lines, counts, cell) == if adds_rows { -moved } else { moved }
+  }
+
+  prove sum_in(table, cells, counts) == sum_in(table, cells, table.counts) by { cases adds_rows }
 }
 
 // A sum goes wholly to its only term, and a sum of 0 leaves nothing for any term.

@@ -18,15 +18,27 @@ pub fn plans(table: Table) -> Map<Cell, List<Move>> {
 
   var moves = List<Move>(), found_by = Map<Cell, Int>()
   loop {
+    decreases table.counts.size - found_by.size
+    invariant found_by.size <= table.counts.size
     invariant are_ready(table, moves) and is_index(table, moves, found_by)
 
     move = easiest_move(table, moves, found_by) else break
-    for cell in move.deduction.cells {
+    spec before = found_by
+    for at, cell in move.deduction.cells {
+      invariant every other: Cell {
+        found_by.has(other) == (before.has(other) or move.deduction.cells[..at].has(other))
+      }
+
       invariant is_index(table, moves + [move], found_by)
+      invariant found_by.size
+        >= before.size
+          + (if move.deduction.cells[..at].all(other => before.has(other)) { 0 } else { 1 })
 
       _ = found_by.get_or_insert(cell, moves.size)
     }
 
+    prove found_by.size > before.size
+    proof pigeonhole_in_range(found_by.keys(), cell => cell, 0, table.counts.size)
     proof stay_ready(table, moves, move)
     moves.push(move)
   }
@@ -105,9 +117,11 @@ fn move_with(table: Table, moves: [Move], found_by: Map<Cell, Int>, group: Group
   }
 
   known = found_by.keys().filter(cell => group.bears_on(table.shape, cell))
+  prove every cell in known { table.hides(cell) }
+  above_zero = known.filter(cell => table.counts[cell] > 0)
 
   // A line that leaves nothing needs no help from the zeros that have been found on it.
-  for tried, helpers in [known.filter(cell => table.counts[cell] > 0), copy known] {
+  for tried, helpers in [above_zero, copy known] {
     invariant tried < 2 or is_spent(table, known, group)
 
     found = deduce_with(table, group, helpers) else continue

@@ -10,6 +10,8 @@ part proofs/repair
 
 // A repair is judged by this alone, and never compared with one that the page has in mind.
 pub fn closes_all_leaks(table: Table, extras: [Cell]) -> Bool {
+  claim never panics
+  claim terminates
   claim result == protects(table, table.hiding(extras))
 
   twin.leaks_among(table.hiding(extras), table.blanks()).is_empty()
@@ -50,6 +52,8 @@ pub spec fn are_published(table: Table, cells: [Cell]) -> Bool {
 
 // Returns a repair with as few cells as there can be, or none if even hiding them all won't do.
 pub fn smallest(table: Table) -> List<Cell>? {
+  claim never panics except ["deep recursion"]
+  claim terminates
   claim if result is some(extras) { protects(table, table.hiding(extras)) }
   claim if result is some(extras) {
     needs_at_least(table, extras.size) and are_published(table, extras)

@@ -3,6 +3,7 @@ import json { Json }
 
 // The page has room, and names, for this many rows or columns.
 pub const longest_side = 8
+pub const most_lines = 2 * longest_side
 
 pub type Side = Int where 2 <= it <= longest_side
 
@@ -19,6 +20,13 @@ pub data Shape is Json { rows: Side, columns: Side }
 pub fn Shape.size(self) -> Int { @rows * @columns }
 
 pub fn Shape.has(self, cell: Cell) -> Bool { 0 <= cell < @size() }
+
+pub spec fn Shape.has_line(self, line: Line) -> Bool {
+  match line {
+    :row(row) => 0 <= row < @rows
+    :column(column) => 0 <= column < @columns
+  }
+}
 
 pub fn Shape.cell_at(self, row: Int, column: Int) -> Cell { row * @columns + column }
 

@@ -2,6 +2,10 @@
 import json { Json }
 import ./shape { Cell, Line, Shape }
 
+// That's more people than there are, and yet no sum over a table can overflow.
+pub const largest_count = 1_000_000_000_000
+pub const largest_total = shape.longest_side * shape.longest_side * largest_count
+
 // A reader is shown every line's total, and each count that isn't blank.
 pub type Table {
   pub readonly shape: Shape,
@@ -9,13 +13,13 @@ pub type Table {
   pub readonly is_blank: List<Bool>,
 }
   claim @counts.size == @shape.size() and @is_blank.size == @shape.size()
-  claim every count in @counts { count >= 0 }
+  claim every count in @counts { 0 <= count <= largest_count }
 
 pub Table is Json
 
 pub fn Table.new(shape: Shape, take counts: List<Int>, take is_blank: List<Bool>) -> Table {
   require counts.size == shape.size() and is_blank.size == shape.size()
-  require counts.all(count => count >= 0)
+  require counts.all(count => 0 <= count <= largest_count)
 
   Table { shape, counts, is_blank }
 }
@@ -71,18 +75,30 @@ pub fn Table.published_on(self, line: Line) -> List<Cell> {
 pub fn Table.total(self, line: Line) -> Int {
   claim result == @shape.sum_along(line, @counts)
 
-  @shape.cells().sum(cell => if @shape.is_on(cell, line) { @counts[cell] } else { 0 })
+  @add_up(line)
 }
 
 // What a line's total leaves for its blanks, once its published counts are taken away.
 pub fn Table.leftover(self, line: Line) -> Int {
-  claim result == @shape.sum_along(line, @hidden_counts())
+  claim result == @shape.sum_along(line, @hidden_counts()) and 0 <= result <= largest_total
 
-  published = @shape.cells().sum(cell => {
-    if @shape.is_on(cell, line) and not @is_blank[cell] { @counts[cell] } else { 0 }
-  })
+  @add_up(line, only_blanks: true)
+}
 
-  @total(line) - published
+fn Table.add_up(self, line: Line, only_blanks: Bool = false) -> Int {
+  spec terms = if only_blanks { @hidden_counts() } else { @counts[..] }
+  claim result == @shape.sum_along(line, terms) and 0 <= result <= largest_total
+
+  var sum = 0
+  for cell in 0..@shape.size() {
+    invariant 0 <= sum <= cell * largest_count
+    invariant sum == range_list(0, cell)
+      .sum(done => if @shape.is_on(done, line) { terms.get(done) else 0 } else { 0 })
+
+    if @shape.is_on(cell, line) and (@is_blank[cell] or not only_blanks) { sum += @counts[cell] }
+  }
+
+  sum
 }
 
 // The counts that are blanked out, with 0 in place of the others.

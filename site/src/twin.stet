@@ -18,6 +18,7 @@ pub fn find(table: Table, cell: Cell) -> List<Int>? {
   require table.hides(cell)
   claim (result is none) == table.leaks(cell)
   claim if result is some(counts) { table.fits(counts) and counts[cell] != table.counts[cell] }
+  claim if result is some(counts) { is_near(table, counts) }
 
   if search(table, cell, :up) is :twin(counts) { return counts }
   if table.counts[cell] > 0 and search(table, cell, :down) is :twin(counts) { return counts }
@@ -35,9 +36,14 @@ pub fn leaks_among(table: Table, blanks: [Cell]) -> List<Cell> {
 // Looks for a twin in one direction. If there's none, the blank can't move that way by any amount.
 pub fn search(table: Table, cell: Cell, nudge: Nudge) -> Outcome {
   require table.hides(cell) and (nudge == :up or table.counts[cell] > 0)
+  claim never panics
+  claim terminates
   claim match result {
-    :twin(counts) => table.fits(counts) and counts[cell] != table.counts[cell]
-    :pinned_by(lines) => pins(table, cell, nudge, lines) and cannot_move(table, cell, nudge)
+    :twin(counts) =>
+      table.fits(counts) and is_near(table, counts) and counts[cell] != table.counts[cell]
+    :pinned_by(lines) => lines.size <= shape.most_lines
+      and pins(table, cell, nudge, lines)
+      and cannot_move(table, cell, nudge)
   }
 
   start = if nudge == :up { table.shape.column_of(cell) } else { table.shape.row_of(cell) }
@@ -48,13 +54,17 @@ pub fn search(table: Table, cell: Cell, nudge: Nudge) -> Outcome {
   var drafts: List<List<Int>> = [changed(table.counts, cell, excess(start))]
   var done = 0
   while done < lines.size {
+    decreases table.shape.rows + table.shape.columns - done
+    invariant every reached in lines { table.shape.has_line(reached) }
     invariant 0 <= done <= lines.size
     invariant has_no_repeats(lines) and lines.has(start) and not lines.has(goal)
     invariant are_drafts(table, cell, goal, lines, drafts)
     invariant are_explored(table, cell, lines, done)
 
+    proof has_few_lines(table.shape, lines)
     line = lines[done]
     for other in 0..table.counts.size {
+      invariant every reached in lines { table.shape.has_line(reached) }
       invariant done < lines.size and lines[done] == line
       invariant has_no_repeats(lines) and lines.has(start) and not lines.has(goal)
       invariant are_drafts(table, cell, goal, lines, drafts)
@@ -75,6 +85,7 @@ pub fn search(table: Table, cell: Cell, nudge: Nudge) -> Outcome {
     done += 1
   }
 
+  proof has_few_lines(table.shape, lines)
   prove cannot_move(table, cell, nudge) by { is_pinned(table, cell, nudge, lines) }
   :pinned_by(lines)
 }
@@ -102,6 +113,12 @@ pub spec fn pins(table: Table, cell: Cell, nudge: Nudge, lines: [Line]) -> Bool 
     and every line in lines { is_explored(table, cell, line, lines, table.counts.size) }
 }
 
+// No count is more than 1 from the real one, as the page says of a twin.
+pub spec fn is_near(table: Table, counts: [Int]) -> Bool {
+  counts.size == table.counts.size
+    and every cell, count in counts { -1 <= count - table.counts[cell] <= 1 }
+}
+
 pub spec fn cannot_move(table: Table, cell: Cell, nudge: Nudge) -> Bool {
   every counts: List<Int> {
     if table.fits(counts) {
@@ -122,6 +139,7 @@ spec fn are_drafts(
 ) -> Bool {
   drafts.size == lines.size and every at in 0..lines.size {
     is_draft(table, cell, goal, lines[at], drafts[at])
+      and is_near(table, drafts[at])
       and is_untouched_beyond(table, cell, lines, drafts[at])
   }
 }
@@ -155,6 +173,21 @@ spec fn is_explored(table: Table, cell: Cell, line: Line, lines: [Line], end: In
   every other in 0..end {
     other == cell or not can_mend(table, line, other) or lines.has(table.shape.across(other, line))
   }
+}
+
+proof fn has_few_lines(shape: Shape, lines: [Line]) {
+  require has_no_repeats(lines) and every line in lines { shape.has_line(line) }
+  claim lines.size <= shape.rows + shape.columns
+
+  pigeonhole_in_range(
+    lines,
+    line => match line {
+      :row(row) => row
+      :column(column) => shape.rows + column
+    },
+    0,
+    shape.rows + shape.columns,
+  )
 }
 
 proof fn sums_after_change(shape: Shape, counts: [Int], cell: Cell, change: Int) {
