@@ -2,7 +2,7 @@
 // to disguise it, and lets the audit decide whether each attempt is what was asked for.
 import random
 import ./audit { Finding, Kind }
-import ./draft { Draft }
+import ./draft { Draft, is_loop }
 import ./level { Level }
 import ./shape { Line }
 import ./table { Table }
@@ -24,6 +24,9 @@ pub fn generate(rank: Level, focus: Kind, seed: u32) -> Table {
 }
 
 fn plant(edit attempt: Draft, rank: Level, focus: Kind) {
+  claim never panics
+  claim attempt.shape == old attempt.shape
+
   steps = level.steps(rank)
   safe_loop = attempt.plant_loop()
   start = attempt.pick(safe_loop)
@@ -43,6 +46,9 @@ fn wants_groups(rank: Level, focus: Kind) -> Bool { level.has_groups(rank) and f
 
 // Half of the steps find lone blanks, which feed a short chain. One more stands apart.
 fn plant_lone_blanks(edit attempt: Draft, safe_loop: [Line], steps: Int) {
+  proved require is_loop(attempt.shape, safe_loop) and steps >= 2
+  claim attempt.shape == old attempt.shape
+
   start = attempt.pick(safe_loop)
   spine = attempt.plant_path(start, steps / 2)[1..].list()
   _ = attempt.branch(spine[spine.size - 1])
@@ -54,16 +60,23 @@ fn plant_lone_blanks(edit attempt: Draft, safe_loop: [Line], steps: Int) {
 // A path leaves the loop and comes back, so it looks safe, but one of its lines has only zeros. A
 // side path may bury that line, which then leaves nothing only once the side path is worked out.
 fn plant_zeros(edit attempt: Draft, safe_loop: [Line], steps: Int) {
+  proved require is_loop(attempt.shape, safe_loop) and steps >= 1
+  claim attempt.shape == old attempt.shape
+
   buried_by = attempt.rng.below((steps + 1) / 2)
   path = attempt.plant_path(attempt.pick(safe_loop), steps - buried_by - 1)
   empty_line = attempt.branch(path[path.size - 1], is_zero: true)
   others = safe_loop.filter(line => line != path[0])
+  prove every at in 0..4 { safe_loop[at] == path[0] or others.has(safe_loop[at]) }
   attempt.join(empty_line, attempt.pick_across(empty_line, others), is_zero: true)
   _ = attempt.plant_path(empty_line, buried_by)
 }
 
 // A second loop is joined to the first by one blank, or by two zeros. No single line shows those.
 fn plant_island(edit attempt: Draft, safe_loop: [Line], focus: Kind) {
+  proved require is_loop(attempt.shape, safe_loop)
+  claim attempt.shape == old attempt.shape
+
   rows = attempt.plant_loop().filter(line => line.is_row())
   columns = safe_loop.filter(line => not line.is_row())
   attempt.join(rows[0], columns[0], is_zero: focus == :zero)
@@ -72,6 +85,9 @@ fn plant_island(edit attempt: Draft, safe_loop: [Line], focus: Kind) {
 
 // A small leak that may be of another kind, so that knowing the focus isn't enough.
 fn plant_stray(edit attempt: Draft, safe_loop: [Line]) {
+  proved require is_loop(attempt.shape, safe_loop)
+  claim attempt.shape == old attempt.shape
+
   match attempt.rng.below(3) {
     0 => _ = attempt.branch(attempt.pick(safe_loop))
     1 => plant_zeros(edit attempt, safe_loop, 1)
@@ -81,7 +97,9 @@ fn plant_stray(edit attempt: Draft, safe_loop: [Line]) {
 
 // Adds a blank or two to a few lines, and keeps each addition that doesn't spoil the table.
 fn disguise(take attempt: Draft, rank: Level, focus: Kind) -> Draft {
-  lines = level.shape(rank).lines()
+  claim never panics
+
+  lines = attempt.shape.lines()
   var wanted = rank / 2 + attempt.rng.below(2)
   for _ in 0..4 * wanted {
     var trial = copy attempt
