@@ -55,8 +55,12 @@ pub fn Drill.jump_to(edit self, rank: Level, seed: u32) {
   @deal(seed)
 }
 
+// The table is the one for her level and her focus, and she has done nothing with it yet.
 spec fn Drill.is_newly_dealt(self) -> Bool {
-  @round.level == @progress.level
+  (rank, focus) = (@progress.level, @progress.focus())
+  (generator.is_built_for(@round.table, rank, focus)
+      or @round.table == generator.spare(rank, focus))
+    and @round.level == rank
     and @round.stage == :spot
     and @round.marks.is_empty()
     and @round.extras.is_empty()

@@ -2,26 +2,68 @@
 // to disguise it, and lets the audit decide whether each attempt is what was asked for.
 import random
 import ./audit { Finding, Kind }
-import ./draft { Draft, is_loop }
+import ./draft { Draft, blanks_small_counts, is_loop }
 import ./level { Level }
+import ./repair
 import ./shape { Line }
 import ./table { Table }
 
 const max_attempts = 2000
 const least_safe_blanks = 4
 
-pub fn generate(rank: Level, focus: Kind, seed: u32) -> Table {
+// If every attempt is unlucky, she gets a spare table that was invented when the page was built.
+pub fn generate(rank: Level, focus: Kind, seed: u32, attempts: Size = max_attempts) -> Table {
+  claim never panics
+  claim terminates
+  claim is_built_for(result, rank, focus) or result == spare(rank, focus)
+
+  found = invent(rank, focus, seed, attempts) else return spare(rank, focus)
+  disguise(found, rank, focus).table()
+}
+
+// The longest chain has one step more than the level, and no kind of leak outnumbers the focus.
+// There are safe blanks to tell the leaks from, and there's a way to close the leaks.
+pub spec fn is_built_for(table: Table, rank: Level, focus: Kind) -> Bool {
+  findings = audit.audit(table)
+  in_focus = findings.count(finding => finding.kind() == some(focus))
+  table.shape == level.shape(rank)
+    and blanks_small_counts(table)
+    and findings.any(finding => finding.step_count() == rank + 1)
+    and findings.all(finding => finding.step_count() <= rank + 1)
+    and in_focus >= 1
+    and every kind: Kind {
+      findings.count(finding => finding.kind() == some(kind)) <= in_focus
+    }
+    and findings.count(finding => finding.verdict is :safe(_)) >= 4
+    and any repaired: Table { repair.is_repair(table, repaired) }
+}
+
+// Returns none if no attempt suits.
+fn invent(rank: Level, focus: Kind, seed: u32, attempts: Size) -> Draft? {
+  claim if result is some(found) { is_built_for(found.table(), rank, focus) }
+
   var seeds = random.new(seed)
-  for _ in 0..max_attempts {
+  for _ in 0..attempts {
     var attempt = Draft(level.shape(rank), seeds.next())
     plant(edit attempt, rank, focus) catch draft.OutOfLines(_) { continue }
-    if not suits(attempt.table(), rank, focus) { continue }
-
-    return disguise(attempt, rank, focus).table()
+    if suits(attempt.table(), rank, focus) { return attempt }
   }
 
-  panic("no table suited the level")
+  none
 }
+
+// The build invents a table for each level and kind, and fails if it can't.
+const spares: List<List<Table>> =
+  List.filled_by(level.top, below => Kind.all.map(focus => invent_spare(below + 1, focus)))
+
+fn invent_spare(rank: Level, focus: Kind) -> Table {
+  claim is_built_for(result, rank, focus)
+
+  found = invent(rank, focus, 0, max_attempts) else panic("no table suited the level")
+  found.table()
+}
+
+pub fn spare(rank: Level, focus: Kind) -> Table { spares[rank - 1][Int(focus)] }
 
 fn plant(edit attempt: Draft, rank: Level, focus: Kind) {
   claim never panics
@@ -97,7 +139,9 @@ fn plant_stray(edit attempt: Draft, safe_loop: [Line]) {
 
 // Adds a blank or two to a few lines, and keeps each addition that doesn't spoil the table.
 fn disguise(take attempt: Draft, rank: Level, focus: Kind) -> Draft {
+  proved require is_built_for(attempt.table(), rank, focus)
   claim never panics
+  claim is_built_for(result.table(), rank, focus)
 
   lines = attempt.shape.lines()
   var wanted = rank / 2 + attempt.rng.below(2)
@@ -122,7 +166,11 @@ fn disguise(take attempt: Draft, rank: Level, focus: Kind) -> Draft {
 }
 
 fn suits(table: Table, rank: Level, focus: Kind) -> Bool {
-  // With a published count on every line, hiding enough cells always repairs the table.
+  claim if result and table.shape == level.shape(rank) and blanks_small_counts(table) {
+    is_built_for(table, rank, focus)
+  }
+
+  // A line with no published count would leave her nothing to hide there.
   if table.shape.lines().any(line => table.published_on(line).is_empty()) { return false }
 
   findings = audit.audit(table)
@@ -133,6 +181,7 @@ fn suits(table: Table, rank: Level, focus: Kind) -> Bool {
     and Kind.all.all(kind => count_of_kind(findings, kind) <= in_focus)
     and findings.count(finding => not finding.is_leak()) >= least_safe_blanks
     and findings.any(finding => uses_groups(finding)) == wants_groups(rank, focus)
+    and repair.is_possible(table)
 }
 
 fn count_of_kind(findings: [Finding], kind: Kind) -> Int {

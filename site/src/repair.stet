@@ -50,6 +50,16 @@ pub spec fn are_published(table: Table, cells: [Cell]) -> Bool {
   every cell in cells { table.shape.has(cell) and not table.is_blank[cell] }
 }
 
+pub fn is_possible(table: Table) -> Bool {
+  claim result == any repaired: Table { is_repair(table, repaired) }
+
+  cells = table.shape.cells()
+  spec hidden = table.hiding(cells)
+  proof hiding_all_is_best(table, hidden)
+  prove protects(table, hidden) == is_repair(table, hidden)
+  closes_all_leaks(table, cells)
+}
+
 // Returns a repair with as few cells as there can be, or none if even hiding them all won't do.
 pub fn smallest(table: Table) -> List<Cell>? {
   claim never panics except ["deep recursion"]
@@ -62,10 +72,7 @@ pub fn smallest(table: Table) -> List<Cell>? {
   }
 
   // The search would come to the same answer, but only after trying every budget.
-  if not closes_all_leaks(table, table.shape.cells()) {
-    proof hiding_all_is_best(table, table.hiding(table.shape.cells()))
-    return none
-  }
+  if not is_possible(table) { return none }
 
   for budget in 0..table.counts.size + 1 {
     invariant needs_at_least(table, budget)
