@@ -11,6 +11,7 @@ import ./shape { Cell }
 pub data Drill is Json { progress: Progress, round: Round }
 
 pub fn Drill.new(seed: u32) -> Drill {
+  claim never panics
   claim result.progress == Progress {} and result.is_newly_dealt()
 
   Drill { progress: Progress {}, round: round_for(Progress {}, seed) }
@@ -41,6 +42,9 @@ spec fn is_clean(round: Round) -> Bool {
 }
 
 pub fn Drill.deal(edit self, seed: u32) {
+  claim never panics
+  claim terminates
+
   // A table that's skipped isn't scored, and doesn't break a run.
   claim identical(@progress, old @progress) and @is_newly_dealt()
 
@@ -48,6 +52,7 @@ pub fn Drill.deal(edit self, seed: u32) {
 }
 
 pub fn Drill.jump_to(edit self, rank: Level, seed: u32) {
+  claim never panics
   claim identical(@progress, Progress { ..old @progress, level: rank, clean_run: 0, flawed_run: 0 })
   claim @is_newly_dealt()
 

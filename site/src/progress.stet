@@ -3,6 +3,7 @@ import json { Json }
 import ./audit { Kind }
 import ./level { Level }
 import ./score { Score, Tally }
+import ./shape
 
 pub const clean_tables_to_rise = 2
 pub const flawed_tables_to_fall = 3
@@ -11,9 +12,13 @@ pub const flawed_tables_to_fall = 3
 pub const recent_tables = 3
 
 // Her record with one kind of leak. `recent` has a tally for each table, with the oldest first.
-pub data Record is Json { overall: Tally = Tally {}, recent: List<Tally> = [] }
+pub type Record { pub readonly overall: Tally = Tally {}, pub readonly recent: List<Tally> = [] }
+  claim @recent.size <= recent_tables and every tally in @recent { tally.is_of_one_table() }
+
+pub Record is Json
 
 fn Record.add(edit self, tally: Tally) {
+  proved require tally.is_of_one_table()
   claim is_recorded(old self, self, tally)
 
   if tally.seen() == 0 { return }
@@ -34,9 +39,14 @@ spec fn is_recorded(before: Record, after: Record, tally: Tally) -> Bool {
 pub fn Record.lately(self) -> Tally {
   claim result.caught == @recent.sum(tally => tally.caught)
   claim result.missed == @recent.sum(tally => tally.missed)
+  claim result.seen() <= recent_tables * shape.most_cells
 
   var sum = Tally {}
-  for tally in @recent { sum = sum.plus(tally) }
+  for at, tally in @recent {
+    invariant sum.seen() <= at * shape.most_cells
+
+    sum = sum.plus(tally)
+  }
 
   sum
 }
@@ -61,6 +71,7 @@ pub fn Progress.record_of(self, kind: Kind) -> read Record {
 }
 
 pub fn Progress.add(edit self, score: Score) {
+  proved require every tally in [score.lone, score.chain, score.zero] { tally.is_of_one_table() }
   claim is_counted(old self, self, score) and climbs(old self, self, score.is_clean())
 
   // The chains get longer only after a clean table, and shorter only after a flawed one.

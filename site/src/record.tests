@@ -1,8 +1,8 @@
+import json
 import test_tabs { BrowserTab, css, wait }
 import ./pages { hand_in, open_with }
 import ./progress { Progress }
 import ./samples
-import ./score { Tally }
 
 with test_tabs
 
@@ -27,7 +27,7 @@ test "a table's leaks go on the record by kind, and only once" {
 }
 
 test "the overall and recent figures are kept apart" {
-  zero = progress.Record { overall: Tally { caught: 9, missed: 5 }, recent: [Tally { caught: 2 }] }
+  zero = json.decode<progress.Record>(`{"overall":{"caught":9,"missed":5},"recent":[{"caught":2}]}`)
   tab = open_with(samples.zeros(), progress: Progress { zero })
   hand_in(tab, "A1")
   expect figures(tab)[2] == "Caught 10 of 18 Lately 3 of 6"
@@ -44,6 +44,16 @@ test "after she misses a zero, the next table is built around zeros" {
   tab.click("Skip")
   hand_in(tab, tab.texts(css("[data-ink=blank]"))[0])
   expect figures(tab)[2] != "Caught 1 of 4 Lately 1 of 4"
+}
+
+test "a saved record that's been damaged gives way to a fresh one" {
+  tab = open_with(samples.chain())
+  hand_in(tab, "C3")
+  saved = tab.stored(:local, "drill") else panic("nothing was saved")
+  huge = `{"caught":4000000000,"missed":4000000000},`
+  tab.store(:local, "drill", saved.replace(`"recent":[{`, `"recent":[` + huge + `{`))
+  tab.reload()
+  expect figures(tab) == ["None met yet", "None met yet", "None met yet"]
 }
 
 test "starting over asks first" {

@@ -18,6 +18,8 @@ pub data Tally is Json { caught: Size = 0, missed: Size = 0 }
 
 pub fn Tally.seen(self) -> Int { @caught + @missed }
 
+pub fn Tally.is_of_one_table(self) -> Bool { @seen() <= shape.most_cells }
+
 pub fn Tally.plus(self, other: Tally) -> Tally {
   Tally { caught: @caught + other.caught, missed: @missed + other.missed }
 }

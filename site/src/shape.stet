@@ -3,6 +3,7 @@ import json { Json }
 
 // The page has room, and names, for this many rows or columns.
 pub const longest_side = 8
+pub const most_cells = longest_side * longest_side
 pub const most_lines = 2 * longest_side
 
 pub type Side = Int where 2 <= it <= longest_side

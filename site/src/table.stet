@@ -4,7 +4,7 @@ import ./shape { Cell, Line, Shape }
 
 // That's more people than there are, and yet no sum over a table can overflow.
 pub const largest_count = 1_000_000_000_000
-pub const largest_total = shape.longest_side * shape.longest_side * largest_count
+pub const largest_total = shape.most_cells * largest_count
 
 // A reader is shown every line's total, and each count that isn't blank.
 pub type Table {
@@ -59,6 +59,7 @@ pub fn Table.hides(self, cell: Cell) -> Bool { @shape.has(cell) and @is_blank[ce
 
 pub fn Table.blanks(self) -> List<Cell> {
   claim every cell: Cell { result.has(cell) == @hides(cell) }
+  claim result.size <= shape.most_cells
   claim every at in 1..result.size { result[at - 1] < result[at] }
 
   @shape.cells().filter(cell => @is_blank[cell])
