@@ -42,6 +42,16 @@ test "the verdicts agree with trying every way to fill in the blanks" (sketch: S
   expect leaks(table).map(leak => leak.0) == model.leaks(table)
 }
 
+test "a blank is called lone exactly when it has a row or a column to itself" (sketch: Sketch) {
+  table = sketch.table()
+  width = table.shape.columns
+  for finding in audit(table) {
+    in_row = table.blanks().count(other => other / width == finding.cell / width)
+    in_column = table.blanks().count(other => other % width == finding.cell % width)
+    expect (finding.kind() == some(:lone)) == (in_row == 1 or in_column == 1)
+  }
+}
+
 test "every leak in a large table has a demonstration that ends at it" (seed: u32) {
   var rng = random.new(seed)
   counts = List.filled_by(56, _ => rng.below(3))

@@ -1,5 +1,6 @@
 import test_tabs { BrowserTab, css }
 import ./generator
+import ./model
 import ./names
 import ./pages { cells, hand_in, open_with, press }
 import ./repair
@@ -94,6 +95,18 @@ test "the hints for a table of the top level make a repair of the size that's as
     css(".cost"),
     "You hid {fewest} extra cells, and it can’t be done with fewer.",
   )
+}
+
+test "the page accepts just those repairs in which trying every number finds no leak" {
+  table = samples.table_of(["[0] [0] 3", "[4] 1 0", "2 2 [1]"])
+  hidden = [2, 4, 5, 6, 7].filter(_ => each(true, false))
+  if hidden.is_empty() { return }
+  open = model.leaks(table.hiding(hidden)).filter(cell => table.hides(cell))
+
+  tab = start_repairing(table)
+  check(tab, hidden.map(cell => names.of_cell(table.shape, cell)).join(" "))
+  expect tab.is_visible(accepted) == open.is_empty()
+  expect tab.texts(css(".chips button")) == open.map(cell => names.of_cell(table.shape, cell))
 }
 
 test "a repaired blank is shown with two values" {
