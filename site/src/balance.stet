@@ -50,8 +50,9 @@ pub proof fn shifts_cancel(table: Table, lines: [Line], counts: [Int]) {
   require has_no_repeats(lines) and table.agrees_on(lines, counts)
   claim range_list(0, table.shape.size()).sum(cell => shift(table, lines, counts, cell)) == 0
 
+  // Either set of counts can be added up line by line, and the lines' totals are the same.
   by_lines_or_cells(table.shape, lines, counts)
-  by_lines_or_cells(table.shape, lines, table.counts)
+  by_lines_or_cells(table.shape, lines, table.counts)  // The same again, for the real counts.
   sum_same(
     lines,
     line => signed(line, table.shape.sum_along(line, counts)),

@@ -177,10 +177,6 @@ proof fn isolated_by_sum(table: Table, group: Group, cells: [Cell], adds_rows: B
     prove every cell in cells { table.counts[cell] == 0 } by {
       shares_out(table, cells, table.counts, cell, 0)
     }
-  } else if cells.size > 1 and group.isolates(table, cells) {
-    prove every cell in cells { table.counts[cell] == 0 } by {
-      prove group.can_pair(table, cell, cells[0]) and group.can_pair(table, cell, cells[1])
-    }
   }
 }
 
@@ -202,7 +198,7 @@ proof fn holds_up(table: Table, lines: [Line], adds_rows: Bool, deduction: Deduc
   require value == left_by(table, added) - left_by(table, taken)
 
   claim is_sound(table, deduction) and follows(table, deduction)
-  claim is_subtraction(table, deduction) by { cases adds_rows }
+  claim is_subtraction(table, deduction)
 
   prove every line in lines { (added + taken).has(line) }
   is_forced(table, lines, cells, adds_rows, value)
@@ -247,13 +243,28 @@ proof fn keeps_sum(table: Table, lines: [Line], cells: [Cell], adds_rows: Bool, 
   claim sum_in(table, cells, counts) == sum_in(table, cells, table.counts)
 
   balance.shifts_cancel(table, lines, counts)
-  all = range_list(0, table.shape.size())
-  prove every cell in all {
-    moved = if cells.has(cell) { counts[cell] - table.counts[cell] } else { 0 }
-    balance.shift(table, lines, counts, cell) == if adds_rows { -moved } else { moved }
+  sums_differ_by(
+    range_list(0, table.shape.size()),
+    cell => if cells.has(cell) { counts.get(cell) else 0 } else { 0 },
+    cell => if cells.has(cell) { table.counts.get(cell) else 0 } else { 0 },
+    cell => balance.shift(table, lines, counts, cell),
+    adds_rows,
+  )
+}
+
+proof fn sums_differ_by(
+  cells: [Cell],
+  after: fn(Cell) -> Int,
+  before: fn(Cell) -> Int,
+  shift: fn(Cell) -> Int,
+  is_negated: Bool,
+) {
+  require every cell in cells {
+    after(cell) - before(cell) == if is_negated { -shift(cell) } else { shift(cell) }
   }
 
-  prove sum_in(table, cells, counts) == sum_in(table, cells, table.counts) by { cases adds_rows }
+  claim cells.sum(after) - cells.sum(before)
+    == if is_negated { -cells.sum(shift) } else { cells.sum(shift) }
 }
 
 // A sum goes wholly to its only term, and a sum of 0 leaves nothing for any term.

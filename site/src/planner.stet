@@ -130,10 +130,6 @@ fn move_with(table: Table, moves: [Move], found_by: Map<Cell, Int>, group: Group
     return Move { group, deduction: found, needs: needs_of(table, moves, found_by, helpers) }
   }
 
-  prove every cell in 0..table.counts.size {
-    opens(table, found_by.keys(), group, cell) == opens(table, known, group, cell)
-  }
-
   none
 }
 
@@ -196,7 +192,6 @@ pub fn pinning_groups(table: Table) -> List<Group> {
     invariant every done in blanks[..at] { is_covered(table, groups, done) }
 
     for tried, nudge in Nudge.all {
-      invariant every done in blanks[..at] { is_covered(table, groups, done) }
       invariant tried == 0 or is_covered(table, groups, cell)
 
       if nudge == :down and table.counts[cell] == 0 { continue }
@@ -351,14 +346,6 @@ proof fn none_are_left(table: Table, known: [Cell], rest: Table, groups: [Group]
     if table.is_blank[cell] and table.leaks(cell) { known.has(cell) }
   }
 
-  prove every group in groups {
-    every cell in 0..table.counts.size {
-      group.gives_away(rest, cell) == opens(table, known, group, cell)
-    }
-  }
-
+  // A leak that wasn't known would still leak in `rest`, and then some group wouldn't be spent.
   prove not has_leak(rest)
-  prove every cell in 0..table.counts.size {
-    if table.leaks(cell) { rest.leaks(cell) }
-  }
 }

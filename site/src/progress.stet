@@ -42,11 +42,7 @@ pub fn Record.lately(self) -> Tally {
   claim result.seen() <= recent_tables * shape.most_cells
 
   var sum = Tally {}
-  for at, tally in @recent {
-    invariant sum.seen() <= at * shape.most_cells
-
-    sum = sum.plus(tally)
-  }
+  for tally in @recent { sum = sum.plus(tally) }
 
   sum
 }

@@ -56,7 +56,6 @@ pub fn is_possible(table: Table) -> Bool {
   cells = table.shape.cells()
   spec hidden = table.hiding(cells)
   proof hiding_all_is_best(table, hidden)
-  prove protects(table, hidden) == is_repair(table, hidden)
   closes_all_leaks(table, cells)
 }
 
@@ -75,6 +74,7 @@ pub fn smallest(table: Table) -> List<Cell>? {
   if not is_possible(table) { return none }
 
   for budget in 0..table.counts.size + 1 {
+    // Every smaller budget has been tried in full.
     invariant needs_at_least(table, budget)
 
     if repair_within(table, budget) is some(extras) { return extras }
@@ -106,7 +106,7 @@ fn repair_within(table: Table, budget: Size) -> List<Cell>? {
   if fewest_to_mend(table, weak_lines) > budget { return none }
 
   choices = fewest_choices(table, weak_groups(table, weak_lines)) else return []
-  prove needs_at_least(table, 1)
+  proof takes_a_cell(table, choices)
   if budget == 0 { return none }
 
   for at, cell in choices {

@@ -93,8 +93,6 @@ fn Table.add_up(self, line: Line, only_blanks: Bool = false) -> Int {
   var sum = 0
   for cell in 0..@shape.size() {
     invariant 0 <= sum <= cell * largest_count
-    invariant sum == range_list(0, cell)
-      .sum(done => if @shape.is_on(done, line) { terms.get(done) else 0 } else { 0 })
 
     if @shape.is_on(cell, line) and (@is_blank[cell] or not only_blanks) { sum += @counts[cell] }
   }

@@ -55,16 +55,15 @@ pub fn search(table: Table, cell: Cell, nudge: Nudge) -> Outcome {
   var done = 0
   while done < lines.size {
     decreases table.shape.rows + table.shape.columns - done
-    invariant every reached in lines { table.shape.has_line(reached) }
-    invariant 0 <= done <= lines.size
     invariant has_no_repeats(lines) and lines.has(start) and not lines.has(goal)
     invariant are_drafts(table, cell, goal, lines, drafts)
+
+    // The lines that are done lead nowhere new, which is what pins the blank in the end.
     invariant are_explored(table, cell, lines, done)
 
     proof has_few_lines(table.shape, lines)
     line = lines[done]
     for other in 0..table.counts.size {
-      invariant every reached in lines { table.shape.has_line(reached) }
       invariant done < lines.size and lines[done] == line
       invariant has_no_repeats(lines) and lines.has(start) and not lines.has(goal)
       invariant are_drafts(table, cell, goal, lines, drafts)
@@ -85,7 +84,6 @@ pub fn search(table: Table, cell: Cell, nudge: Nudge) -> Outcome {
     done += 1
   }
 
-  proof has_few_lines(table.shape, lines)
   prove cannot_move(table, cell, nudge) by { is_pinned(table, cell, nudge, lines) }
   :pinned_by(lines)
 }

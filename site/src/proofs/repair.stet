@@ -41,6 +41,17 @@ spec fn is_no_help(table: Table, cell: Cell, budget: Int) -> Bool {
   }
 }
 
+proof fn takes_a_cell(table: Table, choices: [Cell]) {
+  require needs_one_of(table, choices)
+  claim needs_at_least(table, 1)
+
+  prove every repaired: Table {
+    if is_repair(table, repaired) { cost(table, repaired) >= 1 }
+  } by {
+    prove any cell in 0..table.counts.size { is_extra(table, repaired, cell) }
+  }
+}
+
 proof fn costs_one_more(table: Table, wider: Table, cell: Cell, budget: Int) {
   require are_published(table, [cell])
     and is_hiding(table, [cell], wider)
@@ -53,12 +64,6 @@ proof fn costs_one_more(table: Table, wider: Table, cell: Cell, budget: Int) {
     }
   } by {
     prove is_repair(wider, repaired)
-    count_differs_at(
-      range_list(0, table.counts.size),
-      cell,
-      other => is_extra(table, repaired, other),
-      other => is_extra(wider, repaired, other),
-    )
   }
 }
 
@@ -92,12 +97,6 @@ proof fn still_leaks(table: Table, repaired: Table, group: Group, cell: Cell) {
   prove every counts: List<Int> {
     if repaired.fits(counts) { counts[cell] == table.counts[cell] }
   } by {
-    prove every other in 0..table.counts.size {
-      if group.bears_on(table.shape, other) and not table.is_blank[other] {
-        counts[other] == table.counts[other]
-      }
-    }
-
     balance.cannot_shift_together(repaired, group.lines, counts, cell)
   }
 }
