@@ -43,6 +43,17 @@ pub fn Shape.is_on(self, cell: Cell, line: Line) -> Bool {
   line == @row_of(cell) or line == @column_of(cell)
 }
 
+// The claims about tables share `is_on` with the code, so it has to be right by itself.
+pub proof fn lines_cross_at_their_cell(shape: Shape, row: Int, column: Int) {
+  require 0 <= row < shape.rows and 0 <= column < shape.columns
+
+  spec cell = row * shape.columns + column
+  claim shape.cell_at(row, column) == cell and shape.has(cell)
+  claim every line: Line {
+    shape.is_on(cell, line) == (line == :row(row) or line == :column(column))
+  }
+}
+
 // The line that crosses `line` at this cell.
 pub fn Shape.across(self, cell: Cell, line: Line) -> Line {
   if line.is_row() { @column_of(cell) } else { @row_of(cell) }
