@@ -7,6 +7,7 @@ import ./progress { Progress, climbs, is_counted }
 import ./round { Round }
 import ./score { Score }
 import ./shape { Cell }
+import ./spares { spare }
 
 pub data Drill is Json { progress: Progress, round: Round }
 
@@ -63,8 +64,7 @@ pub fn Drill.jump_to(edit self, rank: Level, seed: u32) {
 // The table is the one for her level and her focus, and she has done nothing with it yet.
 spec fn Drill.is_newly_dealt(self) -> Bool {
   (rank, focus) = (@progress.level, @progress.focus())
-  (generator.is_built_for(@round.table, rank, focus)
-      or @round.table == generator.spare(rank, focus))
+  (generator.is_built_for(@round.table, rank, focus) or @round.table == spare(rank, focus))
     and @round.level == rank
     and @round.stage == :spot
     and @round.marks.is_empty()

@@ -6,12 +6,13 @@ import ./draft { Draft, blanks_small_counts, is_loop }
 import ./level { Level }
 import ./repair
 import ./shape { Line }
+import ./spares { spare }
 import ./table { Table }
 
 const max_attempts = 2000
 const least_safe_blanks = 4
 
-// If every attempt is unlucky, she gets a spare table that was invented when the page was built.
+// If every attempt is unlucky, she gets a spare table.
 pub fn generate(rank: Level, focus: Kind, seed: u32, attempts: Size = max_attempts) -> Table {
   claim never panics
   claim terminates
@@ -51,19 +52,6 @@ fn invent(rank: Level, focus: Kind, seed: u32, attempts: Size) -> Draft? {
 
   none
 }
-
-// The build invents a table for each level and kind, and fails if it can't.
-const spares: List<List<Table>> =
-  List.filled_by(level.top, below => Kind.all.map(focus => invent_spare(below + 1, focus)))
-
-fn invent_spare(rank: Level, focus: Kind) -> Table {
-  claim is_built_for(result, rank, focus)
-
-  found = invent(rank, focus, 0, max_attempts) else panic("no table suited the level")
-  found.table()
-}
-
-pub fn spare(rank: Level, focus: Kind) -> Table { spares[rank - 1][Int(focus)] }
 
 fn plant(edit attempt: Draft, rank: Level, focus: Kind) {
   claim never panics
