@@ -5,6 +5,7 @@ import ./generator
 import ./model
 import ./names
 import ./pages { hand_in, open_with, press }
+import ./samples
 import ./shape { Cell, Line }
 import ./table { Table }
 
@@ -33,6 +34,31 @@ fn figures(table: Table, line: Line, known: [Cell]) -> List<Int> {
 
 fn first_less_rest(terms: [Int]) -> Int { terms[0] - terms[1..].sum() }
 
+// The items of a list such as "1, 2 and 4", which comes between `before` and `after`.
+fn listed(text: Str, before: Str, after: Str) -> List<Text> {
+  (_, some(rest)) = text.cut_text(before) else return []
+  rest.cut_text(after).0.replace(" and ", " ").replace(",", "").words().list().map(word => "{word}")
+}
+
+fn line_words(lines: [Line]) -> List<Text> {
+  noun = if lines[0].is_row() { "row" } else { "column" }
+  [if lines.size == 1 { "{noun}" } else { "{noun}s" }] + lines.map(line => names.of_line(line))
+}
+
+// The sentence has to name the highlighted lines, and each blank on them that's been found.
+fn check_sentence(tab: BrowserTab, table: Table, known: [Cell], added: [Line], taken: [Line]) {
+  sentence = copy tab.texts(css(".reason"))[0]
+  used = known.filter(cell => (added + taken).any(line => table.shape.is_on(cell, line))).sorted()
+  expect listed(sentence, "We now know ", ".") == used.map(cell => names.of_cell(table.shape, cell))
+  if taken.is_empty() {
+    expect sentence.contains(names.Names(1).of(added[0]))
+    expect tab.texts(css(".deduced")) == used.map(cell => "{table.counts[cell]}")
+  } else {
+    expect listed(sentence, "The unknowns in ", " add up") == line_words(added)
+    expect listed(sentence, "Those in ", " are all") == line_words(taken)
+  }
+}
+
 // A sum such as "A1 + B1 = 20 − 20 = 0" has to be right, and to give each cell's real count. Its
 // figures have to come from the highlighted lines, and the blanks that earlier steps found.
 fn check_sum(tab: BrowserTab, table: Table, known: [Cell]) -> List<Cell> {
@@ -56,6 +82,7 @@ fn check_sum(tab: BrowserTab, table: Table, known: [Cell]) -> List<Cell> {
     ]
   }
 
+  check_sentence(tab, table, known, added, taken)
   shown = tab.texts(css(".cell"))
   expect table.blanks().filter(cell => shown[cell].to_int() is not none) == (known + found).sorted()
   found
@@ -94,4 +121,20 @@ test "every blank's evidence holds up" {
       check_two_tables(tab, table, cell)
     }
   }
+}
+
+test "a step that sets three rows against three columns names them all" {
+  table = samples.table_of([
+    "[1] [2]  10  11  12  13",
+    " 14 [3] [4]  15  16  17",
+    "[5]  18 [6] [7]  19  20",
+    " 21  22  23 [8] [1]  24",
+    " 25  26  27  28 [2] [3]",
+    " 29  30  31 [4]  32 [5]",
+  ])
+
+  tab = open_with(table)
+  hand_in(tab, "A1")
+  expect tab.count(css("[data-band=added]")) == 3 and tab.count(css("[data-band=taken]")) == 3
+  check_demonstration(tab, table, 15)
 }

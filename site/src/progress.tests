@@ -4,6 +4,8 @@ const missed_zero = Score { zero: Tally { caught: 2, missed: 1 } }
 const caught_zero = Score { zero: Tally { caught: 3 } }
 
 fn after(scores: [Score], from: Level = 1) -> Progress {
+  require scores.all(score => score.leaks().is_of_one_table())
+
   var progress = Progress { level: from }
   for score in scores { progress.add(score) }
 

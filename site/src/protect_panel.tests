@@ -54,6 +54,13 @@ test "a larger repair is accepted too, and she may try again with fewer" {
     and tab.texts(css(".tally")) == ["Also hidden: C1, A3 and B3"]
 }
 
+test "one cell too many is still too many" {
+  tab = start_repairing(samples.chain())
+  check(tab, "A3 B3")
+  expect tab.has_text(css(".cost"), "You hid 2 extra cells. It can be done with 1.")
+  expect tab.is_visible("Try with fewer")
+}
+
 // Each of the two lone blanks is the other's far corner, so hiding B1 and A2 closes both.
 fn two_lone_blanks() -> Table { samples.table_of(["[1] 10 13", "11 [2] 14", "15 16 17"]) }
 
