@@ -30,24 +30,46 @@ Does a repair fail if one of its *extra* cells can be worked out? Here it doesn'
 
 ## What's proved
 
-These hold for every table, whenever the code returns an answer. That it always returns one is only tested.
+These hold for every table and every record that the page can load. A saved count may be at most a trillion, and a save that breaks that, or the limits on the recent tallies, gives way to a fresh drill.
+
+**Leaks**
 
 - A blank is judged a leak if, and only if, every way to fill in the table that fits the published figures puts the same number there (`Table.leaks`, `twin.find`, `audit`).
-- Each safe verdict comes with a second table that has no negative count, repeats every published count and total, and differs in that blank.
-- Each step of a demonstration names only blanks that do leak, and gives their true values. That a demonstration reaches its blank is checked on every call.
-- A repair passes if, and only if, none of the original blanks leaks once its cells are hidden (`repair.closes_all_leaks`).
-- A table counts as clean exactly when the marks are the blanks that were judged to leak.
-- Handing in a table adds one to the count of tables, and handing it in again doesn't. Pressing a blank after that changes no mark.
-- Scoring a table moves the level by at most one: up only if it was clean, and down only if it wasn't.
-- Given the three recent tallies, the kind that's picked has the largest share of misses. Keeping those tallies is only tested.
+- Each safe verdict comes with a second table that has no negative count, repeats every published count and total, and differs in that blank. None of its counts is more than 1 from the real one.
+- Every leak has a demonstration that reaches it. Each step names only blanks that do leak, and gives their true values.
+- Each step follows from the totals of the lines that it names, the published counts and the earlier steps' answers alone. Its value is what its added lines leave, less what its taken lines leave. Only a step that's forced by zero relies on counts not being negative (`deduction.follows`, `is_subtraction`).
+
+**Repairs**
+
+- A repair passes if, and only if, none of the original blanks leaks once its cells are hidden (`repair.closes_all_leaks`). Any published count can be hidden.
+- The smallest repair, which gives the hints and the fewest number of cells, hides only published counts and closes every leak. No repair that passes has fewer cells, and one is found whenever there is one (`repair.smallest`, `is_never_beaten`).
+
+**New tables**
+
+- A table that's invented for you has your level's size, and its longest demonstration has one step more than your level. It has a leak of the kind in focus, and no other kind outnumbers that one. It has at least four safe blanks, blanks just the counts under 10, and can be repaired (`generator.is_built_for`).
+- Any other table that you're dealt is the spare for your level and focus. There are 18 spares, for when 2,000 attempts all fail. That they're as good is only tested, on each of them.
+
+**The record**
+
+- Handing in a table scores it once, by its own leaks and your marks. It's clean exactly when you marked every blank that leaks and no other. Each leak goes on the record of its kind, as caught or missed.
+- After that, pressing a blank, reviewing and repairing change no mark, and can't reopen the table for scoring.
+- Two clean tables in a row raise the level, three flawed ones lower it, and no other score moves it. A new level starts both runs afresh, whether you earned it or jumped to it (`progress.climbs`).
+- Dealing another table changes nothing in the record, so a skip isn't scored and breaks no run. A jump changes only the level and the runs.
+- Each kind keeps the tallies of the last three tables that had it. The focus has the largest share of misses in those, and with no misses the kinds take turns.
+- Start over runs only after you've said yes. This proof assumes Stet's experimental model of a page.
+
+**Always an answer**
+
+- Dealing a table, judging its blanks, checking a repair and finding the smallest one all end, with no panic. The proofs leave out time, memory, and the stack, on which the search for a repair goes one call deeper for each cell that it hides.
+- The other proofs are about calls that return. Scoring is checked for overflow as it runs, and would panic if a lifetime count passed 2^56.
 
 ## What's only tested
 
 - The definition of a leak, against a separate model that tries every number in every blank.
-- That each leak gets a demonstration and the right kind.
-- That a new table has its level's chain length and its focus, and can be repaired.
-- That no repair is smaller than the one that the page calls smallest, by trying all the smaller ones on small tables. That it closes the leaks is checked on every call.
-- When the level changes, and all that's drawn and written. Page tests read back the figures, sums, sentences and lines, and try reloads, two tabs, damaged or full storage, the keyboard and a phone's screen.
+- Which kind a demonstration is given, that it ends at its blank, and that it leaves out needless steps. The proofs about new tables and the record take the kinds and the lengths as `audit` gives them.
+- That the top levels have steps with several lines, and that a spare is all but never needed.
+- That a tie for the focus goes to the plainer kind.
+- That each button calls the right rule, and all that's drawn and written. Page tests read back the figures, sums, sentences and lines, the verdict on a repair and the fewest number of cells. They try skips, jumps, reloads, two tabs, damaged or full storage, the keyboard and a phone's screen.
 
 ## The code
 
@@ -59,10 +81,11 @@ It's all in site/src.
 | twin, balance | Decide whether a blank leaks, and prove it |
 | deduction, planner, audit | Find and carry out the demonstrations |
 | repair | Judges a repair, and finds the smallest |
-| level, draft, generator, names | Invent tables |
+| level, draft, generator, spares, names | Invent tables |
 | score, progress, round, drill | Keep the record and the stages of a round |
 | scene, wording, cursor | Work out what to show |
 | trainee, viewing | Hold the page's state |
+| proofs/ | Hold the longer lemmas of deduction, planner and repair |
 | app and the rest | Draw it |
 
 The page uses Stet's look, icons, tabs, dialog and list_keys. It leaves extra/data_table and its grid, which are for lists of records to sort, filter and edit. This table is a fixed cross-tabulation with totals on two sides, and needs cells of a known size so that lines can be drawn over it. It leaves toasts and tooltips too, since each message belongs beside the table for as long as it applies, and shortcuts, since the only keys are the table's arrows.
