@@ -37,6 +37,22 @@ test "a demonstration leaves out the steps that it doesn't need" {
   expect leaks(table).map(leak => leak.2) == [[[0]], [[5]], [[5], [6]], [[11], [10]], [[11]]]
 }
 
+// Column D gives away D2 and D3. But C3 and F2 take rows 2 and 3 less column G, which gives all
+// four.
+test "a demonstration doesn't find zeros that a later step finds anyway" {
+  table = samples.table_of([
+    " 44  82 [1]  45  79 [3]  36",
+    " 24  30  29 [0]  31 [0] [2]",
+    " 25  38 [0] [0]  44  21 [3]",
+    " 36  69  62  41 [0] [5]  30",
+    "[0] [8] [0]  33  58  35  36",
+    " 21  34 [2]  20 [0] [4]  22",
+    "[3]  30  31  22 [1]  17  23",
+  ])
+
+  expect leaks(table).has((20, :zero, [[10, 12, 16, 17], [20]]))
+}
+
 test "the verdicts agree with trying every way to fill in the blanks" (sketch: Sketch) {
   table = sketch.table()
   expect leaks(table).map(leak => leak.0) == model.leaks(table)
