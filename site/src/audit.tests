@@ -75,6 +75,23 @@ test "every leak in a large table has a demonstration that ends at it" (seed: u3
   for (cell, _, steps) in leaks(table) { expect steps[steps.size - 1].has(cell) }
 }
 
+// Half of the counts are zeros, since it's the steps that find several zeros that can overlap.
+test "every demonstration reaches its blank, and wouldn't without any one step" (seed: u32) {
+  var rng = random.new(seed)
+  for _ in 0..4 {
+    counts = List.filled_by(56, _ => rng.below(2))
+    table = Table(Shape { rows: 8, columns: 7 }, counts, List.filled_by(56, _ => rng.chance(0.33)))
+    for finding in audit(table) {
+      :leak(steps) = finding.verdict else continue
+      sums = steps.map(step => (step.deduction.added, step.deduction.taken))
+      expect model.worked_out(table, sums).has(finding.cell)
+      for at in 0..sums.size {
+        expect not model.worked_out(table, sums[..at] + sums[at + 1..]).has(finding.cell)
+      }
+    }
+  }
+}
+
 test "the largest counts can be added up and worked out" {
   shape = Shape { rows: 8, columns: 8 }
   table = Table(shape, List.filled(64, largest_count), List.filled_by(64, cell => cell == 9))

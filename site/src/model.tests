@@ -1,7 +1,7 @@
 // A slow, plain reading of the rule, to compare the real code with. It fills in the blanks in
 // every way that the totals allow, and shares no reasoning with the search or the deductions.
 import random
-import ./shape { Cell, Shape }
+import ./shape { Cell, Line, Shape }
 import ./table { Table }
 
 // Random cells for a table of up to 4 by 4, with many zeros and about half of them blank.
@@ -74,4 +74,21 @@ pub fn leaks(table: Table) -> List<Cell> {
   var left = totals(table.shape, hidden)
   fill(table, 0, edit counts, edit left, edit free)
   table.blanks().filter(cell => not free.has(cell))
+}
+
+// The blanks that a reader has once she's tried each subtraction in turn. One tells her nothing
+// unless it leaves a single blank, or only zeros.
+pub fn worked_out(table: Table, subtractions: [(List<Line>, List<Line>)]) -> List<Cell> {
+  var known = List<Cell>()
+  for (added, taken) in subtractions {
+    unknown = table.blanks().filter(cell => not known.has(cell))
+    in_added = unknown.filter(cell => added.any(line => table.shape.is_on(cell, line)))
+    in_taken = unknown.filter(cell => taken.any(line => table.shape.is_on(cell, line)))
+    if not in_taken.all(cell => in_added.has(cell)) { continue }
+
+    left = in_added.filter(cell => not in_taken.has(cell))
+    if left.size == 1 or left.all(cell => table.counts[cell] == 0) { known.extend(left) }
+  }
+
+  known
 }
