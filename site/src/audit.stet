@@ -81,14 +81,32 @@ fn judge(table: Table, cell: Cell, plan: [Move]) -> Finding {
 
   if twin.find(table, cell) is some(counts) { return Finding { cell, verdict: :safe(counts) } }
 
-  Finding { cell, verdict: :leak(carry_out(table, plan)) }
+  Finding { cell, verdict: :leak(demonstrate(table, cell, plan)) }
 }
 
+// Leaves out each move that the others can do without. A move that finds several zeros may find
+// those of an earlier one too. Knowing less never helps a reader, so one pass is enough.
+fn demonstrate(table: Table, cell: Cell, plan: [Move]) -> List<Step> {
+  proved require is_workable(table, plan) and reaches(plan, cell)
+  claim is_demonstration(table, result) and finds(result, cell)
+
+  var kept = plan.list(), steps = carry_out(table, plan)
+  for at in reverse 0..plan.size {
+    invariant is_demonstration(table, steps) and finds(steps, cell)
+
+    fewer = kept[..at] + kept[at + 1..]
+    shorter = carry_out(table, fewer)
+    if shorter.any(step => step.deduction.cells.has(cell)) { (kept, steps) = (fewer, shorter) }
+  }
+
+  steps
+}
+
+// A move that gives nothing away is passed over.
 fn carry_out(table: Table, plan: [Move]) -> List<Step> {
-  proved require is_workable(table, plan)
   claim is_demonstration(table, result)
   claim every cell: Cell {
-    if reaches(plan, cell) { finds(result, cell) }
+    if is_workable(table, plan) and reaches(plan, cell) { finds(result, cell) }
   }
 
   var steps = List<Step>(), known = List<Cell>()
@@ -96,12 +114,12 @@ fn carry_out(table: Table, plan: [Move]) -> List<Step> {
     invariant is_demonstration(table, steps)
     invariant every cell: Cell { known.has(cell) == finds(steps, cell) }
     invariant every cell: Cell {
-      if reaches(plan[..at], cell) { known.has(cell) }
+      if is_workable(table, plan) and reaches(plan[..at], cell) { known.has(cell) }
     }
 
     before = table.showing(known)
-    prove every cell in move.deduction.cells {
-      known.has(cell) or move.group.gives_away(before, cell)
+    prove if is_workable(table, plan) {
+      every cell in move.deduction.cells { known.has(cell) or move.group.gives_away(before, cell) }
     }
 
     found = deduction.deduce(before, move.group) else continue
