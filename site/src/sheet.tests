@@ -1,6 +1,7 @@
 import test_tabs { css }
 import ./pages { hand_in, open_with, press }
 import ./samples
+import ./spares { spare }
 
 with test_tabs
 
@@ -39,4 +40,10 @@ test "the arrow keys move among the counts and totals, and stop at the edges" {
   expect tab.is_focused("Rookhope row total, 29")
   tab.press("tab")
   expect tab.is_focused("Pencil in what’s left")
+}
+
+test "the top level's totals have room on a small phone" {
+  tab = open_with(spare(6, :chain))
+  tab.resize(320, 640)
+  expect not tab.overflows_horizontally(css(".sheet tfoot td"))
 }
