@@ -6,12 +6,12 @@ import ./progress { Progress }
 import ./round { Round }
 import ./table { Table }
 
-// Opens the page with this table on the desk.
-pub fn open_with(table: Table, progress: Progress = Progress {}) -> BrowserTab {
+// Opens the page with this table on the desk. The seed chooses its names.
+pub fn open_with(table: Table, progress: Progress = Progress {}, seed: u32 = 1) -> BrowserTab {
   tab = open_blank_tab()
   tab.store(:local, "drill", json.encode(Drill {
     progress,
-    round: Round(1, progress.level, table),
+    round: Round(seed, progress.level, table),
   }))
 
   tab.visit("/")

@@ -1,4 +1,5 @@
 import test_tabs { css }
+import ./names { Names }
 import ./pages { hand_in, open_with, press }
 import ./samples
 import ./spares { spare }
@@ -46,4 +47,25 @@ test "the top level's totals have room on a small phone" {
   tab = open_with(spare(6, :chain))
   tab.resize(320, 640)
   expect not tab.overflows_horizontally(css(".sheet tfoot td"))
+}
+
+// The sheet is narrowest for its print just past each width at which the page's layout changes.
+const widths = [320, 360, 414, 576, 577, 768, 992, 993, 1024, 1280]
+
+// The grand total has four digits, so where it fits there's a gap between the others' three.
+test "every heading and figure stays in its own column, for any subject and window" {
+  set_time_limit(120s)
+  seed_by_subject =
+    Map.of(List.filled_by(100, seed => u32(seed)), seed => (Names(seed).title, seed))
+  expect seed_by_subject.size == 7
+
+  // The top level has the most columns.
+  tab = open_with(spare(6, :chain), seed: seed_by_subject.values()[each(0..7)])
+  tab.click("Pencil in what’s left")
+  crowded = widths.filter(width => {
+    tab.resize(width, 800)
+    tab.overflows_horizontally(css(".sheet th, .sheet td, .sheet button"))
+  })
+
+  expect crowded == []
 }
