@@ -3,6 +3,9 @@
   --label-width: 7.5rem;
   --row-height: clamp(2.9rem, 21rem / var(--rows), 4.25rem);
   --figure-size: 1.2rem;
+  --heading-size: 0.92rem;
+  --column-width: calc((100cqw - var(--label-width)) / (var(--columns) + 1));
+  container-type: inline-size;
   position: relative;
   padding: 1.5rem 1.75rem 1.1rem;
   border-radius: 3px;
@@ -48,9 +51,13 @@ th, td {
   vertical-align: middle;
 }
 
-th { font-size: 0.92rem; font-weight: 600; white-space: nowrap }
+th { font-size: var(--heading-size); font-weight: 600; white-space: nowrap }
 th small { color: #7a7364; font: 0.72rem var(--font-figures) }
-td { position: relative; font: var(--figure-size) var(--font-figures) }
+td { position: relative }
+
+/* In a narrow column the print shrinks, to leave room for four digits or the longest heading. */
+td { font: min(var(--figure-size), var(--column-width) / 2.5) var(--font-figures) }
+thead th { font-size: min(var(--heading-size), var(--column-width) / 3.5) }
 
 .corner { width: var(--label-width) }
 
@@ -97,11 +104,12 @@ tfoot th, tfoot td { box-shadow: inset 0 1px var(--bar), inset 0 -2px var(--bar)
     --label-width: 4.4rem;
     --row-height: 2.6rem;
     --figure-size: 0.88rem;
+    --heading-size: 0.66rem;
     padding: 0.9rem 0.4rem 0.7rem;
   }
   header, footer { padding-inline: 0.4rem }
   header p { font-size: 0.62rem }
   header h2 { margin-bottom: 0.2rem; font-size: 1.15rem }
-  th, th small { font-size: 0.66rem }
+  th small { font-size: var(--heading-size) }
   tbody small { margin-inline: 0 }
 }

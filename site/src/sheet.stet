@@ -17,7 +17,12 @@ pub view Sheet() {
     Window.focus(next.id())
   }
 
-  <section id="sheet" class="sheet light" style.--rows={@layout.rows}>
+  <section
+    id="sheet"
+    class="sheet light"
+    style.--rows={@layout.rows}
+    style.--columns={@layout.columns}
+  >
     <header>
       <p>"Census of {trainee.labels.district} · Draft for review"</p>
       <h2 id="sheet-title">{trainee.labels.title}</h2>
