@@ -15,22 +15,25 @@ The page tracks three kinds of leak, builds new tables around the one that you o
 
 It's written in Stet, whose pages are experimental. It has been tried only in Chromium.
 
-## A question that the brief leaves open
+## Questions that the brief leaves open
 
-Does a repair fail if one of its *extra* cells can be worked out? Here it doesn't. Those counts were fit to publish, so a repair is accepted once none of the original blanks leaks. The page then says that hiding such a cell protects nothing, and never calls it safe.
+- **Does a repair fail if one of its *extra* cells can be worked out?** Here it doesn't. Those counts were fit to publish, so a repair is accepted once none of the original blanks leaks. The page then says that hiding such a cell protects nothing, and never calls it safe.
+- **Is a leak forced by zero if a longer chain of plain subtractions would also find it?** Here it is, since it takes the kind of the shorter demonstration. About one table in 200 has such a leak. The alternative is to call it a chained subtraction.
+- **Should jumping to a level ask first?** Here it doesn't, though it drops the table with its marks or repair, and any run of clean tables. Skipping drops the table without asking too.
+- **Should the record outlast a saved table that's been damaged?** Here it doesn't. They're saved as one, so the page starts a fresh drill without a word. The old text is kept in the browser's storage, as `drill.unread`.
 
 ## The rules
 
 - **A blank leaks exactly when only one whole number from 0 up fits the published counts and totals.** The tables blank every count under 10, but a reader isn't assumed to know that.
 - **Every blank that's called safe can be shown with two different values, in valid tables.**
 - **Any repair that closes all the leaks is accepted,** however many cells it hides.
-- A leak's kind is that of its demonstration. It's *forced by zero* if any step relies on counts not being negative, a *lone blank* if one line's total gives it away at once, and otherwise a *chained subtraction*. From level 5, some steps set several rows against several columns.
+- A leak's kind is that of its demonstration. It's *forced by zero* if any step relies on counts not being negative, a *lone blank* if one line's total gives it away at once, and otherwise a *chained subtraction*. From level 5, some steps set several rows against several columns, unless the table is built around lone blanks.
 - A table is clean if you mark every leak and nothing else. Two clean tables in a row raise the level, and three flawed ones lower it. You can also jump to any level. Repairs and tables that you skip before checking aren't scored.
 - The kind in focus is the one that you've missed the largest share of, over the last three tables that had it. No other kind outnumbers it in a new table. With no recent misses, the kinds take turns.
 
 ## What's proved
 
-These hold for every table and every record that the page can load. A saved count may be at most a trillion, and a save that breaks that, or the limits on the recent tallies, gives way to a fresh drill.
+These hold for every table and every record that the page can load. A save gives way to a fresh drill if a cell holds more than a trillion, or if its recent tallies are more than three tables could give.
 
 **Leaks**
 
@@ -56,20 +59,20 @@ These hold for every table and every record that the page can load. A saved coun
 - Two clean tables in a row raise the level, three flawed ones lower it, and no other score moves it. A new level starts both runs afresh, whether you earned it or jumped to it (`progress.climbs`).
 - Dealing another table changes nothing in the record, so a skip isn't scored and breaks no run. A jump changes only the level and the runs.
 - Each kind keeps the tallies of the last three tables that had it. The focus has the largest share of misses in those, and with no misses the kinds take turns.
-- Start over runs only after you've said yes. This proof assumes Stet's experimental model of a page.
+- Start over runs only after you've said yes. This proof assumes Stet's experimental model of a page. That no other button erases the record is only tested.
 
 **Always an answer**
 
 - Dealing a table, judging its blanks, checking a repair and finding the smallest one all end, with no panic. The proofs leave out time, memory, and the stack, on which the search for a repair goes one call deeper for each cell that it hides.
-- The other proofs are about calls that return. Scoring is checked for overflow as it runs, and would panic if a lifetime count passed 2^56.
+- The other proofs are about calls that return. Scoring is checked for overflow as it runs, and would panic if a lifetime count passed 2^56, which takes a save that's been edited by hand.
 
 ## What's only tested
 
 - The definition of a leak, against a separate model that tries every number in every blank.
-- Which kind a demonstration is given, that it ends at its blank, and that it leaves out needless steps. The proofs about new tables and the record take the kinds and the lengths as `audit` gives them.
-- That the top levels have steps with several lines, and that a spare is all but never needed.
+- Which kind a demonstration is given, that it ends at its blank, and that none of its steps could be left out. The proofs about new tables and the record take the kinds and the lengths as `audit` gives them.
+- That the top levels' chains and zeros have steps with several lines, and that a spare is all but never needed.
 - That a tie for the focus goes to the plainer kind.
-- That each button calls the right rule, and all that's drawn and written. Page tests read back the figures, sums, sentences and lines, the verdict on a repair and the fewest number of cells. They try skips, jumps, reloads, two tabs, damaged or full storage, the keyboard and a phone's screen.
+- That each button calls the right rule, and all that's drawn and written. Page tests read back the figures, sums, sentences and lines, the verdict on a repair and the fewest number of cells. They try skips, jumps, reloads, two tabs, damaged or full storage, the keyboard, and windows from 320 pixels wide.
 
 ## The code
 

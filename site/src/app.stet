@@ -6,7 +6,7 @@ import ./record { Record }
 import ./sheet { Sheet }
 import ./trainee
 
-// Her record is erased only once she has said yes.
+// Starting over erases her record, so it runs only once she has said yes.
 claim before trainee.start_over() { dialog.confirm returned true }
 
 view Page() {
