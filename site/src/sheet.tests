@@ -1,4 +1,4 @@
-import test_tabs { css }
+import test_tabs { css, wait }
 import ./names { Names }
 import ./pages { hand_in, open_with, press }
 import ./samples
@@ -68,4 +68,21 @@ test "every heading and figure stays in its own column, for any subject and wind
   })
 
   expect crowded == []
+}
+
+test "Left moves from C1 to B1, but not with Alt, Ctrl or Meta" {
+  tab = open_with(samples.chain())
+  tab.press_in("C1, 20", each("alt+left", "ctrl+left", "meta+left"))
+  expect tab.is_focused("C1, 20")
+  tab.press("left")
+  expect tab.is_focused("B1, blank")
+}
+
+// Ctrl+End is a key whose effect a test can see, where Back belongs to the browser's own window.
+test "the browser still acts on Ctrl+End, and scrolls to the foot of the page" {
+  tab = open_with(samples.chain())
+  tab.resize(800, 400)
+  tab.press_in("A1, blank", "ctrl+end")
+  wait(1s)
+  expect tab.bounding_box(css(".record h2")).y < 400.0
 }
