@@ -1,0 +1,48 @@
+// What holds for the keyboard all over the page.
+import test_tabs { BrowserTab, css }
+import ./pages { hand_in, open_with, press }
+import ./progress { Progress }
+import ./samples
+
+with test_tabs
+
+type Screen = spot | review | protect | refused | accepted
+
+fn open_at(screen: Screen) -> BrowserTab {
+  tab = open_with(samples.chain(), progress: Progress { tables: 1 })
+  if screen == :spot {
+    press(tab, "C3")
+    return tab
+  }
+
+  hand_in(tab, "C3")
+  if screen == :review { return tab }
+
+  tab.click("Protect this table")
+  press(tab, if screen == :refused { "C1" } else { "A3" })
+  if screen != :protect { tab.click("Check my repair") }
+  tab
+}
+
+const moving_keys: List<Text> = ["left", "right", "up", "down", "home", "end", "pageup", "pagedown"]
+
+test "no control takes a key that's pressed with Alt, Ctrl or Meta" {
+  set_time_limit(120s)
+  tab = open_at(Screen.all[each(0..5)])
+  held = each("alt", "ctrl", "meta", "ctrl+shift")
+  before = tab.screen()
+
+  // The walk enters the table at its middle, from where every key would have somewhere to go.
+  tab.focus(css(".cell[aria-label^='B2,']"))
+  tab.focus("Level 1")
+  while not tab.is_focused("Start over") {
+    tab.press("tab")
+    control = tab.name_of(css(":focus"))
+    for key in moving_keys {
+      tab.press("{held}+{key}")
+      expect tab.name_of(css(":focus")) == control
+    }
+  }
+
+  expect tab.screen() == before
+}
