@@ -30,6 +30,7 @@ It's written in Stet, whose pages are experimental. It has been tried only in Ch
 - A leak's kind is that of its demonstration. It's *forced by zero* if any step relies on counts not being negative, a *lone blank* if one line's total gives it away at once, and otherwise a *chained subtraction*. From level 5, some steps set several rows against several columns, unless the table is built around lone blanks.
 - A table is clean if you mark every leak and nothing else. Two clean tables in a row raise the level, and three flawed ones lower it. You can also jump to any level. Repairs and tables that you skip before checking aren't scored.
 - The kind in focus is the one that you've missed the largest share of, over the last three tables that had it. No other kind outnumbers it in a new table. With no recent misses, the kinds take turns.
+- A key that's pressed with Alt, Ctrl or Meta is left to the browser.
 
 ## What's proved
 

@@ -12,6 +12,9 @@ pub view Sheet() {
   var focus = Place { row: 0, column: 0 }
 
   fn move_focus(event: KeyEvent) {
+    // These are the browser's, as Alt+Left is for Back.
+    if event.alt or event.ctrl or event.meta { return }
+
     next = @focus.after(event.key, @layout) else return
     event.prevent_default()
     Window.focus(next.id())
