@@ -65,3 +65,12 @@ test "starting over asks first" {
   tab.click("Erase my record")
   expect tab.count(css(".overall")) == 0 and tab.is_visible("Level 1: chains of 2 steps")
 }
+
+test "after she erases her record, the focus is on the new table's instructions" {
+  tab = open_with(samples.chain())
+  hand_in(tab, "C3")
+  tab.press_in("Start over", "enter")
+  tab.press_in("Erase my record", "enter")
+  expect tab.is_focused(css(".panel-body"))
+  expect tab.texts(css(".panel-body h2")) == ["Which blanks can still be worked out?"]
+}
