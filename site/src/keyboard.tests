@@ -46,3 +46,25 @@ test "no control takes a key that's pressed with Alt, Ctrl or Meta" {
 
   expect tab.screen() == before
 }
+
+test "whichever button she presses, and however she answers, something has the focus" {
+  set_time_limit(120s)
+  screen = Screen.all[each(0..5)]
+  answer = each("button:first-child", "button:last-child")
+  tab = open_at(screen)
+  saved = tab.stored(:local, "drill")
+
+  for stop in 1..100 {
+    tab.store(:local, "drill", saved)
+    tab.reload()
+    for _ in 0..stop { tab.press("tab") }
+    is_last = tab.is_focused("Start over")
+
+    tab.press("enter")
+    if tab.count(css("dialog")) > 0 { tab.press_in(css(".confirm-buttons {answer}"), "enter") }
+    expect tab.count(css(":focus")) == 1
+    if is_last { return }
+  }
+
+  panic("the walk never reached the last button")
+}
