@@ -58,6 +58,9 @@ pub fn jump_to(rank: Level) {
 
 pub fn start_over() {
   @saved.set(Drill(new_seed()))
+
+  // Her button goes with the record, and the panel isn't round it to catch the focus.
+  Window.focus("parts-panel")
   show_sheet()
 }
 
