@@ -4,7 +4,9 @@ import test_tabs { BrowserTab, css, open_tab, role }
 import ./audit
 import ./drill { Drill }
 import ./names
-import ./pages { cells, hand_in, press }
+import ./pages { cells, hand_in, open_with, press, saved_progress }
+import ./progress { Progress }
+import ./samples
 
 with test_tabs
 
@@ -78,3 +80,47 @@ test "a record that can't be read gives way to a fresh one, and the page says so
 }
 
 test "a first visit has no message" { expect message(open_tab("/")) == "" }
+
+// She finds the damage when she opens the page, or it's done while the page is open. The page hears
+// of another tab's writes, but not of its own console's, nor of any while it's frozen.
+type Timing = before_opening | heard | unheard
+
+fn damage(tab: BrowserTab, text: Str, timing: Timing) {
+  tab.store(:local, "drill", text, is_heard: timing == :heard)
+  if timing == :before_opening { tab.reload() }
+}
+
+const scraps: List<Text> = [
+  "",
+  "-",
+  "0",
+  ",",
+  ":",
+  "\"",
+  "[",
+  "]",
+  "\{",
+  "}",
+  "null",
+  `"progress":{},`,
+]
+
+test "whatever happens to the text after the record, and whenever, the record stays" (
+  record: Progress,
+  place: u16,
+  cut: u8,
+  scrap: u8,
+  timing: Timing,
+) {
+  set_time_limit(120s)
+  tab = open_with(samples.chain(), progress: record)
+  saved = saved_text(tab)
+  record_end = saved.cut_text(`,"round"`).0.size
+  from = record_end + Int(place) % (saved.size - record_end)
+  to = min(from + cut, saved.size)
+  damage(tab, saved[..from] + scraps[Int(scrap) % scraps.size] + saved[to..], timing)
+
+  mark_a_blank(tab)
+  tab.click("Skip this table")
+  expect saved_progress(tab) == record
+}
