@@ -20,7 +20,6 @@ It's written in Stet, whose pages are experimental. It has been tried only in Ch
 - **Does a repair fail if one of its *extra* cells can be worked out?** Here it doesn't. Those counts were fit to publish, so a repair is accepted once none of the original blanks leaks. The page then says that hiding such a cell protects nothing, and never calls it safe.
 - **Is a leak forced by zero if a longer chain of plain subtractions would also find it?** Here it is, since it takes the kind of the shorter demonstration. About one table in 200 has such a leak. The alternative is to call it a chained subtraction.
 - **Should jumping to a level ask first?** Here it doesn't, though it drops the table with its marks or repair, and any run of clean tables. Skipping drops the table without asking too.
-- **Should the record outlast a saved table that's been damaged?** Here it doesn't. They're saved as one, so the page starts a fresh drill without a word. The old text is kept in the browser's storage, as `drill.unread`.
 
 ## The rules
 
@@ -30,11 +29,14 @@ It's written in Stet, whose pages are experimental. It has been tried only in Ch
 - A leak's kind is that of its demonstration. It's *forced by zero* if any step relies on counts not being negative, a *lone blank* if one line's total gives it away at once, and otherwise a *chained subtraction*. From level 5, some steps set several rows against several columns, unless the table is built around lone blanks.
 - A table is clean if you mark every leak and nothing else. Two clean tables in a row raise the level, and three flawed ones lower it. You can also jump to any level. Repairs and tables that you skip before checking aren't scored.
 - The kind in focus is the one that you've missed the largest share of, over the last three tables that had it. No other kind outnumbers it in a new table. With no recent misses, the kinds take turns.
-- A key that's pressed with Alt, Ctrl or Meta is left to the browser.
+- **A record that can be read is never lost unless you've agreed to erase it, whatever has happened to the saved table.** If the saved table, marks or repair can't be read, you keep the whole record and get a new table for your level and focus, and nothing is scored. If the record can't be read, you start afresh. The page says which, to a screen reader too, until you move to another table. Your next change moves the unreadable text to `drill.unread`, in the browser's storage.
+- A page that's already open when the save is damaged goes on with the drill that it has, and saves that. But if the damaged save has a readable record that the page hasn't seen, your next press takes that up, with a new table and the message.
+- A sound save opens exactly as it was, with no message.
+- A key that's pressed with Alt, Ctrl or Meta is left to the browser. After Start over, the focus is on the new table's instructions.
 
 ## What's proved
 
-These hold for every table and every record that the page can load. A save gives way to a fresh drill if a cell holds more than a trillion, or if its recent tallies are more than three tables could give.
+These hold for every table and every record that the page can load. A saved table can't be read if a cell holds more than a trillion, nor a record if its recent tallies are more than three tables could give.
 
 **Leaks**
 
@@ -88,6 +90,7 @@ It's all in site/src.
 | level, draft, generator, spares, names | Invent tables |
 | score, progress, round, drill | Keep the record and the stages of a round |
 | scene, wording, cursor | Work out what to show |
+| salvage | Rescues the record from a damaged save |
 | trainee, viewing | Hold the page's state |
 | proofs/ | Hold the longer lemmas of deduction, planner and repair |
 | app and the rest | Draw it |

@@ -1,6 +1,7 @@
 // A drill for census reviewers, in spotting the blanked-out counts that a table's totals give away.
 import widgets/dialog
 import ./ladder { Ladder }
+import ./loss_notice { LossNotice }
 import ./panel { Panel }
 import ./record { Record }
 import ./sheet { Sheet }
@@ -19,6 +20,7 @@ view Page() {
       <Ladder/>
     </header>
     <main>
+      <LossNotice/>
       <div class="desk">
         <Sheet key={trainee.round.seed}/>
         <Panel/>

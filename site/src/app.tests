@@ -47,15 +47,6 @@ test "two tabs work on the same table, and it's scored once" {
   expect cells(first) == cells(second) and first.count(css(".evidence")) == 0
 }
 
-test "a saved table that's been damaged gives way to the first one" {
-  expected = cells(open_tab("/", browser: "fresh"))
-  tab = open_with(samples.chain())
-  saved = tab.stored(:local, "drill") else panic("nothing was saved")
-  tab.store(:local, "drill", saved.replace("[2,3,", each("[3,", "[-2,3,", "[{Int.max_value()},3,")))
-  tab.reload()
-  expect cells(tab) == expected
-}
-
 test "the drill goes on when the browser can't save" {
   tab = open_with(samples.chain())
   tab.set_storage_full(true)

@@ -1,11 +1,12 @@
 // What the page does with a save that it can't read.
 import json
-import test_tabs { BrowserTab, css, open_tab, role }
+import test_tabs { BrowserTab, css, open_blank_tab, open_tab, role }
 import ./audit
 import ./drill { Drill }
 import ./names
 import ./pages { cells, hand_in, open_with, press, saved_progress }
 import ./progress { Progress }
+import ./round { Round }
 import ./samples
 
 with test_tabs
@@ -111,10 +112,11 @@ test "whatever happens to the text after the record, and whenever, the record st
   cut: u8,
   scrap: u8,
   timing: Timing,
+  is_behind: Bool,
 ) {
   set_time_limit(120s)
-  tab = open_with(samples.chain(), progress: record)
-  saved = saved_text(tab)
+  tab = open_with(samples.chain(), progress: if is_behind { Progress {} } else { record })
+  saved = json.encode(Drill { progress: record, round: Round(1, record.level, samples.chain()) })
   record_end = saved.cut_text(`,"round"`).0.size
   from = record_end + Int(place) % (saved.size - record_end)
   to = min(from + cut, saved.size)
@@ -123,4 +125,105 @@ test "whatever happens to the text after the record, and whenever, the record st
   mark_a_blank(tab)
   tab.click("Skip this table")
   expect saved_progress(tab) == record
+}
+
+test "a table with a count that's missing, negative or too large gives way to a new one" {
+  tab = open_with(samples.chain())
+  counts = each("[3,", "[-2,3,", "[{Int.max_value()},3,")
+  damage(tab, saved_text(tab).replace("[2,3,", counts), :before_opening)
+  expect tab.count(css(".cell")) == 16 and message(tab) == table_lost
+}
+
+test "an open page that has the whole drill goes on with it, and saves over the damage" {
+  tab = open_with(samples.chain(), progress: Progress { tables: 7 })
+  press(tab, "C2 C3")
+  damaged = each(without_last_count(saved_text(tab)), "\{oops")
+  damage(tab, damaged, each(Timing.heard, Timing.unheard))
+  tab.click("Check my marks")
+  tab.reload()
+  expect tab.is_visible("A clean table. You caught every leak.") and message(tab) == ""
+  expect saved_progress(tab).tables == 8 and tab.stored(:local, "drill.unread") == damaged
+}
+
+test "an open page that's behind the damaged save takes its record, and scores nothing" {
+  tab = open_with(samples.chain(), progress: Progress { level: 2, tables: 7 })
+  press(tab, "C3")
+  damaged = without_last_count(saved_text(tab)).replace(`"tables":7`, `"tables":9`)
+  damage(tab, damaged, each(Timing.heard, Timing.unheard))
+  tab.click("Check my marks")
+  expect message(tab) == table_lost and tab.is_disabled("Check my marks")
+  expect saved_progress(tab) == Progress { level: 2, tables: 9 }
+  expect tab.stored(:local, "drill.unread") == damaged
+}
+
+test "the record comes from the latest damaged save, and not from an earlier one" {
+  tab = open_with(samples.chain(), progress: Progress { level: 2, tables: 7 })
+  latest = without_table(saved_text(tab))
+  damage(tab, each("\{oops", latest.replace(`"tables":7`, `"tables":6`)), :before_opening)
+  damage(tab, latest, each(Timing.heard, Timing.unheard))
+  tab.click("Skip this table")
+  expect saved_progress(tab) == Progress { level: 2, tables: 7 }
+}
+
+test "two tabs are dealt the same new table, and each is told" {
+  first = open_with(samples.chain(), progress: Progress { level: 2, tables: 7 })
+  damage(first, without_table(saved_text(first)), :before_opening)
+  second = open_tab("/")
+  expect message(first) == table_lost and message(second) == table_lost
+  expect cells(first) == cells(second)
+  mark_a_blank(first)
+  second.click("Check my marks")
+  expect first.has_text(css(".overall"), "8 tables reviewed")
+}
+
+test "the drill goes on from a damaged table when the browser can't save" {
+  tab = open_with(samples.chain(), progress: Progress { level: 2, tables: 7 })
+  damage(tab, without_table(saved_text(tab)), :before_opening)
+  tab.set_storage_full(true)
+  mark_a_blank(tab)
+  tab.click("Check my marks")
+  expect tab.has_text(css(".overall"), "8 tables reviewed")
+  tab.reload()
+  expect tab.has_text(css(".overall"), "7 tables reviewed")
+}
+
+test "either message lasts through its table, and goes with it" {
+  tab = open_with(samples.chain(), progress: Progress { tables: 7 })
+  (text, expected) = each(("\{oops", record_lost), (without_table(saved_text(tab)), table_lost))
+  damage(tab, text, :before_opening)
+  mark_a_blank(tab)
+  tab.click("Check my marks")
+  tab.click("Protect this table")
+  expect message(tab) == expected
+  for button in each("Skip", "Level 3", "Start over|Erase my record").split('|') {
+    tab.click(button)
+  }
+
+  expect message(tab) == ""
+}
+
+test "a save that's been cleared away is a first visit" {
+  tab = open_with(samples.chain(), progress: Progress { tables: 7 })
+  damage(tab, without_table(saved_text(tab)), :before_opening)
+  tab.store(:local, "drill", none)
+  expect message(tab) == "" and cells(tab) == cells(open_tab("/", browser: "fresh"))
+}
+
+// This is written out, so that it doesn't follow a change to the saved types.
+const sound_save: Text = `{"progress":{"level":2,"tables":9,"clean_run":1,"flawed_run":0,`
+  + `"false_alarms":4,"lone":{"overall":{"caught":7,"missed":1},"recent":[{"caught":1,"missed":0}]},`
+  + `"chain":{"overall":{"caught":0,"missed":0},"recent":[]},`
+  + `"zero":{"overall":{"caught":0,"missed":0},"recent":[]}},`
+  + `"round":{"seed":1,"level":2,"table":{"shape":{"rows":2,"columns":2},"counts":[1,10,11,12],`
+  + `"is_blank":[true,false,false,false]},"stage":"protect","marks":[0],"extras":[2]}}`
+
+test "a sound save opens as it was, with no message" {
+  tab = open_blank_tab()
+  tab.store(:local, "drill", sound_save)
+  tab.visit("/")
+  expect message(tab) == "" and cells(tab) == "1 10 11 12"
+  expect tab.texts(css(".tally")) == ["Also hidden: A2"]
+  expect tab.texts(css(".overall")) == ["9 tables reviewed, with 4 false alarms."]
+  expect tab.is_visible("1 more clean table to move up")
+  expect saved_text(tab) == sound_save and tab.stored_keys(:local) == ["drill"]
 }

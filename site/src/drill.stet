@@ -11,11 +11,14 @@ import ./spares { spare }
 
 pub data Drill is Json { progress: Progress, round: Round }
 
-pub fn Drill.new(seed: u32) -> Drill {
-  claim never panics
-  claim result.progress == Progress {} and result.is_newly_dealt()
+// Everyone's first table is the same, so that it survives a reload before anything is saved.
+pub const first_seed: u32 = 3
 
-  Drill { progress: Progress {}, round: round_for(Progress {}, seed) }
+pub fn Drill.new(seed: u32, progress: Progress = Progress {}) -> Drill {
+  claim never panics
+  claim result.progress == progress and result.is_newly_dealt()
+
+  Drill { progress, round: round_for(progress, seed) }
 }
 
 pub fn Drill.hand_in(edit self) {
@@ -62,7 +65,7 @@ pub fn Drill.jump_to(edit self, rank: Level, seed: u32) {
 }
 
 // The table is the one for her level and her focus, and she has done nothing with it yet.
-spec fn Drill.is_newly_dealt(self) -> Bool {
+pub spec fn Drill.is_newly_dealt(self) -> Bool {
   (rank, focus) = (@progress.level, @progress.focus())
   (generator.is_built_for(@round.table, rank, focus) or @round.table == spare(rank, focus))
     and @round.level == rank

@@ -1,16 +1,30 @@
 // The saved drill, and the changes that the page can make to it.
 import storage
 import ./audit
-import ./drill { Drill }
+import ./drill { Drill, first_seed }
 import ./level { Level }
 import ./names { Names }
 import ./repair
+import ./salvage { Loss, Salvage }
 import ./shape { Cell }
 
-// Everyone's first table is the same, so that it survives a reload before anything is saved.
-const first_seed: u32 = 3
+const save_key = "drill"
 
-live saved = storage.slot("drill", Drill(first_seed))
+// A damaged save stays as it is until her next change, when the slot moves it to "drill.unread".
+var salvaged = inspect_save()
+
+live saved = storage.slot(
+  save_key,
+  @salvaged?.drill else Drill(first_seed),
+  on.outside_change: @salvaged = inspect_save(),
+)
+
+// She's told of a loss for as long as she has the table that was dealt for it.
+pub live loss: Loss? = if @salvaged?.drill.round.seed == some(@round.seed) {
+  @salvaged?.loss
+} else {
+  none
+}
 
 pub live round = @saved.value.round
 pub live progress = @saved.value.progress
@@ -33,27 +47,27 @@ pub live smallest_repair: List<Cell>? = if @is_repairing { repair.smallest(@deal
 
 pub fn cell_name(cell: Cell) -> Text { names.of_cell(@dealt.shape, cell) }
 
-pub fn toggle_mark(cell: Cell) { @saved.change(drill => drill.round.toggle_mark(cell)) }
+pub fn toggle_mark(cell: Cell) { change(drill => drill.round.toggle_mark(cell)) }
 
-pub fn hand_in() { @saved.change(drill => drill.hand_in()) }
+pub fn hand_in() { change(drill => drill.hand_in()) }
 
-pub fn review() { @saved.change(drill => drill.round.review()) }
+pub fn review() { change(drill => drill.round.review()) }
 
-pub fn protect() { @saved.change(drill => drill.round.protect()) }
+pub fn protect() { change(drill => drill.round.protect()) }
 
-pub fn toggle_extra(cell: Cell) { @saved.change(drill => drill.round.toggle_extra(cell)) }
+pub fn toggle_extra(cell: Cell) { change(drill => drill.round.toggle_extra(cell)) }
 
-pub fn check_repair() { @saved.change(drill => drill.round.check_repair()) }
+pub fn check_repair() { change(drill => drill.round.check_repair()) }
 
 pub fn deal() {
   seed = new_seed()
-  @saved.change(drill => drill.deal(seed))
+  change(drill => drill.deal(seed))
   show_sheet()
 }
 
 pub fn jump_to(rank: Level) {
   seed = new_seed()
-  @saved.change(drill => drill.jump_to(rank, seed))
+  change(drill => drill.jump_to(rank, seed))
 }
 
 pub fn start_over() {
@@ -63,6 +77,22 @@ pub fn start_over() {
   Window.focus("parts-panel")
   show_sheet()
 }
+
+// If the save is damaged while the page is open, the slot goes on from the drill that it had. That
+// mustn't replace a record that this tab has missed, so it's taken up, and her press is dropped.
+fn change(make_change: pure fn(edit Drill)) {
+  if inspect_save() is some(found)
+      and found != @salvaged
+      and found.loss == :just_the_table
+      and found.drill.progress != @progress {
+    @saved.set(found.drill)
+    @salvaged = found
+  } else {
+    @saved.change(make_change)
+  }
+}
+
+fn inspect_save() -> Salvage? { salvage.rescue(try Storage.get(:local, save_key)) }
 
 // On a phone, the button that was pressed may be a screen below the new table.
 fn show_sheet() { Window.scroll_into_view("sheet") }
