@@ -15,19 +15,14 @@ The page tracks three kinds of leak, builds new tables around the one that you o
 
 It's written in Stet, whose pages are experimental. It has been tried only in Chromium.
 
-## Questions that the brief leaves open
-
-- **Does a repair fail if one of its *extra* cells can be worked out?** Here it doesn't. Those counts were fit to publish, so a repair is accepted once none of the original blanks leaks. The page then says that hiding such a cell protects nothing, and never calls it safe.
-- **Is a leak forced by zero if a longer chain of plain subtractions would also find it?** Here it is, since it takes the kind of the shorter demonstration. About one table in 200 has such a leak. The alternative is to call it a chained subtraction.
-- **Should jumping to a level ask first?** Here it doesn't, though it drops the table with its marks or repair, and any run of clean tables. Skipping drops the table without asking too.
-
 ## The rules
 
 - **A blank leaks exactly when only one whole number from 0 up fits the published counts and totals.** The tables blank every count under 10, but a reader isn't assumed to know that.
 - **Every blank that's called safe can be shown with two different values, in valid tables.**
-- **Any repair that closes all the leaks is accepted,** however many cells it hides.
-- A leak's kind is that of its demonstration. It's *forced by zero* if any step relies on counts not being negative, a *lone blank* if one line's total gives it away at once, and otherwise a *chained subtraction*. From level 5, some steps set several rows against several columns, unless the table is built around lone blanks.
-- A table is clean if you mark every leak and nothing else. Two clean tables in a row raise the level, and three flawed ones lower it. You can also jump to any level. Repairs and tables that you skip before checking aren't scored.
+- **Any repair that closes all the leaks is accepted,** however many cells it hides. That's so even if one of its extra cells can be worked out. The page warns of that cell, and never calls it safe.
+- A leak's kind is that of its demonstration. It's *forced by zero* if any step relies on counts not being negative, a *lone blank* if one line's total gives it away at once, and otherwise a *chained subtraction*. So a leak may be forced by zero though a longer chain of subtractions would also find it. From level 5, some steps set several rows against several columns, unless the table is built around lone blanks.
+- A table is clean if you mark every leak and nothing else. Two clean tables in a row raise the level, and three flawed ones lower it. Repairs and tables that you skip before checking aren't scored.
+- You can jump to any other level, but **a jump never drops unchecked marks, an unfinished repair or a clean table toward the next level unless you've said yes.** The page asks if you have any of those, and names just the ones that you have. A repair is unfinished if it has extra cells and the page isn't showing it as accepted, and there's no next level at the top. Cancel or Escape changes nothing, and the focus returns to the level's button. If another tab gives you one more of the three to lose meanwhile, the page asks again. Skip doesn't ask.
 - The kind in focus is the one that you've missed the largest share of, over the last three tables that had it. No other kind outnumbers it in a new table. With no recent misses, the kinds take turns.
 - **A record that can be read is never lost unless you've agreed to erase it, whatever has happened to the saved table.** If the saved table, marks or repair can't be read, you keep the whole record and get a new table for your level and focus, and nothing is scored. If the record can't be read, you start afresh. The page says which, to a screen reader too, until you move to another table. Your next change moves the unreadable text to `drill.unread`, in the browser's storage.
 - A page that's already open when the save is damaged goes on with the drill that it has, and saves that. But if the damaged save has a readable record that the page hasn't seen, your next press takes that up, with a new table and the message.
