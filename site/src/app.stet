@@ -10,6 +10,9 @@ import ./trainee
 // Starting over erases her record, so it runs only once she has said yes.
 claim before trainee.start_over() { dialog.confirm returned true }
 
+// A jump gives up none of her work until she has said yes.
+claim before trainee.jump_to(_, given_up) { given_up.is_empty() or dialog.confirm returned true }
+
 view Page() {
   <div class="page">
     <header class="masthead">

@@ -4,6 +4,7 @@ import ./audit
 import ./generator
 import ./level { Level }
 import ./progress { Progress, climbs, is_counted }
+import ./repair
 import ./round { Round }
 import ./score { Score }
 import ./shape { Cell }
@@ -55,11 +56,45 @@ pub fn Drill.deal(edit self, seed: u32) {
   @round = round_for(@progress, seed)
 }
 
-pub fn Drill.jump_to(edit self, rank: Level, seed: u32) {
-  claim never panics
-  claim identical(@progress, Progress { ..old @progress, level: rank, clean_run: 0, flawed_run: 0 })
-  claim @is_newly_dealt()
+// Work of hers that a jump would drop.
+pub type Stake = marks | repair | clean_table
 
+pub fn Drill.stakes(self) -> List<Stake> {
+  claim result.has(:marks) == (@round.stage == :spot and @round.marks.size > 0)
+  claim result.has(:repair) == (@round.extras.size > 0 and not is_shown_as_safe(@round))
+  claim result.has(:clean_table) == (@progress.clean_run > 0 and @progress.level < 6)
+
+  Stake.all.filter(stake => match stake {
+    :marks => @round.stage == :spot and not @round.marks.is_empty()
+    :repair => not @round.extras.is_empty() and not @round.is_accepted()
+    :clean_table => @progress.clean_run > 0 and @progress.level < level.top
+  })
+}
+
+spec fn is_shown_as_safe(round: Round) -> Bool {
+  round.stage == :repair_checked and repair.protects(round.table, round.table.hiding(round.extras))
+}
+
+// All that a jump would drop, some of which she hasn't agreed to.
+pub data NeedsConsent { stakes: List<Stake> }
+
+pub fn Drill.jump_to(edit self, rank: Level, seed: u32, given_up: [Stake]) {
+  claim never panics
+  claim succeeds == every stake in (old self).stakes() { given_up.has(stake) }
+  claim if fails { identical(self, old self) }
+  claim if succeeds {
+    identical(@progress, Progress { ..old @progress, level: rank, clean_run: 0, flawed_run: 0 })
+      and @is_newly_dealt()
+  }
+
+  // If she has agreed to nothing, she keeps every mark until it's scored, and loses no ground.
+  claim if given_up.is_empty() {
+    (@round.marks == old @round.marks or old @round.stage != :spot)
+      and (@progress.clean_run == old @progress.clean_run or old @progress.level == 6)
+  }
+
+  stakes = @stakes()
+  if stakes.any(stake => not given_up.has(stake)) { fail NeedsConsent { stakes } }
   @progress.move_to(rank)
   @deal(seed)
 }

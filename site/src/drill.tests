@@ -46,7 +46,7 @@ test "the level goes by the tables that were checked since it last changed" (tur
       :flawed => drill.hand_in()
       :skip => {}
       :jump(to) => {
-        drill.jump_to(to, u32(at))
+        drill.jump_to(to, u32(at), Stake.all)
         (rank, were_clean) = (to, [])
       }
     }

@@ -1,7 +1,40 @@
 // The levels, and how near the trainee is to the next one.
+import widgets/dialog
+import ./drill { Stake }
 import ./level { Level }
 import ./progress
 import ./trainee
+import ./wording
+
+table name_of(stake: Stake) -> Text {
+  :marks       => "your unchecked marks"
+  :repair      => "your unfinished repair"
+  :clean_table => "your clean table toward the next level"
+}
+
+fn rung_id(rank: Level) -> HtmlName { "level-{rank}" }
+
+// Another tab may add to her work while she's being asked, and then she's asked again.
+action jump_or_ask(rank: Level) {
+  skip if running
+
+  var at_stake = trainee.jump_to(rank, [])
+  while at_stake is some(stakes) {
+    detail = "You’ll lose {wording.in_a_list(stakes.map(name_of))}."
+    if not await dialog.confirm(
+      "Jump to level {rank}?",
+      detail: detail,
+      accept: "Yes, jump",
+      is_destructive: true,
+    ) {
+      // Some browsers don't give the focus to a button that's clicked.
+      Window.focus(rung_id(rank))
+      return
+    }
+
+    at_stake = trainee.jump_to(rank, stakes)
+  }
+}
 
 pub view Ladder() {
   live current = trainee.progress.level
@@ -28,12 +61,13 @@ view Rung(rank: Level) {
   live current = trainee.progress.level
 
   <button
+    id={rung_id(rank)}
     class="plain"
     class.passed={rank < @current}
     style.--rank={rank}
     aria-label="Level {rank}"
     aria-pressed={rank == @current}
-    on.click={if rank != @current { trainee.jump_to(rank) }}
+    on.click={if rank != @current { jump_or_ask(rank) }}
   >
     {rank}
   </button>

@@ -1,6 +1,7 @@
 // One table, and what the trainee has done with it so far.
 import json { Json }
 import ./level { Level }
+import ./repair
 import ./shape { Cell }
 import ./table { Table }
 
@@ -80,6 +81,11 @@ pub fn Round.check_repair(edit self) {
   claim keeps_marks(old self, self) and @extras == old @extras
 
   if @stage == :protect { @stage = :repair_checked }
+}
+
+// She has had the repair checked, and it passed.
+pub fn Round.is_accepted(self) -> Bool {
+  @stage == :repair_checked and repair.closes_all_leaks(@table, @extras)
 }
 
 // The table as it would be published now.

@@ -1,7 +1,7 @@
 // The saved drill, and the changes that the page can make to it.
 import storage
 import ./audit
-import ./drill { Drill, first_seed }
+import ./drill { Drill, Stake, first_seed }
 import ./level { Level }
 import ./names { Names }
 import ./repair
@@ -40,8 +40,7 @@ pub live findings = audit.audit(@judged)
 // The leaks among the original blanks, which leaves out any extra cells that she has hidden.
 pub live open_leaks = @findings.filter(finding => finding.is_leak() and @dealt.hides(finding.cell))
 
-pub live is_accepted =
-  @round.stage == :repair_checked and repair.closes_all_leaks(@dealt, @round.extras)
+pub live is_accepted = @round.is_accepted()
 
 pub live smallest_repair: List<Cell>? = if @is_repairing { repair.smallest(@dealt) } else { none }
 
@@ -65,9 +64,11 @@ pub fn deal() {
   show_sheet()
 }
 
-pub fn jump_to(rank: Level) {
+// Returns what's at stake if that's more than she has given up, and then doesn't jump.
+pub fn jump_to(rank: Level, given_up: [Stake]) -> List<Stake>? {
   seed = new_seed()
-  change(drill => drill.jump_to(rank, seed))
+  change(drill => drill.jump_to(rank, seed, given_up)) catch refusal { return refusal.stakes }
+  none
 }
 
 pub fn start_over() {
@@ -80,7 +81,7 @@ pub fn start_over() {
 
 // If the save is damaged while the page is open, the slot goes on from the drill that it had. That
 // mustn't replace a record that this tab has missed, so it's taken up, and her press is dropped.
-fn change(make_change: pure fn(edit Drill)) {
+fn change<E>(make_change: pure fn(edit Drill) fails E) fails E {
   if inspect_save() is some(found)
       and found != @salvaged
       and found.loss == :just_the_table
