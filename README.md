@@ -57,7 +57,13 @@ These hold for every table and every record that the page can load. A saved tabl
 - Two clean tables in a row raise the level, three flawed ones lower it, and no other score moves it. A new level starts both runs afresh, whether you earned it or jumped to it (`progress.climbs`).
 - Dealing another table changes nothing in the record, so a skip isn't scored and breaks no run. A jump changes only the level and the runs.
 - Each kind keeps the tallies of the last three tables that had it. The focus has the largest share of misses in those, and with no misses the kinds take turns.
-- Start over runs only after you've said yes. This proof assumes Stet's experimental model of a page. That no other button erases the record is only tested.
+- A jump goes ahead if, and only if, any unchecked marks, unfinished repair and clean table toward the next level have been given up. Otherwise it changes nothing (`Drill.jump_to`, `Drill.stakes`).
+- Start over runs, and the level buttons give anything up, only after you've said yes. These proofs assume Stet's experimental model of a page. That the question names what's given up, and that no other button erases the record, are only tested.
+
+**A damaged save**
+
+- A save that reads as a whole drill is never treated as damaged. For any other text, the drill that stands in has the whole of the record that was found in it, or a fresh one if none was, and an untouched table for that level and focus. The loss is put down to the table just when a record was found. No text makes this panic (`salvage.rescue`).
+- Finding the record in the text is only tested, and so is the page's use of the stand-in.
 
 **Always an answer**
 
@@ -69,6 +75,8 @@ These hold for every table and every record that the page can load. A saved tabl
 - The definition of a leak, against a separate model that tries every number in every blank.
 - Which kind a demonstration is given, that it ends at its blank, and that none of its steps could be left out. The proofs about new tables and the record take the kinds and the lengths as `audit` gives them.
 - That the top levels' chains and zeros have steps with several lines, and that a spare is all but never needed.
+- That a record outlasts damage to the text after it, on drawn records and drawn damage, done before the page opens or while it's open. In text that's no longer JSON, the record is found only if it's as the page wrote it, apart from spaces.
+- That no control takes a key with Alt, Ctrl or Meta, and that no button leaves the focus on nothing. The message about a damaged save is in an alert, but hasn't been tried with a real screen reader.
 - That a tie for the focus goes to the plainer kind.
 - That each button calls the right rule, and all that's drawn and written. Page tests read back the figures, sums, sentences and lines, the verdict on a repair and the fewest number of cells. They try skips, jumps, reloads, two tabs, damaged or full storage, the keyboard, and windows from 320 pixels wide.
 
