@@ -27,6 +27,7 @@ h3 { font-size: 1.2rem }
 /* A short reason takes as much room as a usual one, so that the buttons stay under the pointer. */
 .step:not(:last-child) .reason { min-height: 3lh }
 .sum { font: 0.95rem / 1.6 var(--font-figures) }
+.term { white-space: nowrap }
 
 .sum strong {
   padding: 0.1em 0.45em;

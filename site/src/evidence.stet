@@ -60,8 +60,11 @@ view Demonstration(steps: [Step], at: Int) {
     <p class="sum">
       "{wording.unknowns(step)} = "
       for i, term in wording.terms(step, known) key i {
-        if i > 0 { " − " }
-        <span class.deduced={term.is_deduced}>{term.amount}</span>
+        if i > 0 { " " }
+        <span class="term">
+          if i > 0 { "− " }
+          <span class.deduced={term.is_deduced}>{term.amount}</span>
+        </span>
       }
       " = "
       <strong>{step.deduction.value}</strong>

@@ -138,3 +138,15 @@ test "a step that sets three rows against three columns names them all" {
   expect tab.count(css("[data-band=added]")) == 3 and tab.count(css("[data-band=taken]")) == 3
   check_demonstration(tab, table, 15)
 }
+
+test "a long sum wraps only before a minus sign, which stays with its number" {
+  tab = open_with(samples.table_of(["[1] 101 102 103 104 105 106 107", "[2] 2 3 4 5 6 7 8"]))
+  hand_in(tab, "A2")
+  expect tab.texts(css(".term"))[1..] == List.filled_by(7, at => "− {101 + at}")
+  for width in 320..=380 by 10 {
+    tab.resize(width, 800)
+    terms = List.filled_by(8, at => tab.bounding_box(css(".term:nth-of-type({at + 1})")))
+    expect terms[7].y > terms[0].y and terms.all(term => term.height == terms[0].height)
+    expect not tab.overflows_horizontally(css(".sum"))
+  }
+}
