@@ -24,6 +24,7 @@ pub view ReviewPanel() {
   </dl>
   <footer>
     <button class="primary" on.click={trainee.protect()}>"Protect this table"</button>
+    <button class="ghost" on.click={trainee.deal()}>"Next table"</button>
   </footer>
 }
 

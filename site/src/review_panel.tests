@@ -1,5 +1,5 @@
 import test_tabs { BrowserTab, css }
-import ./pages { cells, hand_in, links, open_with, press }
+import ./pages { cells, hand_in, links, open_with, press, saved_progress }
 import ./samples
 
 with test_tabs
@@ -127,4 +127,13 @@ test "zeros that no single line shows are demonstrated with several" {
   hand_in(tab, "A1")
   expect tab.has_text(css(".reason"), "Nothing is left for D1 and C2. No count can be negative")
   expect tab.texts(css(".sum")) == ["D1 + C2 = 16 − 16 = 0"]
+}
+
+test "she can go straight on to the next table, which changes nothing in her record" {
+  tab = open_with(samples.chain())
+  hand_in(tab, "C2 C3")
+  before = saved_progress(tab)
+  tab.click("Next table")
+  expect tab.is_visible("Nothing is marked yet. At least one blank leaks.")
+  expect tab.count(css(".cell")) == 16 and saved_progress(tab) == before
 }
