@@ -33,20 +33,18 @@ pub fn looks_the_same(table: Table, counts: [Int]) -> Bool {
   totals(table.shape, counts) == totals(table.shape, table.counts)
 }
 
-// Tries each number in `cell` and the cells after it, and notes those that can differ. `left` is
-// what each line still has to get from its blanks.
+// Tries each number in `cell` and the cells after it, and notes those that fit. `left` is what each
+// line still has to get from its blanks.
 fn fill(
   table: Table,
   cell: Cell,
   edit counts: List<Int>,
   edit left: List<Int>,
-  edit free: Set<Cell>,
+  edit fitting: List<Set<Int>>,
 ) {
   if cell == counts.size {
     if left.any(amount => amount != 0) { return }
-    for at, count in counts {
-      if count != table.counts[at] { _ = free.add(at) }
-    }
+    for at, count in counts { _ = fitting[at].add(count) }
 
     return
   }
@@ -55,25 +53,36 @@ fn fill(
   column = table.shape.rows + cell % table.shape.columns
   if row > 0 and left[row - 1] != 0 { return }
   if not table.is_blank[cell] {
-    return fill(table, cell + 1, edit counts, edit left, edit free)
+    return fill(table, cell + 1, edit counts, edit left, edit fitting)
   }
 
   for count in 0..=min(left[row], left[column]) {
     counts[cell] = count
     left[row] -= count
     left[column] -= count
-    fill(table, cell + 1, edit counts, edit left, edit free)
+    fill(table, cell + 1, edit counts, edit left, edit fitting)
     left[row] += count
     left[column] += count
   }
 }
 
-pub fn leaks(table: Table) -> List<Cell> {
-  var counts = copy table.counts, free = Set<Cell>()
+// For each cell, all the numbers that fit it, from the least.
+pub fn numbers_that_fit(table: Table) -> List<List<Int>> {
+  var counts = copy table.counts, fitting = List.filled(table.counts.size, Set<Int>())
   hidden = List.filled_by(counts.size, cell => if table.is_blank[cell] { counts[cell] } else { 0 })
   var left = totals(table.shape, hidden)
-  fill(table, 0, edit counts, edit left, edit free)
-  table.blanks().filter(cell => not free.has(cell))
+  fill(table, 0, edit counts, edit left, edit fitting)
+  fitting.map(numbers => numbers.keys().sorted())
+}
+
+pub fn leaks(table: Table) -> List<Cell> {
+  numbers = numbers_that_fit(table)
+  table.blanks().filter(cell => numbers[cell].size == 1)
+}
+
+pub fn narrow_blanks(table: Table) -> List<Cell> {
+  numbers = numbers_that_fit(table)
+  table.blanks().filter(cell => numbers[cell].size is 2 | 3)
 }
 
 // The blanks that a reader has once she's tried each subtraction in turn. One tells her nothing

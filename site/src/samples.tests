@@ -61,3 +61,22 @@ pub fn zero_bridge() -> Table {
     " 25  26 [1] [2]",
   ])
 }
+
+// Only C2 leaks. The square beside it is narrow, and the one below it is just wide enough.
+pub fn narrow_square() -> Table {
+  table_of([
+    "[1] [2]  20  21",
+    "[1] [1] [5]  22",
+    " 23  24 [6] [7]",
+    " 25  26 [1] [2]",
+  ])
+}
+
+// The ranges here have hundreds of millions of numbers in them.
+pub fn vast() -> Table {
+  table_of([
+    "[400000000] [300000000]  20",
+    "[200000000] [100000000] [5]",
+    "         11          12 [6]",
+  ])
+}

@@ -55,6 +55,18 @@ pub spec fn Table.leaks(self, cell: Cell) -> Bool {
   }
 }
 
+// No two numbers that fit this cell are more than 2 apart, so at most three fit.
+pub spec fn Table.is_tight(self, cell: Cell) -> Bool {
+  every low: List<Int> {
+    every high: List<Int> {
+      if @fits(low) and @fits(high) { (high.get(cell) else 0) - (low.get(cell) else 0) <= 2 }
+    }
+  }
+}
+
+// Just two or three numbers fit this cell.
+pub spec fn Table.is_narrow(self, cell: Cell) -> Bool { @is_tight(cell) and not @leaks(cell) }
+
 pub fn Table.hides(self, cell: Cell) -> Bool { @shape.has(cell) and @is_blank[cell] }
 
 pub fn Table.blanks(self) -> List<Cell> {

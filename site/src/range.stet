@@ -1,0 +1,90 @@
+// How closely a reader can pin a blank: the least and the greatest numbers that fit.
+//
+// A twin moves a blank by one, round a loop of blanks. The same loop can be followed again and
+// again, until one of its counts is used up. Then another loop is looked for, and when there's
+// none, the blank is at one end of its range. The loops are the shortest, so few are needed at any
+// size.
+import ./shape { Cell, Line }
+import ./table { Table, largest_total }
+import ./twin { Nudge }
+
+// The ends of a narrow blank's range are at most this far apart.
+pub const narrow_width = 2
+
+// Each end comes with a whole table in which the blank has that number.
+pub data Range { key cell: Cell, lowest: List<Int>, highest: List<Int> }
+
+pub fn Range.least(self) -> Int { @lowest[@cell] }
+
+pub fn Range.greatest(self) -> Int { @highest[@cell] }
+
+pub fn Range.is_narrow(self) -> Bool { 1 <= @greatest() - @least() <= narrow_width }
+
+// Each end is shown in a valid table, and no valid table puts the blank outside them.
+pub spec fn is_exact(table: Table, range: Range) -> Bool {
+  table.hides(range.cell)
+    and table.fits(range.lowest)
+    and table.fits(range.highest)
+    and every counts: List<Int> {
+      if table.fits(counts) {
+        range.lowest[range.cell] <= counts[range.cell] <= range.highest[range.cell]
+      }
+    }
+}
+
+pub fn of_blanks(table: Table) -> List<Range> {
+  claim never panics
+  claim terminates
+  claim result.map(range => range.cell) == table.blanks()
+  claim every range in result { is_exact(table, range) }
+  claim every range in result { range.is_narrow() == table.is_narrow(range.cell) }
+
+  table.blanks().map(cell => of(table, cell))
+}
+
+fn of(table: Table, cell: Cell) -> Range {
+  require table.hides(cell)
+  claim result.cell == cell and is_exact(table, result)
+  claim result.is_narrow() == table.is_narrow(cell)
+
+  Range {
+    cell,
+    lowest: stretch(table, cell, :down, largest_total).counts,
+    highest: stretch(table, cell, :up, largest_total).counts,
+  }
+}
+
+// A valid table, and the lines that keep the blank from going further, if any do.
+data Reach { counts: List<Int>, wall: List<Line> = [] }
+
+// Moves the blank by `limit`, or else as far as it can go.
+fn stretch(table: Table, cell: Cell, nudge: Nudge, limit: Int) -> Reach {
+  require table.hides(cell) and 0 <= limit <= largest_total
+
+  var counts = copy table.counts, left = limit
+  while left > 0 and (nudge == :up or counts[cell] > 0) {
+    // The search cares only which counts are 0, and these may be larger than a Table can hold.
+    outline = Table(table.shape, counts.map(count => min(count, 1)), copy table.is_blank)
+    match twin.search(outline, cell, nudge) {
+      :pinned_by(wall) => return Reach { counts, wall }
+      :twin(moved) => {
+        changes = List.filled_by(counts.size, at => moved[at] - outline.counts[at])
+        times = room_for(counts, changes, left)
+        counts = List.filled_by(counts.size, at => counts[at] + times * changes[at])
+        left -= times
+      }
+    }
+  }
+
+  Reach { counts }
+}
+
+// How many times over these changes can be made before a count is used up, if that's under `limit`.
+fn room_for(counts: [Int], changes: [Int], limit: Int) -> Int {
+  var times = limit
+  for at, change in changes {
+    if change < 0 { times = min(times, counts[at]) }
+  }
+
+  times
+}
