@@ -35,6 +35,14 @@ pub fn hand_in(tab: BrowserTab, marks: Str) {
   tab.click("Check my marks")
 }
 
+pub fn check_repair(tab: BrowserTab, extras: Str) {
+  press(tab, extras)
+  tab.click("Check my repair")
+}
+
+// Each item in the list of ranges, such as "B1 6 to 13".
+pub fn ranges(tab: BrowserTab) -> List<Text> { tab.texts(css(".ranges dl div")) }
+
 // The lines that are drawn over the sheet, such as "C3-C2".
 pub fn links(tab: BrowserTab) -> List<Text> {
   List.filled_by(tab.count(css(".links line")), at => {

@@ -1,5 +1,6 @@
 // What's beside the table while the trainee repairs it, and once her repair has been checked.
 import icons { Icon }
+import ./all_ranges { AllRanges }
 import ./evidence { Evidence }
 import ./review_panel { Chip }
 import ./shape { Cell }
@@ -67,6 +68,7 @@ pub view RefusedPanel() {
     <button class="primary" on.click={trainee.protect()}>"Go on repairing"</button>
     <button class="ghost" on.click={trainee.deal()}>"Skip"</button>
   </footer>
+  <AllRanges/>
 }
 
 pub view AcceptedPanel() {
@@ -96,4 +98,5 @@ pub view AcceptedPanel() {
       <button class="ghost" on.click={trainee.protect()}>"Try with fewer"</button>
     }
   </footer>
+  <AllRanges/>
 }

@@ -2,7 +2,7 @@ import test_tabs { BrowserTab, css }
 import ./generator
 import ./model
 import ./names
-import ./pages { cells, hand_in, open_with, press }
+import ./pages { cells, check_repair, hand_in, open_with, press }
 import ./repair
 import ./samples
 import ./table { Table }
@@ -18,11 +18,6 @@ fn start_repairing(table: Table) -> BrowserTab {
   tab
 }
 
-fn check(tab: BrowserTab, extras: Str) {
-  press(tab, extras)
-  tab.click("Check my repair")
-}
-
 test "she sees the real counts, and which of them leak, while she repairs" {
   tab = start_repairing(samples.chain())
   expect cells(tab) == "2 3 20 4 1 5 11 12 6"
@@ -36,7 +31,7 @@ test "she sees the real counts, and which of them leak, while she repairs" {
 
 test "either of the smallest repairs is accepted" {
   tab = start_repairing(samples.chain())
-  check(tab, each("A3", "B3"))
+  check_repair(tab, each("A3", "B3"))
   expect tab.is_visible(accepted) and tab.count(css(".stamp")) == 1
   expect tab.is_disabled("C1, 20")
   expect tab.texts(css(".cost"))
@@ -45,7 +40,7 @@ test "either of the smallest repairs is accepted" {
 
 test "a larger repair is accepted too, and she may try again with fewer" {
   tab = start_repairing(samples.chain())
-  check(tab, "A3 B3 C1")
+  check_repair(tab, "A3 B3 C1")
   expect tab.is_visible(accepted)
   expect tab.texts(css(".cost"))
     == ["Every original blank is now safe. You hid 3 extra cells. It can be done with 1."]
@@ -56,7 +51,7 @@ test "a larger repair is accepted too, and she may try again with fewer" {
 
 test "one cell too many is still too many" {
   tab = start_repairing(samples.chain())
-  check(tab, "A3 B3")
+  check_repair(tab, "A3 B3")
   expect tab.has_text(css(".cost"), "You hid 2 extra cells. It can be done with 1.")
   expect tab.is_visible("Try with fewer")
 }
@@ -71,13 +66,13 @@ test "both panels give the fewest cells for a table that needs several" {
   (table, needed, fewest) = each((two_lone_blanks(), "B1 A2", 2), (one_lone_blank(), "B1 A2 B2", 3))
   tab = start_repairing(table)
   expect tab.has_text(css(".panel"), "This table needs at least {fewest} extra cells.")
-  check(tab, "{needed} C1 C2")
+  check_repair(tab, "{needed} C1 C2")
   expect tab.texts(css(".cost")) == [
     "Every original blank is now safe. You hid {fewest + 2} extra cells. It can be done with {fewest}.",
   ]
 
   tab.click("Try with fewer")
-  check(tab, "C1 C2")
+  check_repair(tab, "C1 C2")
   expect tab.texts(css(".cost")) == [
     "Every original blank is now safe. You hid {fewest} extra cells, and it can’t be done with fewer.",
   ]
@@ -97,7 +92,7 @@ test "the hints for a table of the top level make a repair of the size that's as
   for _ in 0..fewest { tab.click("Hint") }
   expect tab.is_disabled("Hint")
     and tab.texts(css(".hinted")) == best.sorted().map(cell => "{table.counts[cell]}")
-  check(tab, best.map(cell => names.of_cell(table.shape, cell)).join(" "))
+  check_repair(tab, best.map(cell => names.of_cell(table.shape, cell)).join(" "))
   expect tab.has_text(
     css(".cost"),
     "You hid {fewest} extra cells, and it can’t be done with fewer.",
@@ -111,14 +106,14 @@ test "the page accepts just those repairs in which trying every number finds no 
   open = model.leaks(table.hiding(hidden)).filter(cell => table.hides(cell))
 
   tab = start_repairing(table)
-  check(tab, hidden.map(cell => names.of_cell(table.shape, cell)).join(" "))
+  check_repair(tab, hidden.map(cell => names.of_cell(table.shape, cell)).join(" "))
   expect tab.is_visible(accepted) == open.is_empty()
   expect tab.texts(css(".chips button")) == open.map(cell => names.of_cell(table.shape, cell))
 }
 
 test "a repaired blank is shown with two values" {
   tab = start_repairing(samples.chain())
-  check(tab, "A3")
+  check_repair(tab, "A3")
   press(tab, "C3")
   tab.click("Its twin C3 = 7")
   expect cells(tab) == "2 3 20 5 1 4 10 12 7"
@@ -126,18 +121,18 @@ test "a repaired blank is shown with two values" {
 
 test "a repair that leaves a leak is refused, with a demonstration on the repaired table" {
   tab = start_repairing(samples.chain())
-  check(tab, "C1")
+  check_repair(tab, "C1")
   expect tab.is_visible("1 blank still leaks.") and tab.texts(css(".chips button")) == ["C3"]
   expect tab.is_visible("How C3 leaks") and tab.count(css(".stamp")) == 0
   expect cells(tab) == "A1 B1 C1 A2 B2 C2 11 12 6"
 
-  check(tab, "B3")
+  check_repair(tab, "B3")
   expect tab.is_visible(accepted)
 }
 
 test "an extra cell that can be worked out isn't called safe" {
   tab = start_repairing(one_lone_blank())
-  check(tab, "B1 A2 B2 C3")
+  check_repair(tab, "B1 A2 B2 C3")
   expect tab.is_visible(accepted)
   expect tab.has_text(css(".cost"), "Hiding C3 protects nothing")
   press(tab, "C3")
@@ -152,7 +147,7 @@ test "the hints add up to a repair, and don't carry over to the next table" {
   tab.click("Hint")
   tab.click("Hint")
   expect tab.texts(css(".hinted")) == ["10", "11", "12"] and tab.is_disabled("Hint")
-  check(tab, "B1 A2 B2")
+  check_repair(tab, "B1 A2 B2")
   tab.click("Next table")
   hand_in(tab, tab.texts(css("[data-ink=blank]"))[0])
   tab.click("Protect this table")

@@ -1,4 +1,5 @@
 // What's beside the table once the marks are in.
+import ./all_ranges { AllRanges }
 import ./evidence { Evidence }
 import ./ladder { LevelNews }
 import ./outcomes { Seal }
@@ -26,6 +27,7 @@ pub view ReviewPanel() {
     <button class="primary" on.click={trainee.protect()}>"Protect this table"</button>
     <button class="ghost" on.click={trainee.deal()}>"Next table"</button>
   </footer>
+  <AllRanges/>
 }
 
 fn headline(result: Score) -> Text {

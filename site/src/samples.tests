@@ -80,3 +80,12 @@ pub fn vast() -> Table {
     "         11          12 [6]",
   ])
 }
+
+// One cell closes the leaks, but it takes two to widen the square at the bottom right.
+pub fn two_to_widen() -> Table {
+  table_of([
+    "[6] [6]  12  13",
+    "[1]  15 [1] [1]",
+    " 18  19 [2] [1]",
+  ])
+}

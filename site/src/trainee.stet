@@ -4,6 +4,7 @@ import ./audit
 import ./drill { Drill, Stake, first_seed }
 import ./level { Level }
 import ./names { Names }
+import ./range { Range }
 import ./repair
 import ./salvage { Loss, Salvage }
 import ./shape { Cell }
@@ -36,6 +37,7 @@ live is_repairing = @round.is_repairing()
 // The verdicts are on the table as it was dealt, until she has a repair checked.
 live judged = if @round.stage == :repair_checked { @round.published() } else { @dealt }
 pub live findings = audit.audit(@judged)
+pub live ranges: List<Range> = if @round.stage == :spot { [] } else { range.of_blanks(@judged) }
 
 // The leaks among the original blanks, which leaves out any extra cells that she has hidden.
 pub live open_leaks = @findings.filter(finding => finding.is_leak() and @dealt.hides(finding.cell))

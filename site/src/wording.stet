@@ -1,6 +1,7 @@
 // Puts a demonstration's steps into words and sums.
 import ./audit { Kind, Step }
 import ./names { Names }
+import ./range { Range }
 import ./shape { Cell, Line }
 
 pub table kind_name(kind: Kind) -> Str {
@@ -13,6 +14,12 @@ pub table kind_name(kind: Kind) -> Str {
 pub fn in_a_list(items: [Text]) -> Text {
   last = items.last() else return ""
   if items.size == 1 { last } else { "{items[..items.size - 1].join(", ")} and {last}" }
+}
+
+// Such as "6 to 13", or a leak's one number.
+pub fn span(range: Range) -> Text {
+  (least, greatest) = (range.least(), range.greatest())
+  if least == greatest { "{least}" } else { "{least} to {greatest}" }
 }
 
 // `known` has the blanks that the earlier steps worked out.
