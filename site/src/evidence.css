@@ -42,9 +42,9 @@ h3 { font-size: 1.2rem }
 .position { color: var(--muted-foreground); font-size: 0.85rem }
 .next:not([aria-disabled=true]) { background: var(--ink); color: var(--card); font-weight: 600 }
 
-.two-tables { display: grid; grid-template-columns: 1fr 1fr; gap: 0.5rem }
+.two-tables, .ends { display: grid; grid-template-columns: 1fr 1fr; gap: 0.5rem }
 
-.two-tables button {
+.filling {
   display: grid;
   gap: 0;
   height: auto;
@@ -52,7 +52,8 @@ h3 { font-size: 1.2rem }
   border: 1px solid var(--ink);
   background: none;
   font-family: var(--font-figures);
+  white-space: normal;
 }
 
-.two-tables small { color: inherit; font-family: var(--font-sans) }
-.two-tables [aria-pressed=true] { background: var(--ink); color: var(--card) }
+.filling small { color: inherit; font-family: var(--font-sans) }
+.filling[aria-pressed=true] { background: var(--ink); color: var(--card) }

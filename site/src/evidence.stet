@@ -1,7 +1,8 @@
 // The card that shows why a blank leaks, or why it's safe.
 import icons { Icon }
 import ./audit { Step }
-import ./scene { Exhibit }
+import ./range { Range }
+import ./scene { Exhibit, Filling }
 import ./shape { Cell }
 import ./trainee
 import ./viewing
@@ -22,15 +23,19 @@ pub view Evidence(exhibit: Exhibit) {
         <Demonstration steps={steps} at={exhibit.step}/>
       }
       :safe(twin) => {
-        <header><h3>"Why {@name} is safe"</h3><span class="kind">"Two values fit"</span></header>
-        <TwoTables cell={exhibit.finding.cell} twin={twin} shows_twin={exhibit.shows_twin}/>
+        range = viewing.on_sheet.range_of(exhibit.finding.cell) else return
+        <header>
+          <h3>"Why {@name} is safe"</h3>
+          <span class="kind">"{range.greatest() - range.least() + 1} values fit"</span>
+        </header>
+        <TwoTables cell={range.cell} twin={twin}/>
+        <Ends range={range}/>
       }
     }
   </section>
 }
 
-view TwoTables(cell: Cell, twin: [Int], shows_twin: Bool) {
-  name = trainee.cell_name(cell)
+view TwoTables(cell: Cell, twin: [Int]) {
   real = trainee.round.table.counts
   changed = viewing.on_sheet.loop_cells()
   rising = changed.filter(other => twin[other] > real[other]).map(other => trainee.cell_name(other))
@@ -42,13 +47,31 @@ view TwoTables(cell: Cell, twin: [Int], shows_twin: Bool) {
     "No total changes, so a reader can’t tell these two tables apart."
   </p>
   <div class="two-tables" role="group" aria-label="The table to show">
-    <button aria-pressed={not shows_twin} on.click={viewing.show_twin(false)}>
-      <small>"Real table"</small>" {name} = {real[cell]}"
-    </button>
-    <button aria-pressed={shows_twin} on.click={viewing.show_twin(true)}>
-      <small>"Its twin"</small>" {name} = {twin[cell]}"
-    </button>
+    <TableButton filling={:real} label="Real table" cell={cell} count={real[cell]}/>
+    <TableButton filling={:twin} label="Its twin" cell={cell} count={twin[cell]}/>
   </div>
+}
+
+view Ends(range: Range) {
+  <p class="range">
+    "{trainee.cell_name(range.cell)} can be " <strong>{wording.span(range)}</strong>
+    ". No other number fits the published figures."
+  </p>
+  <div class="ends" role="group" aria-label="The end of the range to show">
+    <TableButton filling={:least} label="Least" cell={range.cell} count={range.least()}/>
+    <TableButton filling={:greatest} label="Greatest" cell={range.cell} count={range.greatest()}/>
+  </div>
+}
+
+// Puts a whole table on the sheet, in which `cell` has this count.
+view TableButton(filling: Filling, label: Str, cell: Cell, count: Int) {
+  <button
+    class="filling"
+    aria-pressed={viewing.exhibit?.filling == some(filling)}
+    on.click={viewing.show_table(filling)}
+  >
+    <small>{label}</small>" {trainee.cell_name(cell)} = {count}"
+  </button>
 }
 
 view Demonstration(steps: [Step], at: Int) {

@@ -5,6 +5,7 @@ import ./generator
 import ./model
 import ./names
 import ./pages { hand_in, open_with, press }
+import ./range
 import ./samples
 import ./shape { Cell, Line }
 import ./table { Table }
@@ -107,6 +108,17 @@ fn check_two_tables(tab: BrowserTab, table: Table, cell: Cell) {
   expect tab.count(css(".links line")) == tab.count(css("[data-ink=on_loop]"))
 }
 
+fn check_ends(tab: BrowserTab, table: Table, cell: Cell) {
+  name = names.of_cell(table.shape, cell)
+  found = range.of_blanks(table).first_where(it => it.cell == cell) else panic("no range")
+  expect tab.texts(css(".range strong")) == ["{found.least()} to {found.greatest()}"]
+  for (label, count) in [("Least", found.least()), ("Greatest", found.greatest())] {
+    tab.click("{label} {name} = {count}")
+    shown = tab.texts(css(".cell")).map(text => number(text))
+    expect model.looks_the_same(table, shown) and shown[cell] == count
+  }
+}
+
 test "every blank's evidence holds up" {
   set_time_limit(120s)
   table = generator.generate(each(2, 6), each(Kind.lone, Kind.chain, Kind.zero), 11)
@@ -119,6 +131,7 @@ test "every blank's evidence holds up" {
       check_demonstration(tab, table, cell)
     } else {
       check_two_tables(tab, table, cell)
+      check_ends(tab, table, cell)
     }
   }
 }

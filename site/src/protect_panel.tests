@@ -111,12 +111,15 @@ test "the page accepts just those repairs in which trying every number finds no 
   expect tab.texts(css(".chips button")) == open.map(cell => names.of_cell(table.shape, cell))
 }
 
-test "a repaired blank is shown with two values" {
+test "a repaired blank is shown with two values, and an extra cell at the end of its range" {
   tab = start_repairing(samples.chain())
   check_repair(tab, "A3")
   press(tab, "C3")
   tab.click("Its twin C3 = 7")
   expect cells(tab) == "2 3 20 5 1 4 10 12 7"
+  press(tab, "A3")
+  tab.click("Greatest A3 = 16")
+  expect cells(tab) == "1 4 20 0 0 10 16 12 1"
 }
 
 test "a repair that leaves a leak is refused, with a demonstration on the repaired table" {

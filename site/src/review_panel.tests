@@ -1,4 +1,4 @@
-import test_tabs { BrowserTab, css }
+import test_tabs { BrowserTab, css, open_tab }
 import ./pages { cells, hand_in, links, open_with, press, saved_progress }
 import ./samples
 
@@ -89,6 +89,27 @@ test "a false alarm is answered with two tables that have the same totals" {
 
   tab.click("Real table B1 = 3")
   expect cells(tab) == "2 3 20 4 1 5 11 12 6" and tab.count(css(".shift")) == 0
+}
+
+test "a safe blank's evidence gives its range, and a whole table for each end" {
+  tab = open_tab("/")
+  hand_in(tab, "B2 C2 A3 B1")
+  expect tab.is_visible("8 values fit")
+  expect tab.texts(css(".range"))
+    == ["B1 can be 6 to 13. No other number fits the published figures."]
+  totals = tab.texts(css(".total"))
+
+  tab.click("Least B1 = 6")
+  expect cells(tab) == "38 6 39 7 37 2 4 18 2 7 66 0 41 32 42 19"
+  expect tab.texts(css(".shift")) == ["−2", "+2", "+2", "−2"]
+  tab.click("Greatest B1 = 13")
+  expect cells(tab) == "38 13 39 0 37 2 4 18 2 0 66 7 41 32 42 19"
+  expect tab.texts(css(".shift")) == ["+5", "−5", "−5", "+5"]
+  expect tab.texts(css(".filling[aria-pressed=true]")) == ["Greatest B1 = 13"]
+  expect tab.texts(css(".total")) == totals and links(tab) == []
+
+  press(tab, "D1")
+  expect tab.texts(css(".filling[aria-pressed=true]")) == ["Real table D1 = 5"]
 }
 
 test "a twin never takes from a zero" {

@@ -1,14 +1,18 @@
 // Decides how each part of the sheet looks, from the round and the evidence that's on show.
 import ./audit { Finding, Step }
 import ./names
+import ./range { Range }
 import ./round { Round }
 import ./score { Outcome }
 import ./shape { Cell, Line }
 
-// One blank's evidence. A leak's is shown a step at a time, and a safe blank's a table at a time.
-pub data Exhibit { finding: Finding, step: Int = 0, shows_twin: Bool = false }
+// The valid tables that a safe blank can be shown in. The last two are the ends of its range.
+pub type Filling = real | twin | least | greatest
 
-pub data Scene { round: Round, findings: List<Finding>, exhibit: Exhibit? }
+// One blank's evidence. A leak's is shown a step at a time, and a safe blank's a table at a time.
+pub data Exhibit { finding: Finding, step: Int = 0, filling: Filling = :real }
+
+pub data Scene { round: Round, findings: List<Finding>, ranges: List<Range>, exhibit: Exhibit? }
 
 // The style sheet has a look for each of these.
 pub type Ink = published | blank | marked | leaking | extra | known | just_found | peeked | on_loop
@@ -37,6 +41,19 @@ fn Scene.twin(self) -> List<Int>? {
   counts
 }
 
+pub fn Scene.range_of(self, cell: Cell) -> Range? { @ranges.first_where(range => range.cell == cell) }
+
+// The table that a safe blank's evidence sets against the real one.
+fn Scene.other_table(self) -> List<Int>? {
+  twin = try @twin()
+  shown = try @exhibit
+  match shown.filling {
+    :real | :twin => twin
+    :least => (try @range_of(shown.finding.cell)).lowest
+    :greatest => (try @range_of(shown.finding.cell)).highest
+  }
+}
+
 // The cells in which the twin differs from the real table.
 pub fn Scene.loop_cells(self) -> List<Cell> {
   twin = @twin() else return []
@@ -47,7 +64,7 @@ pub fn Scene.face(self, cell: Cell) -> Face {
   count = "{@round.table.counts[cell]}"
   is_extra = @round.is_repairing() and @round.extras.has(cell)
   if not @round.table.hides(cell) and not is_extra { return Face { text: count, ink: :published } }
-  if @twin() is some(twin) { return @face_beside_twin(cell, twin[cell]) }
+  if @other_table() is some(other) { return @face_beside(cell, other[cell]) }
 
   steps = @steps()
   if steps.last() is some(step) and step.deduction.cells.has(cell) {
@@ -90,12 +107,12 @@ pub fn Scene.action(self, cell: Cell) -> Action? {
   }
 }
 
-fn Scene.face_beside_twin(self, cell: Cell, in_twin: Int) -> Face {
+fn Scene.face_beside(self, cell: Cell, in_other: Int) -> Face {
   real = @round.table.counts[cell]
-  shown = if @exhibit?.shows_twin == some(true) { in_twin } else { real }
+  shown = if @exhibit?.filling == some(:real) { real } else { in_other }
   Face {
     text: "{shown}",
-    ink: if in_twin == real { :peeked } else { :on_loop },
+    ink: if in_other == real { :peeked } else { :on_loop },
     shift: shown - real,
   }
 }
@@ -134,6 +151,9 @@ pub fn Scene.links(self) -> List<Link> { @loop_links() + @chain_links() }
 
 // Each line that the loop enters has two of its cells, one going up and one down.
 fn Scene.loop_links(self) -> List<Link> {
+  // It may take several loops to reach the end of a range, and they aren't drawn.
+  if @exhibit?.filling is some(:least | :greatest) { return [] }
+
   layout = @round.table.shape
   cells = @loop_cells()
   layout.lines().filter_map(line => {

@@ -46,7 +46,7 @@ pub view Count(cell: Cell, place: Place, edit focus: Place) {
   </button>
   if @face.shift != 0 {
     <span class="shift">
-      if @face.shift > 0 { "+1" } else { "−1" }
+      if @face.shift > 0 { "+{@face.shift}" } else { "−{-@face.shift}" }
     </span>
   }
 }

@@ -1,7 +1,7 @@
 // Which blank's evidence is on show, and the help that the trainee has asked for. None of this is
 // saved.
 import ./round { Round }
-import ./scene { Exhibit, Scene }
+import ./scene { Exhibit, Filling, Scene }
 import ./shape { Cell, Line }
 import ./trainee
 
@@ -43,7 +43,7 @@ pub live exhibit: Exhibit? = if @choice is some(made) and made.round == trainee.
   @opening
 }
 
-pub live on_sheet = Scene { round: trainee.round, findings: trainee.findings, exhibit: @exhibit }
+pub live on_sheet = Scene { round: trainee.round, findings: trainee.findings, ranges: trainee.ranges, exhibit: @exhibit }
 
 pub fn is_on_show(cell: Cell) -> Bool { @exhibit?.finding.cell == some(cell) }
 
@@ -57,8 +57,8 @@ pub fn go_to_step(step: Int) {
   if 0 <= step < shown.finding.step_count() { show(Exhibit { ..shown, step }) }
 }
 
-pub fn show_twin(shows_twin: Bool) {
-  if @exhibit is some(shown) { show(Exhibit { ..shown, shows_twin }) }
+pub fn show_table(filling: Filling) {
+  if @exhibit is some(shown) { show(Exhibit { ..shown, filling }) }
 }
 
 pub fn give_hint() { @given = Help { ..@help, hints: @hints.size + 1 } }
