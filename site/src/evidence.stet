@@ -26,7 +26,10 @@ pub view Evidence(exhibit: Exhibit) {
         range = viewing.on_sheet.range_of(exhibit.finding.cell) else return
         <header>
           <h3>"Why {@name} is safe"</h3>
-          <span class="kind">"{range.greatest() - range.least() + 1} values fit"</span>
+          <span class="kind">
+            if range.is_narrow() { "Narrow: " }
+            "{range.greatest() - range.least() + 1} values fit"
+          </span>
         </header>
         <TwoTables cell={range.cell} twin={twin}/>
         <Ends range={range}/>

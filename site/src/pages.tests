@@ -43,6 +43,16 @@ pub fn check_repair(tab: BrowserTab, extras: Str) {
 // Each item in the list of ranges, such as "B1 6 to 13".
 pub fn ranges(tab: BrowserTab) -> List<Text> { tab.texts(css(".ranges dl div")) }
 
+// The cells that have a narrow blank's flag, which a screen reader has to be told of too.
+pub fn flagged(tab: BrowserTab) -> Text {
+  ids = List.filled_by(64, at => "#place-{at / 8}-{at % 8}")
+  labels = ids.filter(id => tab.count(css("{id}:has(.narrow-flag svg)")) == 1)
+    .map(id => tab.attribute(css(id), "aria-label") else panic("no label"))
+  expect labels.all(label => label.ends_with(", narrow"))
+  expect tab.count(css(".cell[aria-label$=narrow]")) == labels.size
+  labels.map(label => "{label.cut(',').0}").join(" ")
+}
+
 // The lines that are drawn over the sheet, such as "C3-C2".
 pub fn links(tab: BrowserTab) -> List<Text> {
   List.filled_by(tab.count(css(".links line")), at => {

@@ -2,6 +2,7 @@
 import ./all_ranges { AllRanges }
 import ./evidence { Evidence }
 import ./ladder { LevelNews }
+import ./narrow_flag { NarrowFlag }
 import ./outcomes { Seal }
 import ./score { Outcome, Score }
 import ./shape { Cell }
@@ -22,7 +23,16 @@ pub view ReviewPanel() {
     for outcome in [Outcome.missed, :false_alarm, :caught, :rightly_left] {
       <Blanks outcome={outcome}/>
     }
+    if not trainee.narrow.is_empty() {
+      <dt><NarrowFlag/>"Narrow"</dt>
+      <dd class="chips narrow-blanks">
+        for cell in trainee.narrow { <Chip cell={cell}/> }
+      </dd>
+    }
   </dl>
+  if not trainee.narrow.is_empty() {
+    <p class="muted">"A narrow blank is safe, but only two or three numbers fit it."</p>
+  }
   <footer>
     <button class="primary" on.click={trainee.protect()}>"Protect this table"</button>
     <button class="ghost" on.click={trainee.deal()}>"Next table"</button>

@@ -100,6 +100,13 @@
   box-shadow: 0 0 0 2px var(--paper);
 }
 
+.cell :global(.narrow-flag) {
+  position: absolute;
+  top: -0.45rem;
+  left: -0.45rem;
+  box-shadow: 0 0 0 1px var(--bar);
+}
+
 .shift {
   position: absolute;
   z-index: 3;
@@ -138,6 +145,7 @@
 @media (max-width: 36rem) {
   .cell { width: 88% }
   .cell :global(.seal) { top: -0.35rem; right: -0.1rem; width: 0.9rem; height: 0.9rem }
+  .cell :global(.narrow-flag) { top: -0.35rem; left: -0.05rem; width: 0.75rem; height: 0.75rem }
   .shift { margin-top: 0.5rem; font-size: 0.55rem }
   .cell.is-name { font-size: 0.7rem }
 }

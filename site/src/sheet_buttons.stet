@@ -1,5 +1,6 @@
 // The counts and the totals on the sheet, each of which is a button.
 import ./cursor { Place }
+import ./narrow_flag { NarrowFlag }
 import ./outcomes { Seal }
 import ./scene { Face }
 import ./score { Outcome }
@@ -11,6 +12,7 @@ pub view Count(cell: Cell, place: Place, edit focus: Place) {
   live face = viewing.on_sheet.face(cell)
   live outcome = viewing.on_sheet.outcome(cell)
   live action = viewing.on_sheet.action(cell)
+  live is_narrow = trainee.narrow.has(cell)
 
   live is_pressed: Bool? = match @action {
     some(:mark) => trainee.round.marks.has(cell)
@@ -36,13 +38,14 @@ pub view Count(cell: Cell, place: Place, edit focus: Place) {
     class.on-show={viewing.is_on_show(cell)}
     class.hinted={viewing.hints.has(cell)}
     data-ink={@face.ink}
-    aria-label="{trainee.cell_name(cell)}, {spoken(@face, @outcome)}"
+    aria-label="{trainee.cell_name(cell)}, {spoken(@face, @outcome)}{if @is_narrow { ", narrow" } else { "" }}"
     aria-pressed={@is_pressed}
     aria-disabled={@action is none}
     on.click={press()}
   >
     {@face.text}
     if @outcome is some(outcome) { <Seal outcome={outcome}/> }
+    if @is_narrow { <NarrowFlag/> }
   </button>
   if @face.shift != 0 {
     <span class="shift">

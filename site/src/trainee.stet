@@ -38,6 +38,7 @@ live is_repairing = @round.is_repairing()
 live judged = if @round.stage == :repair_checked { @round.published() } else { @dealt }
 pub live findings = audit.audit(@judged)
 pub live ranges: List<Range> = if @round.stage == :spot { [] } else { range.of_blanks(@judged) }
+pub live narrow = @ranges.filter(range => range.is_narrow()).map(range => range.cell)
 
 // The leaks among the original blanks, which leaves out any extra cells that she has hidden.
 pub live open_leaks = @findings.filter(finding => finding.is_leak() and @dealt.hides(finding.cell))

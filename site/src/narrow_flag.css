@@ -1,0 +1,14 @@
+/* It's square where a seal is round, so that it differs by more than its color. */
+.narrow-flag {
+  display: inline-grid;
+  flex: none;
+  place-items: center;
+  width: 1.2rem;
+  height: 1.2rem;
+  border-radius: 2px;
+  background: #ffd83d;
+  color: var(--bar);
+  vertical-align: text-bottom;
+
+  svg { width: 90%; height: 90%; stroke-width: 3 }
+}
