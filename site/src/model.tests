@@ -14,6 +14,15 @@ pub fn Sketch.table(self) -> Table {
   Table(shape, counts, List.filled_by(shape.size(), _ => rng.chance(0.55)))
 }
 
+// A 3 by 3 table, which is small enough to try every number in even when every count is hidden. Its
+// published counts are mostly large enough to widen a blank.
+pub fn small_table(seed: u32) -> Table {
+  var rng = random.new(seed)
+  is_blank = List.filled_by(9, _ => rng.chance(0.5))
+  counts = is_blank.map(is_small => rng.below(if is_small { 3 } else { 7 }))
+  Table(Shape { rows: 3, columns: 3 }, counts, is_blank)
+}
+
 // The totals of the rows, and then of the columns.
 fn totals(shape: Shape, counts: [Int]) -> List<Int> {
   var sums = List.filled(shape.rows + shape.columns, 0)
@@ -83,6 +92,12 @@ pub fn leaks(table: Table) -> List<Cell> {
 pub fn narrow_blanks(table: Table) -> List<Cell> {
   numbers = numbers_that_fit(table)
   table.blanks().filter(cell => numbers[cell].size is 2 | 3)
+}
+
+// The original blanks that are narrow after a repair, and wouldn't be with every count hidden.
+pub fn thin_blanks(table: Table, extras: [Cell]) -> List<Cell> {
+  always_narrow = narrow_blanks(table.hiding(table.shape.cells()))
+  narrow_blanks(table.hiding(extras)).filter(cell => table.hides(cell) and not always_narrow.has(cell))
 }
 
 // The blanks that a reader has once she's tried each subtraction in turn. One tells her nothing

@@ -42,6 +42,14 @@ pub fn of_blanks(table: Table) -> List<Range> {
   table.blanks().map(cell => of(table, cell))
 }
 
+// Returns just those of `blanks` that are narrow, in the same order.
+pub fn narrow_among(table: Table, blanks: [Cell]) -> List<Cell> {
+  require blanks.all(cell => table.hides(cell))
+  claim every cell: Cell { result.has(cell) == (blanks.has(cell) and table.is_narrow(cell)) }
+
+  blanks.filter(cell => of(table, cell).is_narrow())
+}
+
 fn of(table: Table, cell: Cell) -> Range {
   require table.hides(cell)
   claim result.cell == cell and is_exact(table, result)

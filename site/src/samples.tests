@@ -89,3 +89,12 @@ pub fn two_to_widen() -> Table {
     " 18  19 [2] [1]",
   ])
 }
+
+// The top row's total is 2, so its blanks are narrow whatever is hidden.
+pub fn small_row() -> Table {
+  table_of([
+    "[1] [0] [1]",
+    "[4] [3]  15",
+    " 11  12  16",
+  ])
+}
