@@ -1,6 +1,6 @@
 // Whether a repair only closes the leaks, or leaves each blank well hidden too.
 import ./range
-import ./repair { protects }
+import ./repair { are_published, cost, is_repair, protects }
 import ./shape { Cell }
 import ./table { Table }
 
@@ -45,4 +45,32 @@ pub fn beyond_help(table: Table) -> List<Cell> {
   claim every cell: Cell { result.has(cell) == is_beyond_help(table, cell) }
 
   range.narrow_among(table.hiding(table.shape.cells()), table.blanks())
+}
+
+// Returns a firm repair with as few cells as there can be, or none if the leaks can't be closed.
+pub fn smallest_firm(table: Table) -> List<Cell>? {
+  claim never panics except ["deep recursion"]
+  claim terminates
+  claim if result is some(extras) { is_firm(table, table.hiding(extras)) }
+  claim if result is some(extras) {
+    are_published(table, extras) and every repaired: Table {
+      if is_repair(table, repaired) and is_firm(table, repaired) {
+        cost(table, repaired) >= extras.size
+      }
+    }
+  } else {
+    every repaired: Table { not is_repair(table, repaired) }
+  }
+
+  // Hiding more never narrows a blank, so one that's wide already can be left alone.
+  excused = beyond_help(table)
+  cramped =
+    table.blanks().filter(cell => not excused.has(cell) and range.openings(table, cell) is not none)
+  repair.smallest_widening(table, cramped)
+}
+
+// She's never told that a firm repair needs more cells than one that the page would call firm.
+pub proof fn is_never_beaten(table: Table, extras: [Cell]) {
+  require grade(table, extras) == :firm
+  claim if smallest_firm(table) returns found { found is some(best) and best.size <= extras.size }
 }

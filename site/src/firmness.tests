@@ -1,3 +1,5 @@
+import ./audit { Kind }
+import ./generator
 import ./model
 import ./samples
 
@@ -30,4 +32,49 @@ test "a repair's grade is the one that trying every number gives" (seed: u32, ch
   extras = table.shape.cells().filter(cell => ((Int(choice) >> cell) & 1) == 0)
   expect grade(table, extras) == modeled_grade(table, extras)
   expect thin_blanks(table, extras) == model.thin_blanks(table, extras)
+}
+
+test "a firm repair may take more cells than closing the leaks does" {
+  expect smallest_firm(samples.narrow_square()) is some([8] | [12])
+  expect smallest_firm(samples.two_to_widen()).map(cells => cells.sorted()) is some([3, 5] | [3, 9])
+  expect smallest_firm(samples.small_row())?.size == some(3)
+}
+
+expect smallest_firm(samples.safe_zeros()) == some([])
+expect smallest_firm(samples.table_of(["[0] 0", "11 12"])) is none
+
+// Tries every way to hide up to `budget` more cells, from `first` on.
+fn can_hide(
+  table: Table,
+  extras: [Cell],
+  first: Cell,
+  budget: Int,
+  is_enough: fn([Cell]) -> Bool,
+) -> Bool {
+  if is_enough(extras) { return true }
+  if budget == 0 { return false }
+  for cell in first..table.counts.size {
+    if table.is_blank[cell] { continue }
+    if can_hide(table, extras + [cell], cell + 1, budget - 1, is_enough) { return true }
+  }
+
+  false
+}
+
+test "trying every number finds no firm repair that's smaller than the smallest" (seed: u32) {
+  table = model.small_table(seed)
+  found = smallest_firm(table)
+  expect (found is none) == (modeled_grade(table, table.shape.cells()) == :refused)
+  best = found else return
+  expect modeled_grade(table, best) == :firm
+  expect best.is_empty()
+    or not can_hide(table, [], 0, best.size - 1, extras => modeled_grade(table, extras) == :firm)
+}
+
+test "no firm repair of a table that the page deals is smaller than the smallest" {
+  set_time_limit(120s)
+  table = generator.generate(each(1..=6), each(Kind.lone, Kind.chain, Kind.zero), u32(each(0..3)))
+  best = smallest_firm(table) else panic("no repair")
+  expect grade(table, best) == :firm
+  expect not can_hide(table, [], 0, best.size - 1, extras => grade(table, extras) == :firm)
 }

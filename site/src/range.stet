@@ -4,7 +4,7 @@
 // again, until one of its counts is used up. Then another loop is looked for, and when there's
 // none, the blank is at one end of its range. The loops are the shortest, so few are needed at any
 // size.
-import ./shape { Cell, Line }
+import ./shape { Cell, Line, Shape }
 import ./table { Table, largest_total }
 import ./twin { Nudge }
 
@@ -62,8 +62,45 @@ fn of(table: Table, cell: Cell) -> Range {
   }
 }
 
+// Returns none if more than three numbers fit the blank. Otherwise it returns some published cells,
+// and no more than three will fit until one of those is in doubt.
+pub fn openings(table: Table, cell: Cell) -> List<Cell>? {
+  require table.hides(cell)
+  claim (result is none) == not table.is_tight(cell)
+  claim if result is some(cells) {
+    every other in cells { table.shape.has(other) and not table.is_blank[other] }
+  }
+
+  claim if result is some(cells) { stays_tight(table, cell, cells) }
+
+  up = stretch(table, cell, :up, narrow_width + 1)
+  risen = up.counts[cell] - table.counts[cell]
+  down = stretch(table, cell, :down, narrow_width + 1 - risen)
+  if up.counts[cell] - down.counts[cell] > narrow_width { return none }
+
+  table.shape.cells().filter(other => {
+    not table.is_blank[other] and (up.opens_at(table.shape, other) or down.opens_at(table.shape, other))
+  })
+}
+
+// Whatever else is hidden, at most three numbers fit `cell` while a reader can work out `known`.
+pub spec fn stays_tight(table: Table, cell: Cell, known: [Cell]) -> Bool {
+  every repaired: Table {
+    if repaired.shape == table.shape
+        and repaired.counts == table.counts
+        and every other in known { repaired.leaks(other) } {
+      repaired.is_tight(cell)
+    }
+  }
+}
+
 // A valid table, and the lines that keep the blank from going further, if any do.
 data Reach { counts: List<Int>, wall: List<Line> = [] }
+
+// Hiding a cell with just one of its lines in the wall would make a way through.
+fn Reach.opens_at(self, shape: Shape, cell: Cell) -> Bool {
+  @wall.has(shape.row_of(cell)) != @wall.has(shape.column_of(cell))
+}
 
 // Moves the blank by `limit`, or else as far as it can go.
 fn stretch(table: Table, cell: Cell, nudge: Nudge, limit: Int) -> Reach {

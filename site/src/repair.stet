@@ -2,6 +2,7 @@
 import ./balance { has_no_repeats }
 import ./deduction { Group }
 import ./planner { gives_any_away, has_leak }
+import ./range { narrow_width }
 import ./shape { Cell, Line }
 import ./table { Table }
 import ./twin
@@ -39,10 +40,15 @@ spec fn is_extra(table: Table, repaired: Table, cell: Cell) -> Bool {
   repaired.hides(cell) and not table.hides(cell)
 }
 
-// No way to close the leaks hides fewer cells than this.
-pub spec fn needs_at_least(table: Table, size: Int) -> Bool {
+// `repaired` is a repair in which more than three numbers fit each of the `cramped` blanks.
+pub spec fn is_answer(table: Table, cramped: [Cell], repaired: Table) -> Bool {
+  is_repair(table, repaired) and every cell in cramped { not repaired.is_tight(cell) }
+}
+
+// No way to close the leaks and widen the `cramped` blanks hides fewer cells than this.
+pub spec fn needs_at_least(table: Table, cramped: [Cell], size: Int) -> Bool {
   every repaired: Table {
-    if is_repair(table, repaired) { cost(table, repaired) >= size }
+    if is_answer(table, cramped, repaired) { cost(table, repaired) >= size }
   }
 }
 
@@ -65,9 +71,22 @@ pub fn smallest(table: Table) -> List<Cell>? {
   claim terminates
   claim if result is some(extras) { protects(table, table.hiding(extras)) }
   claim if result is some(extras) {
-    needs_at_least(table, extras.size) and are_published(table, extras)
+    needs_at_least(table, [], extras.size) and are_published(table, extras)
   } else {
     every repaired: Table { not is_repair(table, repaired) }
+  }
+
+  smallest_widening(table, [])
+}
+
+// The same, for a repair that also has to widen the `cramped` blanks.
+pub fn smallest_widening(table: Table, cramped: [Cell]) -> List<Cell>? {
+  require cramped.all(cell => table.hides(cell))
+  claim if result is some(extras) { is_answer(table, cramped, table.hiding(extras)) }
+  claim if result is some(extras) {
+    needs_at_least(table, cramped, extras.size) and are_published(table, extras)
+  } else {
+    every repaired: Table { not is_answer(table, cramped, repaired) }
   }
 
   // The search would come to the same answer, but only after trying every budget.
@@ -75,9 +94,9 @@ pub fn smallest(table: Table) -> List<Cell>? {
 
   for budget in 0..table.counts.size + 1 {
     // Every smaller budget has been tried in full.
-    invariant needs_at_least(table, budget)
+    invariant needs_at_least(table, cramped, budget)
 
-    if repair_within(table, budget) is some(extras) { return extras }
+    if repair_within(table, cramped, budget) is some(extras) { return extras }
   }
 
   none
@@ -93,59 +112,76 @@ pub proof fn is_never_beaten(table: Table, extras: [Cell]) {
   prove is_repair(table, repaired) and cost(table, repaired) <= extras.size
 }
 
-// A deduction goes on working until another cell that it bears on is hidden, so only those are
-// worth trying.
-fn repair_within(table: Table, budget: Size) -> List<Cell>? {
+// A deduction goes on working until another cell that it bears on is hidden, and a blank stays
+// narrow until one of its openings is. So only those cells are worth trying.
+fn repair_within(table: Table, cramped: [Cell], budget: Size) -> List<Cell>? {
+  proved require every cell in cramped { table.hides(cell) }
   claim if result is some(extras) {
-    extras.size <= budget and are_published(table, extras) and seals(table, extras)
+    extras.size <= budget and are_published(table, extras) and seals(table, cramped, extras)
   } else {
-    needs_at_least(table, budget + 1)
+    needs_at_least(table, cramped, budget + 1)
   }
 
-  weak_lines = table.shape.lines().filter(line => gives_away(table, Group([line])))
-  if fewest_to_mend(table, weak_lines) > budget { return none }
+  weak_lines = table.shape.lines().filter(line => is_weak(table, cramped, line))
+  if fewest_to_mend(table, cramped, weak_lines) > budget { return none }
 
-  choices = fewest_choices(table, weak_groups(table, weak_lines)) else return []
-  proof takes_a_cell(table, choices)
+  needs = needs_of(table, cramped, weak_lines)
+  choices = needs.min_by(cells => cells.size) else return []
+  proof takes_a_cell(table, cramped, choices)
   if budget == 0 { return none }
 
   for at, cell in choices {
-    invariant every tried in choices[..at] { is_no_help(table, tried, budget) }
+    invariant every tried in choices[..at] { is_no_help(table, cramped, tried, budget) }
+
+    // The last cell has to meet every need by itself.
+    if budget == 1 and needs.any(cells => not cells.has(cell)) { continue }
 
     wider = table.hiding([cell])
-    if repair_within(wider, budget - 1) is some(rest) { return [cell] + rest }
-    proof costs_one_more(table, wider, cell, budget)
+    if repair_within(wider, cramped, budget - 1) is some(rest) { return [cell] + rest }
+    proof costs_one_more(table, cramped, wider, cell, budget)
   }
 
   none
 }
 
-// One more blank can mend only one row and one column.
-fn fewest_to_mend(table: Table, weak_lines: [Line]) -> Int {
-  proved require has_no_repeats(weak_lines) and every line in weak_lines { is_weak(table, line) }
-  claim needs_at_least(table, result)
+// The line's total gives a blank away by itself, or leaves too little for a cramped one.
+fn is_weak(table: Table, cramped: [Cell], line: Line) -> Bool {
+  claim if result { has_to_mend(table, cramped, line) }
 
-  proof one_for_each_line(table, weak_lines)
+  gives_away(table, Group([line]))
+    or (cramped.any(cell => table.shape.is_on(cell, line)) and table.leftover(line) <= narrow_width)
+}
+
+// One more blank can mend only one row and one column.
+fn fewest_to_mend(table: Table, cramped: [Cell], weak_lines: [Line]) -> Int {
+  proved require has_no_repeats(weak_lines)
+  proved require every line in weak_lines { has_to_mend(table, cramped, line) }
+  claim needs_at_least(table, cramped, result)
+
+  proof one_for_each_line(table, cramped, weak_lines)
   max(weak_lines.count(line => line.is_row()), weak_lines.count(line => not line.is_row()))
 }
 
-// Some groups that give a blank away, with single lines for choice.
-fn weak_groups(table: Table, weak_lines: [Line]) -> List<Group> {
-  proved require every line in weak_lines { is_weak(table, line) }
-  claim every group in result { gives_any_away(table, group) }
-  claim if result.is_empty() { not has_leak(table) }
+// Some lists of cells, from each of which every answer has to hide one.
+fn needs_of(table: Table, cramped: [Cell], weak_lines: [Line]) -> List<List<Cell>> {
+  proved require every cell in cramped { table.hides(cell) }
+  proved require every line in weak_lines { has_to_mend(table, cramped, line) }
+  claim every cells in result {
+    are_published(table, cells) and needs_one_of(table, cramped, cells)
+  }
 
-  if not weak_lines.is_empty() { return weak_lines.map(line => Group([line])) }
-  planner.pinning_groups(table).filter(group => gives_away(table, group))
-}
+  claim if result.is_empty() {
+    not has_leak(table) and every cell in cramped { not table.is_tight(cell) }
+  }
 
-// A short list of cells, one of which every repair has to hide.
-fn fewest_choices(table: Table, weak: [Group]) -> List<Cell>? {
-  proved require every group in weak { gives_any_away(table, group) }
-  claim (result is none) == weak.is_empty()
-  claim if result is some(cells) { are_published(table, cells) and needs_one_of(table, cells) }
+  openings = cramped.filter_map(cell => range.openings(table, cell))
+  if not weak_lines.is_empty() {
+    return weak_lines.map(line => table.published_on(line)) + openings
+  }
 
-  weak.map(group => published_cells(table, group)).min_by(cells => cells.size)
+  // Groups of several lines are slow to find and have many cells, so they're the last resort.
+  groups = planner.pinning_groups(table).filter(group => gives_away(table, group))
+  groups.map(group => published_cells(table, group)) + openings
 }
 
 fn gives_away(table: Table, group: Group) -> Bool {
@@ -156,10 +192,10 @@ fn gives_away(table: Table, group: Group) -> Bool {
 
 fn published_cells(table: Table, group: Group) -> List<Cell> {
   proved require gives_any_away(table, group)
-  claim are_published(table, result) and needs_one_of(table, result)
+  claim are_published(table, result) and needs_one_of(table, [], result)
 
   cells = table.shape.cells()
     .filter(cell => not table.is_blank[cell] and group.bears_on(table.shape, cell))
-  prove needs_one_of(table, cells) by { needs_partners(table, group) }
+  prove needs_one_of(table, [], cells) by { needs_partners(table, group) }
   cells
 }

@@ -1,10 +1,12 @@
 // Why the search for a repair misses none that's smaller.
 part of repair
 
-// With `extras` hidden, nothing at all leaks.
-spec fn seals(table: Table, extras: [Cell]) -> Bool {
+// With `extras` hidden, nothing at all leaks, and the `cramped` blanks are wide.
+spec fn seals(table: Table, cramped: [Cell], extras: [Cell]) -> Bool {
   every repaired: Table {
-    if is_hiding(table, extras, repaired) { not has_leak(repaired) }
+    if is_hiding(table, extras, repaired) {
+      not has_leak(repaired) and every cell in cramped { not repaired.is_tight(cell) }
+    }
   }
 }
 
@@ -16,54 +18,58 @@ spec fn is_hiding(table: Table, extras: [Cell], repaired: Table) -> Bool {
     }
 }
 
-// The line's total gives a blank away by itself.
-spec fn is_weak(table: Table, line: Line) -> Bool { gives_any_away(table, Group([line])) }
+// Every answer relies on an extra cell in this line.
+spec fn has_to_mend(table: Table, cramped: [Cell], line: Line) -> Bool {
+  every repaired: Table {
+    if is_answer(table, cramped, repaired) { is_mended(table, repaired, line) }
+  }
+}
 
 // A repair hides this cell to some purpose, since a reader can't work it out.
 spec fn relies_on(table: Table, repaired: Table, cell: Cell) -> Bool {
   is_extra(table, repaired, cell) and not repaired.leaks(cell)
 }
 
-spec fn needs_one_of(table: Table, cells: [Cell]) -> Bool {
+spec fn needs_one_of(table: Table, cramped: [Cell], cells: [Cell]) -> Bool {
   every repaired: Table {
-    if is_repair(table, repaired) {
+    if is_answer(table, cramped, repaired) {
       any cell in cells { relies_on(table, repaired, cell) }
     }
   }
 }
 
-// Every repair that relies on this cell is over the budget.
-spec fn is_no_help(table: Table, cell: Cell, budget: Int) -> Bool {
+// Every answer that relies on this cell is over the budget.
+spec fn is_no_help(table: Table, cramped: [Cell], cell: Cell, budget: Int) -> Bool {
   every repaired: Table {
-    if is_repair(table, repaired) and relies_on(table, repaired, cell) {
+    if is_answer(table, cramped, repaired) and relies_on(table, repaired, cell) {
       cost(table, repaired) > budget
     }
   }
 }
 
-proof fn takes_a_cell(table: Table, choices: [Cell]) {
-  require needs_one_of(table, choices)
-  claim needs_at_least(table, 1)
+proof fn takes_a_cell(table: Table, cramped: [Cell], choices: [Cell]) {
+  require needs_one_of(table, cramped, choices)
+  claim needs_at_least(table, cramped, 1)
 
   prove every repaired: Table {
-    if is_repair(table, repaired) { cost(table, repaired) >= 1 }
+    if is_answer(table, cramped, repaired) { cost(table, repaired) >= 1 }
   } by {
     prove any cell in 0..table.counts.size { is_extra(table, repaired, cell) }
   }
 }
 
-proof fn costs_one_more(table: Table, wider: Table, cell: Cell, budget: Int) {
+proof fn costs_one_more(table: Table, cramped: [Cell], wider: Table, cell: Cell, budget: Int) {
   require are_published(table, [cell])
     and is_hiding(table, [cell], wider)
-    and needs_at_least(wider, budget)
-  claim is_no_help(table, cell, budget)
+    and needs_at_least(wider, cramped, budget)
+  claim is_no_help(table, cramped, cell, budget)
 
   prove every repaired: Table {
-    if is_repair(table, repaired) and relies_on(table, repaired, cell) {
+    if is_answer(table, cramped, repaired) and relies_on(table, repaired, cell) {
       cost(table, repaired) > budget
     }
   } by {
-    prove is_repair(wider, repaired)
+    prove is_answer(wider, cramped, repaired)
   }
 }
 
@@ -101,21 +107,17 @@ proof fn still_leaks(table: Table, repaired: Table, group: Group, cell: Cell) {
   }
 }
 
-proof fn one_for_each_line(table: Table, lines: [Line]) {
-  require has_no_repeats(lines) and every line in lines { is_weak(table, line) }
-  claim needs_at_least(table, lines.count(line => line.is_row()))
-  claim needs_at_least(table, lines.count(line => not line.is_row()))
+proof fn one_for_each_line(table: Table, cramped: [Cell], lines: [Line]) {
+  require has_no_repeats(lines) and every line in lines { has_to_mend(table, cramped, line) }
+  claim needs_at_least(table, cramped, lines.count(line => line.is_row()))
+  claim needs_at_least(table, cramped, lines.count(line => not line.is_row()))
 
   prove every repaired: Table {
-    if is_repair(table, repaired) {
+    if is_answer(table, cramped, repaired) {
       cost(table, repaired) >= lines.count(line => line.is_row())
         and cost(table, repaired) >= lines.count(line => not line.is_row())
     }
   } by {
-    prove every line in lines { is_mended(table, repaired, line) } by {
-      needs_partners(table, Group([line]))
-    }
-
     mends_one_each(table, repaired, lines, true)
     mends_one_each(table, repaired, lines, false)
   }
@@ -123,7 +125,7 @@ proof fn one_for_each_line(table: Table, lines: [Line]) {
 
 spec fn is_mended(table: Table, repaired: Table, line: Line) -> Bool {
   any cell in 0..table.counts.size {
-    table.shape.is_on(cell, line) and is_extra(table, repaired, cell)
+    table.shape.is_on(cell, line) and relies_on(table, repaired, cell)
   }
 }
 
