@@ -67,6 +67,8 @@ h1, h2, h3 { font-family: var(--font-heading); letter-spacing: -0.01em }
 .panel [role=tab] { flex: 1; justify-content: center }
 
 .hint { color: var(--doubt); font-weight: 600 }
+[data-grade=firm] strong { color: var(--safe) }
+[data-grade=thin] strong { color: var(--doubt) }
 .tally { padding: 0.6rem 0.8rem; border: 1px dashed var(--rule); border-radius: var(--radius) }
 
 .outcomes { display: grid; grid-template-columns: auto 1fr; gap: 0.4rem 0.9rem; margin: 0 }

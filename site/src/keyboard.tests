@@ -6,20 +6,26 @@ import ./samples
 
 with test_tabs
 
-type Screen = spot | review | protect | refused | accepted
+type Screen = spot | review | protect | refused | thin | firm
 
 fn open_at(screen: Screen) -> BrowserTab {
-  tab = open_with(samples.chain(), progress: Progress { tables: 1 })
+  table = if screen == :thin { samples.small_row() } else { samples.chain() }
+  tab = open_with(table, progress: Progress { tables: 1 })
   if screen == :spot {
     press(tab, "C3")
     return tab
   }
 
-  hand_in(tab, "C3")
+  hand_in(tab, if screen == :thin { "C1" } else { "C3" })
   if screen == :review { return tab }
 
   tab.click("Protect this table")
-  press(tab, if screen == :refused { "C1" } else { "A3" })
+  press(tab, match screen {
+    :refused => "C1"
+    :thin => "C2"
+    else => "A3"
+  })
+
   if screen != :protect { tab.click("Check my repair") }
   tab
 }
@@ -28,7 +34,7 @@ const moving_keys: List<Text> = ["left", "right", "up", "down", "home", "end", "
 
 test "no control takes a key that's pressed with Alt, Ctrl or Meta" {
   set_time_limit(120s)
-  tab = open_at(Screen.all[each(0..5)])
+  tab = open_at(Screen.all[each(0..6)])
   held = each("alt", "ctrl", "meta", "ctrl+shift")
   before = tab.screen()
 
@@ -49,7 +55,7 @@ test "no control takes a key that's pressed with Alt, Ctrl or Meta" {
 
 test "whichever button she presses, and however she answers, something has the focus" {
   set_time_limit(120s)
-  screen = Screen.all[each(0..5)]
+  screen = Screen.all[each(0..6)]
   answer = each("button:first-child", "button:last-child")
   tab = open_at(screen)
   saved = tab.stored(:local, "drill")

@@ -1,6 +1,6 @@
 import json
 import test_tabs { BrowserTab, css, open_tab }
-import ./pages { cells, hand_in, open_with, press, saved_progress }
+import ./pages { cells, check_repair, hand_in, open_with, press, saved_progress }
 import ./progress { Progress }
 import ./samples
 
@@ -135,6 +135,14 @@ test "a jump asks about a repair, unless the page is showing it as accepted" {
   expect warning(tab) == "You’ll lose your unfinished repair."
   for button in ["Cancel", "3. Protect", "Check my repair"] { tab.click(button) }
   expect jumps_at_once(tab, 4)
+}
+
+test "a thin repair counts as accepted, so a jump doesn't ask about it" {
+  tab = open_with(samples.two_to_widen())
+  hand_in(tab, "A1")
+  tab.click("Protect this table")
+  check_repair(tab, "B2")
+  expect tab.is_visible("Make it firm") and jumps_at_once(tab, 2)
 }
 
 test "a mark that's been taken back or checked is nothing to lose" {

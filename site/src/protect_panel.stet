@@ -2,6 +2,7 @@
 import icons { Icon }
 import ./all_ranges { AllRanges }
 import ./evidence { Evidence }
+import ./narrow_flag { NarrowFlag }
 import ./review_panel { Chip }
 import ./shape { Cell }
 import ./trainee
@@ -22,9 +23,17 @@ pub view ProtectPanel() {
     "The red blanks leak in the original table. Press published counts to hide them too, "
     "until each red blank could hold more than one number."
   </p>
-  <p class="muted">
-    "Any repair that works is accepted. "
-    if trainee.smallest_repair is some(best) { "This table needs at least {count_cells(best)}." }
+  <p class="aim">
+    "Aim for a " <strong>"firm"</strong> " repair, which leaves no original blank narrow, "
+    "with only two or three numbers that fit."
+    if not trainee.narrow.is_empty() { " Those marked " <NarrowFlag/> " start out narrow." }
+  </p>
+  <BeyondHelp/>
+  <p class="muted fewest">
+    "Any repair that closes the leaks is accepted."
+    if trainee.smallest_repair is some(best) and trainee.smallest_firm is some(firm) {
+      " That takes at least {count_cells(best)}, and a firm repair takes at least {firm.size}."
+    }
   </p>
   <p class="tally" role="status">
     if @extras.is_empty() {
@@ -44,13 +53,23 @@ pub view ProtectPanel() {
   </footer>
   if not viewing.hints.is_empty() {
     <p class="hint" role="status">
-      "One of the smallest repairs hides {listed(viewing.hints)}{more_hints()}."
+      "One of the smallest firm repairs hides {listed(viewing.hints)}{more_hints()}."
     </p>
   }
 }
 
 fn more_hints() -> Text {
   if viewing.hints_left == 0 { "" } else { ", and {viewing.hints_left} more" }
+}
+
+view BeyondHelp() {
+  if not trainee.beyond_help.is_empty() {
+    them = if trainee.beyond_help.size == 1 { "it" } else { "them" }
+    <p class="beyond-help">
+      "{listed(trainee.beyond_help)} would be narrow even with every count hidden. "
+      "No repair can widen {them} enough, and that doesn’t count against yours."
+    </p>
+  }
 }
 
 pub view RefusedPanel() {
@@ -64,6 +83,7 @@ pub view RefusedPanel() {
       for cell in @open { <Chip cell={cell}/> }
     </dd>
   </dl>
+  <BeyondHelp/>
   <footer>
     <button class="primary" on.click={trainee.protect()}>"Go on repairing"</button>
     <button class="ghost" on.click={trainee.deal()}>"Skip"</button>
@@ -72,16 +92,28 @@ pub view RefusedPanel() {
 }
 
 pub view AcceptedPanel() {
-  live fewest = trainee.smallest_repair?.size else @extras.size
+  live is_firm = trainee.grade == :firm
+  live best = if @is_firm { trainee.smallest_firm } else { trainee.smallest_repair }
+  live fewest = @best?.size else @extras.size
   live needless = trainee.findings.filter(finding => finding.is_leak()).map(finding => finding.cell)
 
   <h2>"Repair accepted"</h2>
+  <p class="grade" data-grade={trainee.grade}>
+    if not @is_firm {
+      <strong>"It’s thin."</strong> " It leaves only two or three numbers for {thin_ranges()}."
+    } else if trainee.beyond_help.is_empty() {
+      <strong>"It’s firm."</strong> " No original blank is narrow."
+    } else {
+      <strong>"It’s firm."</strong> " The only original blanks that are narrow have to be."
+    }
+  </p>
+  <BeyondHelp/>
   <p class="cost">
     "Every original blank is now safe. You hid {count_cells(@extras)}"
     if @extras.size == @fewest {
-      ", and it can’t be done with fewer."
+      ", and {if @is_firm { "a firm repair" } else { "it" }} can’t be done with fewer."
     } else {
-      ". It can be done with {@fewest}."
+      ". {if @is_firm { "A firm repair" } else { "It" }} can be done with {@fewest}."
     }
     if not @needless.is_empty() {
       " Hiding {listed(@needless)} protects nothing, since a reader can work that out."
@@ -93,10 +125,21 @@ pub view AcceptedPanel() {
     <p>"Press any blank to see the evidence for it."</p>
   }
   <footer>
-    <button class="primary" on.click={trainee.deal()}>"Next table"</button>
+    if not @is_firm {
+      <button class="primary" on.click={trainee.protect()}>"Make it firm"</button>
+    }
+    <button class={if @is_firm { "primary" } else { "ghost" }} on.click={trainee.deal()}>
+      "Next table"
+    </button>
     if @extras.size > @fewest {
       <button class="ghost" on.click={trainee.protect()}>"Try with fewer"</button>
     }
   </footer>
   <AllRanges/>
+}
+
+// Such as "A1 (0 to 2) and B1 (1 to 3)".
+fn thin_ranges() -> Text {
+  thin = trainee.ranges.filter(range => trainee.thin_blanks.has(range.cell))
+  wording.in_a_list(thin.map(range => "{trainee.cell_name(range.cell)} ({wording.span(range)})"))
 }

@@ -1,9 +1,9 @@
-import test_tabs { BrowserTab, css }
+import test_tabs { BrowserTab, css, open_tab }
+import ./firmness
 import ./generator
 import ./model
 import ./names
-import ./pages { cells, check_repair, hand_in, open_with, press }
-import ./repair
+import ./pages { cells, check_repair, flagged, hand_in, open_with, press, ranges }
 import ./samples
 import ./table { Table }
 
@@ -18,11 +18,16 @@ fn start_repairing(table: Table) -> BrowserTab {
   tab
 }
 
+fn fewest_cells(tab: BrowserTab) -> Text {
+  opening = "Any repair that closes the leaks is accepted. That takes at least "
+  tab.texts(css(".fewest"))[0].strip_prefix(opening) else panic("the fewest cells aren't given")
+}
+
 test "she sees the real counts, and which of them leak, while she repairs" {
   tab = start_repairing(samples.chain())
   expect cells(tab) == "2 3 20 4 1 5 11 12 6"
   expect tab.texts(css("[data-ink=leaking]")) == ["5", "6"]
-  expect tab.has_text(css(".panel"), "This table needs at least 1 extra cell.")
+  expect fewest_cells(tab) == "1 extra cell, and a firm repair takes at least 1."
   expect tab.is_disabled("Check my repair")
   press(tab, "B3 C1 A3 C1")
   expect tab.texts(css(".tally")) == ["Also hidden: A3 and B3"]
@@ -34,16 +39,18 @@ test "either of the smallest repairs is accepted" {
   check_repair(tab, each("A3", "B3"))
   expect tab.is_visible(accepted) and tab.count(css(".stamp")) == 1
   expect tab.is_disabled("C1, 20")
-  expect tab.texts(css(".cost"))
-    == ["Every original blank is now safe. You hid 1 extra cell, and it can’t be done with fewer."]
+  expect tab.texts(css(".cost")) == [
+    "Every original blank is now safe. You hid 1 extra cell, and a firm repair can’t be done with fewer.",
+  ]
 }
 
 test "a larger repair is accepted too, and she may try again with fewer" {
   tab = start_repairing(samples.chain())
   check_repair(tab, "A3 B3 C1")
   expect tab.is_visible(accepted)
-  expect tab.texts(css(".cost"))
-    == ["Every original blank is now safe. You hid 3 extra cells. It can be done with 1."]
+  expect tab.texts(css(".cost")) == [
+    "Every original blank is now safe. You hid 3 extra cells. A firm repair can be done with 1.",
+  ]
   tab.click("Try with fewer")
   expect tab.count(css(".stamp")) == 0
     and tab.texts(css(".tally")) == ["Also hidden: C1, A3 and B3"]
@@ -52,7 +59,7 @@ test "a larger repair is accepted too, and she may try again with fewer" {
 test "one cell too many is still too many" {
   tab = start_repairing(samples.chain())
   check_repair(tab, "A3 B3")
-  expect tab.has_text(css(".cost"), "You hid 2 extra cells. It can be done with 1.")
+  expect tab.has_text(css(".cost"), "You hid 2 extra cells. A firm repair can be done with 1.")
   expect tab.is_visible("Try with fewer")
 }
 
@@ -65,37 +72,37 @@ fn one_lone_blank() -> Table { samples.table_of(["[1] 10 13", "11 12 14", "15 16
 test "both panels give the fewest cells for a table that needs several" {
   (table, needed, fewest) = each((two_lone_blanks(), "B1 A2", 2), (one_lone_blank(), "B1 A2 B2", 3))
   tab = start_repairing(table)
-  expect tab.has_text(css(".panel"), "This table needs at least {fewest} extra cells.")
+  expect fewest_cells(tab) == "{fewest} extra cells, and a firm repair takes at least {fewest}."
   check_repair(tab, "{needed} C1 C2")
   expect tab.texts(css(".cost")) == [
-    "Every original blank is now safe. You hid {fewest + 2} extra cells. It can be done with {fewest}.",
+    "Every original blank is now safe. You hid {fewest + 2} extra cells. A firm repair can be done with {fewest}.",
   ]
 
   tab.click("Try with fewer")
   check_repair(tab, "C1 C2")
   expect tab.texts(css(".cost")) == [
-    "Every original blank is now safe. You hid {fewest} extra cells, and it can’t be done with fewer.",
+    "Every original blank is now safe. You hid {fewest} extra cells, and a firm repair can’t be done with fewer.",
   ]
   expect not tab.is_visible("Try with fewer")
 }
 
 test "the hints for a table of the top level make a repair of the size that's asked for" {
   table = generator.generate(6, :lone, 0)
-  best = repair.smallest(table) else panic("no repair")
+  best = firmness.smallest_firm(table) else panic("no repair")
   fewest = best.size
   expect fewest > 2
 
   tab = open_with(table)
   hand_in(tab, names.of_cell(table.shape, table.blanks()[0]))
   tab.click("Protect this table")
-  expect tab.has_text(css(".panel"), "This table needs at least {fewest} extra cells.")
+  expect fewest_cells(tab) == "{fewest} extra cells, and a firm repair takes at least {fewest}."
   for _ in 0..fewest { tab.click("Hint") }
   expect tab.is_disabled("Hint")
     and tab.texts(css(".hinted")) == best.sorted().map(cell => "{table.counts[cell]}")
   check_repair(tab, best.map(cell => names.of_cell(table.shape, cell)).join(" "))
   expect tab.has_text(
     css(".cost"),
-    "You hid {fewest} extra cells, and it can’t be done with fewer.",
+    "You hid {fewest} extra cells, and a firm repair can’t be done with fewer.",
   )
 }
 
@@ -145,7 +152,7 @@ test "an extra cell that can be worked out isn't called safe" {
 test "the hints add up to a repair, and don't carry over to the next table" {
   tab = start_repairing(samples.table_of(["[1] 10", "11 12"]))
   tab.click("Hint")
-  expect tab.texts(css(".hint")) == ["One of the smallest repairs hides B1, and 2 more."]
+  expect tab.texts(css(".hint")) == ["One of the smallest firm repairs hides B1, and 2 more."]
   expect tab.texts(css(".hinted")) == ["10"]
   tab.click("Hint")
   tab.click("Hint")
@@ -173,4 +180,96 @@ test "a refusal counts only the original blanks, though her extra cell leaks too
   expect tab.texts(css(".cell[aria-pressed=true]")) == ["17"]
   tab.click("Check my repair")
   expect tab.is_visible("1 blank still leaks.") and tab.texts(css(".chips button")) == ["A1"]
+}
+
+fn verdict(tab: BrowserTab) -> List<Text> { tab.texts(css(".grade, .cost")) }
+
+fn ways_on(tab: BrowserTab) -> List<Text> { tab.texts(css(".panel footer button")) }
+
+const firm: Text = "It’s firm. No original blank is narrow."
+const thin: Text = "It’s thin. It leaves only two or three numbers for "
+const all_safe: Text = "Every original blank is now safe. You hid "
+
+test "the first table has a firm repair of two cells" {
+  tab = open_tab("/")
+  hand_in(tab, "B2 C2 A3")
+  expect flagged(tab) == ""
+  tab.click("Protect this table")
+  expect tab.has_text(css(".aim"), "Aim for a firm repair") and tab.count(css(".beyond-help")) == 0
+  check_repair(tab, "C1 A2")
+  expect verdict(tab)
+    == [firm, "{all_safe}2 extra cells, and a firm repair can’t be done with fewer."]
+  expect ways_on(tab) == ["Next table"]
+}
+
+test "one cell may make a thin repair where another makes a firm one" {
+  tab = start_repairing(samples.narrow_square())
+  expect fewest_cells(tab) == "1 extra cell, and a firm repair takes at least 1."
+  tab.click("Hint")
+  expect tab.texts(css(".hinted")) is ["23"] | ["25"] and tab.is_disabled("Hint")
+
+  check_repair(tab, "B3")
+  expect tab.is_visible(accepted) and ranges(tab).has("B2 0 to 7")
+  expect verdict(tab) == [
+    "{thin}A1 (0 to 2), B1 (1 to 3) and A2 (0 to 2).",
+    "{all_safe}1 extra cell, and it can’t be done with fewer.",
+  ]
+
+  tab.click("Make it firm")
+  check_repair(tab, "A3")
+  expect verdict(tab) == [firm, "{all_safe}2 extra cells. A firm repair can be done with 1."]
+  expect ways_on(tab) == ["Next table", "Try with fewer"]
+
+  tab.click("Try with fewer")
+  check_repair(tab, "B3")
+  expect verdict(tab)[0] == firm and ranges(tab)[0] == "A1 0 to 3"
+}
+
+test "a thin repair can be made firm, and is then compared with the fewest for a firm one" {
+  tab = start_repairing(samples.two_to_widen())
+  expect fewest_cells(tab) == "1 extra cell, and a firm repair takes at least 2."
+  tab.click("Hint")
+  tab.click("Hint")
+  expect tab.texts(css(".hinted")) is ["13", "15"] | ["13", "19"] and tab.is_disabled("Hint")
+
+  check_repair(tab, "B2")
+  expect tab.is_visible(accepted) and ways_on(tab) == ["Make it firm", "Next table"]
+  expect verdict(tab)[0] == "{thin}C2 (0 to 2), D2 (0 to 2), C3 (1 to 3) and D3 (0 to 2)."
+
+  tab.click("Make it firm")
+  expect tab.texts(css(".tally")) == ["Also hidden: B2"]
+  expect ranges(tab) == [] and not tab.has_text(css(".desk"), "0 to 2")
+  check_repair(tab, "D1")
+  expect verdict(tab)
+    == [firm, "{all_safe}2 extra cells, and a firm repair can’t be done with fewer."]
+  expect ranges(tab).has("C2 0 to 3") and ways_on(tab) == ["Next table"]
+}
+
+test "a thin repair is compared with the fewest that close the leaks" {
+  tab = start_repairing(samples.two_to_widen())
+  check_repair(tab, "B2 A3 B3")
+  expect tab.texts(css(".cost")) == ["{all_safe}3 extra cells. It can be done with 1."]
+  expect ways_on(tab) == ["Make it firm", "Next table", "Try with fewer"]
+}
+
+test "blanks that no repair can widen are named, and don't make a repair thin" {
+  named: List<Text> = [
+    "A1, B1 and C1 would be narrow even with every count hidden. "
+      + "No repair can widen them enough, and that doesn’t count against yours.",
+  ]
+
+  tab = start_repairing(samples.small_row())
+  expect tab.texts(css(".beyond-help")) == named
+  expect fewest_cells(tab) == "1 extra cell, and a firm repair takes at least 3."
+  check_repair(tab, "C2")
+  expect verdict(tab)[0] == "{thin}A2 (3 to 5) and B2 (1 to 3)."
+  expect tab.texts(css(".beyond-help")) == named
+
+  tab.click("Make it firm")
+  check_repair(tab, "A3 B3")
+  expect verdict(tab)[0] == "It’s firm. The only original blanks that are narrow have to be."
+  expect tab.texts(css(".beyond-help")) == named
+  for item in ["A1 0 to 2", "B1 0 to 2", "C1 0 to 2", "C2 14 to 16"] {
+    expect ranges(tab).has(item)
+  }
 }

@@ -2,6 +2,7 @@
 import storage
 import ./audit
 import ./drill { Drill, Stake, first_seed }
+import ./firmness
 import ./level { Level }
 import ./names { Names }
 import ./range { Range }
@@ -45,7 +46,12 @@ pub live open_leaks = @findings.filter(finding => finding.is_leak() and @dealt.h
 
 pub live is_accepted = @round.is_accepted()
 
+pub live grade = firmness.grade(@dealt, @round.extras)
+pub live thin_blanks = firmness.thin_blanks(@dealt, @round.extras)
+pub live beyond_help = firmness.beyond_help(@dealt)
+
 pub live smallest_repair: List<Cell>? = if @is_repairing { repair.smallest(@dealt) } else { none }
+pub live smallest_firm: List<Cell>? = if @is_repairing { firmness.smallest_firm(@dealt) } else { none }
 
 pub fn cell_name(cell: Cell) -> Text { names.of_cell(@dealt.shape, cell) }
 

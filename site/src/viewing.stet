@@ -22,7 +22,7 @@ live help = if @given is some(kept) and kept.seed == trainee.round.seed {
 }
 
 live all_hints: List<Cell> = if trainee.round.stage == :protect {
-  trainee.smallest_repair else []
+  trainee.smallest_firm else []
 } else {
   []
 }
