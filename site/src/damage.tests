@@ -4,7 +4,7 @@ import test_tabs { BrowserTab, css, open_blank_tab, open_tab, role }
 import ./audit
 import ./drill { Drill }
 import ./names
-import ./pages { cells, hand_in, open_with, press, saved_progress }
+import ./pages { cells, hand_in, open_with, press, repairs, saved_progress }
 import ./progress { Progress }
 import ./round { Round }
 import ./samples
@@ -226,4 +226,61 @@ test "a sound save opens as it was, with no message" {
   expect tab.texts(css(".overall")) == ["9 tables reviewed, with 4 false alarms."]
   expect tab.is_visible("1 more clean table to move up")
   expect saved_text(tab) == sound_save and tab.stored_keys(:local) == ["drill"]
+}
+
+// The page wrote this before it counted repairs, at level 4 with one clean table and one extra
+// cell.
+const older_save: Text = `{"progress":{"level":4,"tables":1,"clean_run":1,"flawed_run":0,`
+  + `"false_alarms":0,"lone":{"overall":{"caught":4,"missed":0},"recent":[{"caught":4,"missed":0}]},`
+  + `"chain":{"overall":{"caught":2,"missed":0},"recent":[{"caught":2,"missed":0}]},`
+  + `"zero":{"overall":{"caught":0,"missed":0},"recent":[]}},`
+  + `"round":{"seed":3330359800,"level":4,"table":{"shape":{"rows":6,"columns":6},"counts":[`
+  + `8,45,25,7,25,1,4,38,23,32,0,38,0,57,28,35,8,59,17,44,36,2,25,56,25,34,24,7,19,45,6,6,18,26,6,29`
+  + `],"is_blank":[true,false,false,true,false,true,true,false,false,false,true,false,`
+  + `true,false,false,false,true,false,false,false,false,true,false,false,`
+  + `false,false,false,true,false,false,true,true,false,false,true,false]},`
+  + `"stage":"protect","marks":[0,3,5,21,27,31],"extras":[1]}}`
+
+fn open_saved(text: Str) -> BrowserTab {
+  tab = open_blank_tab()
+  tab.store(:local, "drill", text)
+  tab.visit("/")
+  tab
+}
+
+test "an older save opens as it was, and its repair is counted and outlasts a damaged table" {
+  tab = open_saved(older_save)
+  expect message(tab) == "" and repairs(tab) == "0 firm, 0 thin, 0 refused"
+  expect cells(tab)
+    == "8 45 25 7 25 1 4 38 23 32 0 38 0 57 28 35 8 59 17 44 36 2 25 56 25 34 24 7 19 45 6 6 18 26 6 29"
+  expect tab.texts(css(".tally")) == ["Also hidden: B1"]
+  expect tab.is_visible("Level 4: chains of 5 steps")
+    and tab.is_visible("1 more clean table to move up")
+  expect tab.texts(css(".overall")) == ["1 table reviewed, with 0 false alarms."]
+  tab.click("2. Review")
+  expect tab.is_visible("A clean table. You caught every leak.")
+
+  tab.click("3. Protect")
+  tab.click("Check my repair")
+  expect repairs(tab) == "0 firm, 0 thin, 1 refused"
+  damage(tab, without_last_count(saved_text(tab)), :before_opening)
+  expect message(tab) == table_lost and repairs(tab) == "0 firm, 0 thin, 1 refused"
+
+  tab.click("Start over")
+  tab.click("Erase my record")
+  expect repairs(tab) == "0 firm, 0 thin, 0 refused"
+}
+
+test "a repair that an older page checked isn't counted, and the next check is the first" {
+  tab = open_saved(older_save.replace(`"protect"`, `"repair_checked"`))
+  expect repairs(tab) == "0 firm, 0 thin, 0 refused"
+  tab.click("Go on repairing")
+  tab.click("Check my repair")
+  expect repairs(tab) == "0 firm, 0 thin, 1 refused"
+}
+
+test "an older save's record is found in text that's no longer JSON" {
+  tab = open_saved(older_save[..older_save.size - 9])
+  expect message(tab) == table_lost and tab.is_visible("Level 4: chains of 5 steps")
+  expect tab.texts(css(".overall")) == ["1 table reviewed, with 0 false alarms."]
 }

@@ -1,6 +1,7 @@
 // All that the page remembers. It's saved as one value, so that a table can't be scored twice.
 import json { Json }
 import ./audit
+import ./firmness { Grade }
 import ./generator
 import ./level { Level }
 import ./progress { Progress, climbs, is_counted }
@@ -27,6 +28,7 @@ pub fn Drill.hand_in(edit self) {
   claim @round.stage != :spot
     and @round.table == old @round.table
     and @round.marks == old @round.marks
+    and @round.is_repair_counted == old @round.is_repair_counted
   claim if old @round.stage == :spot {
     is_counted(old @progress, @progress, Score(audit.audit(@round.table), @round.marks))
       and climbs(old @progress, @progress, is_clean(@round))
@@ -43,6 +45,26 @@ pub fn Drill.hand_in(edit self) {
 spec fn is_clean(round: Round) -> Bool {
   every cell: Cell {
     if round.table.hides(cell) { round.marks.has(cell) == round.table.leaks(cell) }
+  }
+}
+
+pub fn Drill.check_repair(edit self) {
+  spec is_first = old @round.stage == :protect and not old @round.is_repair_counted
+  spec earned = firmness.grade(old @round.table, old @round.extras)
+  claim every grade: Grade {
+    @progress.repairs.of(grade)
+      == (old @progress.repairs).of(grade) + Int(is_first and grade == earned)
+  }
+
+  // A repair never touches her level, her runs or what the focus goes by.
+  claim identical(@progress, Progress { ..old @progress, repairs: @progress.repairs })
+
+  // Whenever the record changes, the table is marked as counted, and then it can't change it again.
+  claim @round.is_repair_counted or @progress == old @progress
+  claim if old @round.is_repair_counted { @round.is_repair_counted and @progress == old @progress }
+
+  if @round.check_repair() {
+    @progress.repairs.add(firmness.grade(@round.table, @round.extras))
   }
 }
 
@@ -107,6 +129,7 @@ pub spec fn Drill.is_newly_dealt(self) -> Bool {
     and @round.stage == :spot
     and @round.marks.is_empty()
     and @round.extras.is_empty()
+    and not @round.is_repair_counted
 }
 
 fn round_for(progress: Progress, seed: u32) -> Round {

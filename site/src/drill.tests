@@ -78,3 +78,37 @@ test "a drill reads back as it was saved" {
   _ = play(edit drill, :chain)
   expect json.decode<Drill>(json.encode(drill)) == drill
 }
+
+type Press = hand_in | review | protect | hide(u8) | check | reload | next_table
+type Presses = List<Press> where it.size <= 40
+
+test "whatever she presses, the record has the first check of each table and no other" (
+  presses: Presses,
+) {
+  var drill = Drill(1), first_checks = List<Grade>(), is_checked = false
+  for at, press in [Press.hand_in, :protect] + presses {
+    match press {
+      :hand_in => drill.hand_in()
+      :review => drill.round.review()
+      :protect => drill.round.protect()
+      :hide(cell) => drill.round.toggle_extra(Int(cell) % drill.round.table.shape.size())
+      :check => {
+        if drill.round.stage == :protect and not is_checked {
+          first_checks.push(firmness.grade(drill.round.table, drill.round.extras))
+          is_checked = true
+        }
+
+        drill.check_repair()
+      }
+      :reload => drill = json.decode<Drill>(json.encode(drill))
+      :next_table => {
+        drill.deal(u32(at))
+        is_checked = false
+      }
+    }
+
+    for grade in Grade.all {
+      expect drill.progress.repairs.of(grade) == first_checks.count(it => it == grade)
+    }
+  }
+}

@@ -1,7 +1,7 @@
 import json
 import test_tabs { BrowserTab, css, open_tab }
 import ./pages { cells, check_repair, hand_in, open_with, press, saved_progress }
-import ./progress { Progress }
+import ./progress { Progress, Repairs }
 import ./samples
 
 with test_tabs
@@ -51,16 +51,21 @@ test "a table that's skipped before checking isn't scored, even if it has marks"
   expect saved_progress(tab) == before and tab.count(css(".cell[aria-pressed=true]")) == 0
 }
 
-test "a repair isn't scored, whether it's skipped, refused or accepted" {
+test "a repair changes only the count of its own grade, and a skipped one changes nothing" {
   tab = open_with(samples.chain())
   hand_in(tab, "C2 C3")
   before = saved_progress(tab)
   tab.click("Protect this table")
-  (extras, way_out) = each(("", "Skip"), ("C1", "Skip"), ("A3", "Next table"))
+  (extras, way_out, repairs) = each(
+    ("", "Skip", Repairs {}),
+    ("C1", "Skip", Repairs { refused: 1 }),
+    ("A3", "Next table", Repairs { firm: 1 }),
+  )
   press(tab, extras)
   if not extras.is_empty() { tab.click("Check my repair") }
   tab.click(way_out)
-  expect saved_progress(tab) == before and tab.is_visible("1 more clean table to move up")
+  expect saved_progress(tab) == Progress { ..before, repairs }
+    and tab.is_visible("1 more clean table to move up")
 }
 
 // What the page says that she'd lose, which is empty if it isn't asking.

@@ -43,6 +43,12 @@ pub fn check_repair(tab: BrowserTab, extras: Str) {
 // Each item in the list of ranges, such as "B1 6 to 13".
 pub fn ranges(tab: BrowserTab) -> List<Text> { tab.texts(css(".ranges dl div")) }
 
+// The record's counts, such as "1 firm, 0 thin, 2 refused".
+pub fn repairs(tab: BrowserTab) -> Text {
+  counts = tab.texts(css(".repairs"))[0].strip_prefix("Your first repair of each table: ")
+  counts?.strip_suffix(".") else panic("the repairs aren't given")
+}
+
 // The cells that have a narrow blank's flag, which a screen reader has to be told of too.
 pub fn flagged(tab: BrowserTab) -> Text {
   ids = List.filled_by(64, at => "#place-{at / 8}-{at % 8}")

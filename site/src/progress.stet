@@ -1,6 +1,7 @@
 // What a trainee has caught and missed, and so what her next table should be like.
 import json { Json }
 import ./audit { Kind }
+import ./firmness { Grade }
 import ./level { Level }
 import ./score { Score, Tally }
 import ./shape
@@ -47,12 +48,34 @@ pub fn Record.lately(self) -> Tally {
   sum
 }
 
+// How the first repair that she had checked on each table turned out.
+pub data Repairs is Json { firm: Size = 0, thin: Size = 0, refused: Size = 0 }
+
+pub fn Repairs.of(self, grade: Grade) -> Size {
+  match grade {
+    :firm => @firm
+    :thin => @thin
+    :refused => @refused
+  }
+}
+
+pub fn Repairs.add(edit self, grade: Grade) {
+  claim every other: Grade { @of(other) == (old self).of(other) + Int(other == grade) }
+
+  match grade {
+    :firm => @firm += 1
+    :thin => @thin += 1
+    :refused => @refused += 1
+  }
+}
+
 pub data Progress is Json {
   level: Level = 1,
   tables: Size = 0,
   clean_run: Size = 0,
   flawed_run: Size = 0,
   false_alarms: Size = 0,
+  repairs: Repairs = Repairs {},
   lone: Record = Record {},
   chain: Record = Record {},
   zero: Record = Record {},
@@ -93,6 +116,7 @@ pub fn Progress.add(edit self, score: Score) {
 pub spec fn is_counted(before: Progress, after: Progress, score: Score) -> Bool {
   after.tables == before.tables + 1
     and after.false_alarms == before.false_alarms + score.false_alarms
+    and after.repairs == before.repairs
     and is_recorded(before.lone, after.lone, score.lone)
     and is_recorded(before.chain, after.chain, score.chain)
     and is_recorded(before.zero, after.zero, score.zero)

@@ -1,6 +1,7 @@
 // The trainee's record with each kind of leak, which is also the guide to those kinds.
 import widgets/dialog
 import ./audit { Kind }
+import ./firmness { Grade }
 import ./trainee
 import ./wording
 
@@ -49,6 +50,10 @@ pub view Record() {
     <div class="kinds">
       for kind in Kind.all { <KindCard kind={kind}/> }
     </div>
+    <p class="repairs">
+      "Your first repair of each table: "
+      {Grade.all.map(grade => "{@so_far.repairs.of(grade)} {grade.name}").join(", ")} "."
+    </p>
     if @so_far.tables > 0 {
       <footer>
         <p class="overall">

@@ -1,7 +1,7 @@
 import json
-import test_tabs { BrowserTab, css, wait }
-import ./pages { hand_in, open_with }
-import ./progress { Progress }
+import test_tabs { BrowserTab, css, open_tab, wait }
+import ./pages { check_repair, hand_in, open_with, press, repairs, saved_progress }
+import ./progress { Progress, Repairs }
 import ./samples
 
 with test_tabs
@@ -73,4 +73,74 @@ test "after she erases her record, the focus is on the new table's instructions"
   tab.press_in("Erase my record", "enter")
   expect tab.is_focused(css(".panel-body"))
   expect tab.texts(css(".panel-body h2")) == ["Which blanks can still be worked out?"]
+}
+
+fn start_repairing() -> BrowserTab {
+  tab = open_with(samples.two_to_widen())
+  hand_in(tab, "A1 B1 A2")
+  tab.click("Protect this table")
+  tab
+}
+
+test "a thin repair stays thin on the record, though she goes on to make it firm" {
+  tab = start_repairing()
+  expect repairs(tab) == "0 firm, 0 thin, 0 refused"
+  check_repair(tab, "B2")
+  expect repairs(tab) == "0 firm, 1 thin, 0 refused"
+  tab.click("Make it firm")
+  check_repair(tab, "D1")
+  expect tab.is_visible("It’s firm.") and repairs(tab) == "0 firm, 1 thin, 0 refused"
+}
+
+test "a refused repair is the one that counts, even after a reload, and a skipped one doesn't" {
+  tab = start_repairing()
+  after_spot = saved_progress(tab)
+  check_repair(tab, "D1")
+  tab.reload()
+  check_repair(tab, "B2")
+  expect tab.is_visible("It’s firm.")
+  expect saved_progress(tab) == Progress { ..after_spot, repairs: Repairs { refused: 1 } }
+
+  tab.click("Next table")
+  hand_in(tab, tab.texts(css("[data-ink=blank]"))[0])
+  tab.click("Next table")
+  expect repairs(tab) == "0 firm, 0 thin, 1 refused"
+}
+
+test "a repair that follows the hints counts, and so does the next table's" {
+  tab = start_repairing()
+  for count in 1..=2 {
+    while not tab.is_disabled("Hint") { tab.click("Hint") }
+    hint = copy tab.texts(css(".hint"))[0]
+    cells = hint.cut_text(" hides ").1 else panic("no hint")
+    check_repair(tab, cells.replace(" and", "").replace(",", "").replace(".", ""))
+    expect repairs(tab) == "{count} firm, 0 thin, 0 refused"
+    tab.click("Next table")
+    hand_in(tab, tab.texts(css("[data-ink=blank]"))[0])
+    tab.click("Protect this table")
+  }
+}
+
+test "two tabs count a table's repair once" {
+  first = start_repairing()
+  second = open_tab("/")
+  check_repair(first, "D1")
+  check_repair(second, "B2")
+  expect first.is_visible("It’s firm.")
+  for tab in [first, second] { expect repairs(tab) == "0 firm, 0 thin, 1 refused" }
+}
+
+test "a tab that hasn't heard of another's check doesn't count its own" {
+  tab = start_repairing()
+  press(tab, "B2")
+  unchecked = tab.stored(:local, "drill")
+  tab.click("Check my repair")
+  if each(true, false) { tab.click("Make it firm") }
+  checked = tab.stored(:local, "drill")
+
+  tab.store(:local, "drill", unchecked)
+  tab.store(:local, "drill", checked, is_heard: false)
+  expect repairs(tab) == "0 firm, 0 thin, 0 refused"
+  tab.click("Check my repair")
+  expect repairs(tab) == "0 firm, 1 thin, 0 refused"
 }

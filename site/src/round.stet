@@ -17,6 +17,7 @@ pub type Round {
   pub readonly stage: Stage = :spot,
   pub readonly marks: List<Cell> = [],
   pub readonly extras: List<Cell> = [],
+  pub readonly is_repair_counted: Bool = false,
 }
   claim every cell in @marks { @table.hides(cell) }
   claim every cell in @extras { @table.shape.has(cell) and not @table.hides(cell) }
@@ -77,10 +78,21 @@ pub fn Round.toggle_extra(edit self, cell: Cell) {
   @stage = :protect
 }
 
-pub fn Round.check_repair(edit self) {
-  claim keeps_marks(old self, self) and @extras == old @extras
+// Returns true only for the table's first check, which is the one that goes on her record.
+pub fn Round.check_repair(edit self) -> Bool {
+  claim result == (old @stage == :protect and not old @is_repair_counted)
+  claim identical(
+    self,
+    if old @stage == :protect {
+      Round { ..old self, stage: :repair_checked, is_repair_counted: true }
+    } else {
+      old self
+    },
+  )
 
-  if @stage == :protect { @stage = :repair_checked }
+  if @stage != :protect { return false }
+  @stage = :repair_checked
+  not replace(edit @is_repair_counted, true)
 }
 
 // She has had the repair checked, and it passed.
@@ -103,7 +115,8 @@ spec fn is_toggled(before: [Cell], after: [Cell], cell: Cell) -> Bool {
   every other: Cell { after.has(other) == (before.has(other) != (other == cell)) }
 }
 
-// The table and its marks are the same, and they've been neither handed in nor handed back.
+// Only the stage and the extra cells differ, and the marks have been neither handed in nor handed
+// back.
 spec fn keeps_marks(before: Round, after: Round) -> Bool {
   identical(after, Round { ..before, stage: after.stage, extras: after.extras })
     and (after.stage == :spot) == (before.stage == :spot)

@@ -14,7 +14,7 @@ test "the answers can't be reached before the marks are in" {
   round.review()
   round.protect()
   round.toggle_extra(2)
-  round.check_repair()
+  expect not round.check_repair()
   expect round == Round(0, 1, samples.chain())
 }
 
@@ -23,7 +23,7 @@ test "only published cells can be hidden, and a change calls for another check" 
   _ = round.hand_in()
   round.protect()
   for cell in [2, 8, 99] { round.toggle_extra(cell) }
-  round.check_repair()
+  expect round.check_repair()
   expect round.extras == [2] and round.stage == :repair_checked
   round.toggle_extra(6)
   expect round.stage == :protect and round.published().blanks() == [0, 1, 2, 3, 4, 5, 6, 8]

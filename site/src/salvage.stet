@@ -40,7 +40,14 @@ fn record_in(text: Str) -> Progress? {
   // has to be as the page writes it, apart from spaces, or a stray brace could pass for its end.
   written = try first_object(try text.cut_text(`"progress":`).1)
   record = try json.try_decode<Progress>(written)
-  if written.words().list().join("") == json.encode(record) { record } else { none }
+  if is_as_written(written.words().list().join(""), record) { record } else { none }
+}
+
+// A save from before repairs were counted has no such field. That isn't the record's last, so a
+// newer record that's closed too soon can't pass for an older one.
+fn is_as_written(text: Str, record: Progress) -> Bool {
+  expected = json.encode(record)
+  text == expected or text == expected.replace(`"repairs":{"firm":0,"thin":0,"refused":0},`, "")
 }
 
 // The text up to the brace that closes its first. No string in a record has a brace in it.

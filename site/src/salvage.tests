@@ -3,7 +3,8 @@ import ./samples
 
 fn practiced() -> Progress {
   json.decode<Progress>(
-    `{"level":3,"tables":9,"flawed_run":2,"zero":{"overall":{"missed":2},"recent":[{"missed":2}]}}`
+    `{"level":3,"tables":9,"flawed_run":2,"repairs":{"firm":4,"refused":1},`
+      + `"zero":{"overall":{"missed":2},"recent":[{"missed":2}]}}`
   )
 }
 

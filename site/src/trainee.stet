@@ -65,7 +65,7 @@ pub fn protect() { change(drill => drill.round.protect()) }
 
 pub fn toggle_extra(cell: Cell) { change(drill => drill.round.toggle_extra(cell)) }
 
-pub fn check_repair() { change(drill => drill.round.check_repair()) }
+pub fn check_repair() { change(drill => drill.check_repair()) }
 
 pub fn deal() {
   seed = new_seed()
