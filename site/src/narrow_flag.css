@@ -2,6 +2,7 @@
 .narrow-flag {
   display: inline-grid;
   flex: none;
+  grid-template: 100% / 100%;
   place-items: center;
   width: 1.2rem;
   height: 1.2rem;
@@ -9,6 +10,6 @@
   background: #ffd83d;
   color: var(--bar);
   vertical-align: text-bottom;
-
-  svg { width: 90%; height: 90%; stroke-width: 3 }
 }
+
+.narrow-flag :global(svg) { width: 90%; height: 90%; stroke-width: 3 }

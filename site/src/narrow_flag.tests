@@ -36,6 +36,7 @@ test "the flags stay as they were while she chooses, and follow her repair once 
   tab.click("Protect this table")
   press(tab, "B3")
   expect flagged(tab) == "A1 B1 A2 B2"
+  expect tab.texts(css(".narrow-blanks")) == ["Narrow in the original table: A1, B1, A2 and B2"]
   check_repair(tab, "")
   expect flagged(tab) == "A1 B1 A2"
 }

@@ -24,10 +24,14 @@ pub view ProtectPanel() {
     "until each red blank could hold more than one number."
   </p>
   <p class="aim">
-    "Aim for a " <strong>"firm"</strong> " repair, which leaves no original blank narrow, "
-    "with only two or three numbers that fit."
-    if not trainee.narrow.is_empty() { " Those marked " <NarrowFlag/> " start out narrow." }
+    "Aim for a " <strong>"firm"</strong> " repair, which leaves no original blank narrow. "
+    "A blank is narrow if only two or three numbers fit."
   </p>
+  if not trainee.narrow.is_empty() {
+    <p class="narrow-blanks">
+      <NarrowFlag/> " Narrow in the original table: {listed(trainee.narrow)}"
+    </p>
+  }
   <BeyondHelp/>
   <p class="muted fewest">
     "Any repair that closes the leaks is accepted."
@@ -101,10 +105,13 @@ pub view AcceptedPanel() {
   <p class="grade" data-grade={trainee.grade}>
     if not @is_firm {
       <strong>"It’s thin."</strong> " It leaves only two or three numbers for {thin_ranges()}."
-    } else if trainee.beyond_help.is_empty() {
-      <strong>"It’s firm."</strong> " No original blank is narrow."
     } else {
-      <strong>"It’s firm."</strong> " The only original blanks that are narrow have to be."
+      but = if trainee.beyond_help.is_empty() {
+        ""
+      } else {
+        ", apart from {listed(trainee.beyond_help)}"
+      }
+      <strong>"It’s firm."</strong> " No original blank is narrow{but}."
     }
   </p>
   <BeyondHelp/>

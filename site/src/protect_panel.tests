@@ -267,7 +267,7 @@ test "blanks that no repair can widen are named, and don't make a repair thin" {
 
   tab.click("Make it firm")
   check_repair(tab, "A3 B3")
-  expect verdict(tab)[0] == "It’s firm. The only original blanks that are narrow have to be."
+  expect verdict(tab)[0] == "It’s firm. No original blank is narrow, apart from A1, B1 and C1."
   expect tab.texts(css(".beyond-help")) == named
   for item in ["A1 0 to 2", "B1 0 to 2", "C1 0 to 2", "C2 14 to 16"] {
     expect ranges(tab).has(item)
