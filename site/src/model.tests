@@ -97,7 +97,8 @@ pub fn narrow_blanks(table: Table) -> List<Cell> {
 // The original blanks that are narrow after a repair, and wouldn't be with every count hidden.
 pub fn thin_blanks(table: Table, extras: [Cell]) -> List<Cell> {
   always_narrow = narrow_blanks(table.hiding(table.shape.cells()))
-  narrow_blanks(table.hiding(extras)).filter(cell => table.hides(cell) and not always_narrow.has(cell))
+  narrow_blanks(table.hiding(extras))
+    .filter(cell => table.hides(cell) and not always_narrow.has(cell))
 }
 
 // The blanks that a reader has once she's tried each subtraction in turn. One tells her nothing

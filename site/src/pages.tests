@@ -52,7 +52,8 @@ pub fn repairs(tab: BrowserTab) -> Text {
 // The cells that have a narrow blank's flag, which a screen reader has to be told of too.
 pub fn flagged(tab: BrowserTab) -> Text {
   ids = List.filled_by(64, at => "#place-{at / 8}-{at % 8}")
-  labels = ids.filter(id => tab.count(css("{id}:has(.narrow-flag svg)")) == 1)
+  labels = ids
+    .filter(id => tab.count(css("{id}:has(.narrow-flag svg)")) == 1)
     .map(id => tab.attribute(css(id), "aria-label") else panic("no label"))
   expect labels.all(label => label.ends_with(", narrow"))
   expect tab.count(css(".cell[aria-label$=narrow]")) == labels.size

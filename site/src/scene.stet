@@ -41,7 +41,9 @@ fn Scene.twin(self) -> List<Int>? {
   counts
 }
 
-pub fn Scene.range_of(self, cell: Cell) -> Range? { @ranges.first_where(range => range.cell == cell) }
+pub fn Scene.range_of(self, cell: Cell) -> Range? {
+  @ranges.first_where(range => range.cell == cell)
+}
 
 // The table that a safe blank's evidence sets against the real one.
 fn Scene.other_table(self) -> List<Int>? {

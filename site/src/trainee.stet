@@ -51,7 +51,12 @@ pub live thin_blanks = firmness.thin_blanks(@dealt, @round.extras)
 pub live beyond_help = firmness.beyond_help(@dealt)
 
 pub live smallest_repair: List<Cell>? = if @is_repairing { repair.smallest(@dealt) } else { none }
-pub live smallest_firm: List<Cell>? = if @is_repairing { firmness.smallest_firm(@dealt) } else { none }
+
+pub live smallest_firm: List<Cell>? = if @is_repairing {
+  firmness.smallest_firm(@dealt)
+} else {
+  none
+}
 
 pub fn cell_name(cell: Cell) -> Text { names.of_cell(@dealt.shape, cell) }
 

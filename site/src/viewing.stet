@@ -43,7 +43,12 @@ pub live exhibit: Exhibit? = if @choice is some(made) and made.round == trainee.
   @opening
 }
 
-pub live on_sheet = Scene { round: trainee.round, findings: trainee.findings, ranges: trainee.ranges, exhibit: @exhibit }
+pub live on_sheet = Scene {
+  round: trainee.round,
+  findings: trainee.findings,
+  ranges: trainee.ranges,
+  exhibit: @exhibit,
+}
 
 pub fn is_on_show(cell: Cell) -> Bool { @exhibit?.finding.cell == some(cell) }
 
