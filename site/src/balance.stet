@@ -81,6 +81,39 @@ pub proof fn cannot_shift_up(table: Table, lines: [Line], counts: [Int], cell: C
   )
 }
 
+// The same goes for a shift from any other counts that keep these lines' totals.
+pub proof fn cannot_shift_past(
+  table: Table,
+  lines: [Line],
+  counts: [Int],
+  base: [Int],
+  cell: Cell,
+) {
+  require has_no_repeats(lines) and table.shape.has(cell)
+  require table.agrees_on(lines, counts) and table.agrees_on(lines, base)
+  require every other in 0..table.shape.size() {
+    other == cell or shift(table, lines, counts, other) >= shift(table, lines, base, other)
+  }
+
+  claim shift(table, lines, counts, cell) <= shift(table, lines, base, cell)
+
+  shifts_cancel(table, lines, counts)
+  shifts_cancel(table, lines, base)
+  cells = range_list(0, table.shape.size())
+  alone = shift(table, lines, counts, cell)
+  sum_differs_at(
+    cells,
+    cell,
+    other => if other == cell { alone } else { shift(table, lines, base, other) },
+    other => shift(table, lines, base, other),
+  )
+  sum_le(
+    cells,
+    other => if other == cell { alone } else { shift(table, lines, base, other) },
+    other => shift(table, lines, counts, other),
+  )
+}
+
 // And if all the cells can only shift the same way, none can shift at all.
 pub proof fn cannot_shift_together(table: Table, lines: [Line], counts: [Int], cell: Cell) {
   require has_no_repeats(lines) and table.fits(counts) and table.shape.has(cell)

@@ -39,8 +39,9 @@ pub fn search(table: Table, cell: Cell, nudge: Nudge) -> Outcome {
   claim never panics
   claim terminates
   claim match result {
-    :twin(counts) =>
-      table.fits(counts) and is_near(table, counts) and counts[cell] != table.counts[cell]
+    :twin(counts) => table.fits(counts)
+      and is_near(table, counts)
+      and counts[cell] == table.counts[cell] + (if nudge == :up { 1 } else { -1 })
     :pinned_by(lines) => lines.size <= shape.most_lines
       and pins(table, cell, nudge, lines)
       and cannot_move(table, cell, nudge)
@@ -144,11 +145,14 @@ spec fn are_drafts(
 
 // These counts move the nudged blank, and would fit if `out` and `goal` weren't each out by one.
 spec fn is_draft(table: Table, cell: Cell, goal: Line, out: Line, counts: [Int]) -> Bool {
-  table.keeps_cells(counts) and counts.get(cell) != table.counts.get(cell) and every line: Line {
-    table.shape.sum_along(line, counts) - table.shape.sum_along(line, table.counts)
-      == (if line == out { excess(line) } else { 0 })
-        - (if line == goal { excess(line) } else { 0 })
-  }
+  table.shape.has(cell)
+    and table.keeps_cells(counts)
+    and counts[cell] == table.counts[cell] - excess(goal)
+    and every line: Line {
+      table.shape.sum_along(line, counts) - table.shape.sum_along(line, table.counts)
+        == (if line == out { excess(line) } else { 0 })
+          - (if line == goal { excess(line) } else { 0 })
+    }
 }
 
 // A draft has changed only the nudged blank, and cells between lines that have been reached.
