@@ -62,15 +62,51 @@ pub fn smallest_firm(table: Table) -> List<Cell>? {
     every repaired: Table { not is_repair(table, repaired) }
   }
 
-  // Hiding more never narrows a blank, so one that's wide already can be left alone.
-  excused = beyond_help(table)
-  cramped =
-    table.blanks().filter(cell => not excused.has(cell) and range.openings(table, cell) is not none)
-  repair.smallest_widening(table, cramped)
+  cramped = cramped_blanks(table)
+  found = repair.smallest_widening(table, cramped)
+  proof firm_when_widened(table, cramped)
+  spec hidden = table.hiding(table.shape.cells())
+  proof repair.hiding_all_is_best(table, hidden)
+  prove if protects(table, hidden) { is_repair(table, hidden) and is_firm(table, hidden) }
+  found
 }
 
 // She's never told that a firm repair needs more cells than one that the page would call firm.
 pub proof fn is_never_beaten(table: Table, extras: [Cell]) {
   require grade(table, extras) == :firm
   claim if smallest_firm(table) returns found { found is some(best) and best.size <= extras.size }
+
+  repaired = table.hiding(extras)
+  repair.hides_no_more(table.counts.size, extras)
+  prove is_repair(table, repaired) and cost(table, repaired) <= extras.size
+}
+
+// The blanks that a firm repair has to widen.
+fn cramped_blanks(table: Table) -> List<Cell> {
+  claim every cell: Cell { result.has(cell) == is_cramped(table, cell) }
+
+  excused = beyond_help(table)
+  table.blanks().filter(cell => not excused.has(cell) and range.openings(table, cell) is not none)
+}
+
+spec fn is_cramped(table: Table, cell: Cell) -> Bool {
+  table.hides(cell) and table.is_tight(cell) and not is_beyond_help(table, cell)
+}
+
+// Hiding more never narrows a blank, so one that's wide already can be left alone.
+proof fn firm_when_widened(table: Table, cramped: [Cell]) {
+  require every cell: Cell { cramped.has(cell) == is_cramped(table, cell) }
+  claim every repaired: Table {
+    if is_repair(table, repaired) {
+      is_firm(table, repaired) == repair.is_answer(table, cramped, repaired)
+    }
+  } by {
+    prove every counts: List<Int> {
+      if table.fits(counts) { repaired.fits(counts) }
+    }
+
+    prove every cell in 0..table.counts.size {
+      if repaired.is_tight(cell) { table.is_tight(cell) }
+    }
+  }
 }

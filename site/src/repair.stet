@@ -122,7 +122,7 @@ fn repair_within(table: Table, cramped: [Cell], budget: Size) -> List<Cell>? {
     needs_at_least(table, cramped, budget + 1)
   }
 
-  weak_lines = table.shape.lines().filter(line => is_weak(table, cramped, line))
+  weak_lines = weak_lines_of(table, cramped)
   if fewest_to_mend(table, cramped, weak_lines) > budget { return none }
 
   needs = needs_of(table, cramped, weak_lines)
@@ -134,7 +134,10 @@ fn repair_within(table: Table, cramped: [Cell], budget: Size) -> List<Cell>? {
     invariant every tried in choices[..at] { is_no_help(table, cramped, tried, budget) }
 
     // The last cell has to meet every need by itself.
-    if budget == 1 and needs.any(cells => not cells.has(cell)) { continue }
+    if budget == 1 and needs.first_where(cells => not cells.has(cell)) is some(unmet) {
+      proof takes_another(table, cramped, unmet, cell)
+      continue
+    }
 
     wider = table.hiding([cell])
     if repair_within(wider, cramped, budget - 1) is some(rest) { return [cell] + rest }
@@ -144,12 +147,22 @@ fn repair_within(table: Table, cramped: [Cell], budget: Size) -> List<Cell>? {
   none
 }
 
-// The line's total gives a blank away by itself, or leaves too little for a cramped one.
-fn is_weak(table: Table, cramped: [Cell], line: Line) -> Bool {
-  claim if result { has_to_mend(table, cramped, line) }
+// The lines whose totals give a blank away by themselves, or leave too little for a cramped one.
+fn weak_lines_of(table: Table, cramped: [Cell]) -> List<Line> {
+  proved require every cell in cramped { table.hides(cell) }
+  claim has_no_repeats(result) and every line in result { has_to_mend(table, cramped, line) }
 
-  gives_away(table, Group([line]))
-    or (cramped.any(cell => table.shape.is_on(cell, line)) and table.leftover(line) <= narrow_width)
+  weak = table.shape.lines()
+    .filter(line => gives_away(table, Group([line])) or starves(table, cramped, line))
+  prove every line in weak { has_to_mend(table, cramped, line) } by {
+    weak_lines_need_mending(table, cramped, line)
+  }
+
+  weak
+}
+
+fn starves(table: Table, cramped: [Cell], line: Line) -> Bool {
+  cramped.any(cell => table.shape.is_on(cell, line)) and table.leftover(line) <= narrow_width
 }
 
 // One more blank can mend only one row and one column.
@@ -174,14 +187,31 @@ fn needs_of(table: Table, cramped: [Cell], weak_lines: [Line]) -> List<List<Cell
     not has_leak(table) and every cell in cramped { not table.is_tight(cell) }
   }
 
-  openings = cramped.filter_map(cell => range.openings(table, cell))
+  openings = cramped.filter_map(cell => openings_for(table, cramped, cell))
   if not weak_lines.is_empty() {
-    return weak_lines.map(line => table.published_on(line)) + openings
+    return weak_lines.map(line => ways_to_mend(table, cramped, line)) + openings
   }
 
   // Groups of several lines are slow to find and have many cells, so they're the last resort.
   groups = planner.pinning_groups(table).filter(group => gives_away(table, group))
   groups.map(group => published_cells(table, group)) + openings
+}
+
+fn openings_for(table: Table, cramped: [Cell], cell: Cell) -> List<Cell>? {
+  proved require table.hides(cell) and cramped.has(cell)
+  claim (result is none) == not table.is_tight(cell)
+  claim if result is some(cells) {
+    are_published(table, cells) and needs_one_of(table, cramped, cells)
+  }
+
+  range.openings(table, cell)
+}
+
+fn ways_to_mend(table: Table, cramped: [Cell], line: Line) -> List<Cell> {
+  proved require has_to_mend(table, cramped, line)
+  claim are_published(table, result) and needs_one_of(table, cramped, result)
+
+  table.published_on(line)
 }
 
 fn gives_away(table: Table, group: Group) -> Bool {

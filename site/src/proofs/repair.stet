@@ -58,6 +58,27 @@ proof fn takes_a_cell(table: Table, cramped: [Cell], choices: [Cell]) {
   }
 }
 
+proof fn takes_another(table: Table, cramped: [Cell], unmet: [Cell], cell: Cell) {
+  require needs_one_of(table, cramped, unmet) and not unmet.has(cell)
+  claim is_no_help(table, cramped, cell, 1)
+
+  prove every repaired: Table {
+    if is_answer(table, cramped, repaired) and relies_on(table, repaired, cell) {
+      cost(table, repaired) > 1
+    }
+  } by {
+    cells = range_list(0, table.counts.size)
+    prove any other in unmet { relies_on(table, repaired, other) }
+    prove any other in 0..table.counts.size { other != cell and is_extra(table, repaired, other) }
+    count_differs_at(
+      cells,
+      cell,
+      other => is_extra(table, repaired, other),
+      other => other != cell and is_extra(table, repaired, other),
+    )
+  }
+}
+
 proof fn costs_one_more(table: Table, cramped: [Cell], wider: Table, cell: Cell, budget: Int) {
   require are_published(table, [cell])
     and is_hiding(table, [cell], wider)
@@ -107,6 +128,61 @@ proof fn still_leaks(table: Table, repaired: Table, group: Group, cell: Cell) {
   }
 }
 
+proof fn weak_lines_need_mending(table: Table, cramped: [Cell], line: Line) {
+  require every cell in cramped { table.hides(cell) }
+
+  spec is_starved = table.shape.sum_along(line, table.hidden_counts()) <= 2
+    and any cell in cramped { table.shape.is_on(cell, line) }
+  claim if gives_any_away(table, Group([line])) or is_starved { has_to_mend(table, cramped, line) }
+
+  if gives_any_away(table, Group([line])) {
+    needs_partners(table, Group([line]))
+  } else if is_starved {
+    prove every repaired: Table {
+      if is_answer(table, cramped, repaired) { is_mended(table, repaired, line) }
+    } by {
+      prove every cell in cramped {
+        if table.shape.is_on(cell, line) and not is_mended(table, repaired, line) {
+          repaired.is_tight(cell)
+        }
+      } by {
+        stays_under_leftover(table, repaired, line, cell)
+      }
+    }
+  }
+}
+
+// Until a line is mended, none of its blanks can be more than it leaves for them all.
+proof fn stays_under_leftover(table: Table, repaired: Table, line: Line, cell: Cell) {
+  require repaired.shape == table.shape and repaired.counts == table.counts
+  require table.hides(cell)
+    and table.shape.is_on(cell, line)
+    and not is_mended(table, repaired, line)
+  claim every counts: List<Int> {
+    if repaired.fits(counts) {
+      counts[cell] <= table.shape.sum_along(line, table.hidden_counts())
+    }
+  } by {
+    cells = range_list(0, table.shape.size())
+    prove every other in cells {
+      if table.shape.is_on(other, line) and not table.is_blank[other] {
+        counts[other] == table.counts[other]
+      }
+    }
+
+    in_blanks = cells.sum(other => if table.shape.is_on(other, line) and table.hides(other) {
+      counts.get(other) else 0
+    } else {
+      0
+    })
+
+    prove counts[cell] <= in_blanks
+    prove table.shape.sum_along(line, counts) - in_blanks
+      == table.shape.sum_along(line, table.counts)
+        - table.shape.sum_along(line, table.hidden_counts())
+  }
+}
+
 proof fn one_for_each_line(table: Table, cramped: [Cell], lines: [Line]) {
   require has_no_repeats(lines) and every line in lines { has_to_mend(table, cramped, line) }
   claim needs_at_least(table, cramped, lines.count(line => line.is_row()))
@@ -153,7 +229,7 @@ spec fn extras_on(table: Table, repaired: Table, lines: [Line], in_rows: Bool) -
 }
 
 // A list can't hide more cells than it has.
-proof fn hides_no_more(size: Int, cells: [Cell]) {
+pub proof fn hides_no_more(size: Int, cells: [Cell]) {
   require size >= 0
   claim range_list(0, size).count(cell => cells.has(cell)) <= cells.size
 
@@ -161,7 +237,7 @@ proof fn hides_no_more(size: Int, cells: [Cell]) {
 }
 
 // Hiding more never gives more away.
-proof fn hiding_all_is_best(table: Table, hidden: Table) {
+pub proof fn hiding_all_is_best(table: Table, hidden: Table) {
   require hidden.shape == table.shape and hidden.counts == table.counts
   require every cell in 0..table.counts.size { hidden.is_blank[cell] }
   claim every repaired: Table {
