@@ -98,7 +98,7 @@ pub proof fn cannot_shift_past(
   claim shift(table, lines, counts, cell) <= shift(table, lines, base, cell)
 
   shifts_cancel(table, lines, counts)
-  shifts_cancel(table, lines, base)
+  shifts_cancel(table, lines, base)  // So both sets of shifts have the same sum.
   cells = range_list(0, table.shape.size())
   alone = shift(table, lines, counts, cell)
   sum_differs_at(

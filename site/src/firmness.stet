@@ -65,6 +65,8 @@ pub fn smallest_firm(table: Table) -> List<Cell>? {
   cramped = cramped_blanks(table)
   found = repair.smallest_widening(table, cramped)
   proof firm_when_widened(table, cramped)
+
+  // If any repair closes the leaks, then hiding every count is a firm one.
   spec hidden = table.hiding(table.shape.cells())
   proof repair.hiding_all_is_best(table, hidden)
   prove if protects(table, hidden) { is_repair(table, hidden) and is_firm(table, hidden) }
@@ -103,10 +105,6 @@ proof fn firm_when_widened(table: Table, cramped: [Cell]) {
   } by {
     prove every counts: List<Int> {
       if table.fits(counts) { repaired.fits(counts) }
-    }
-
-    prove every cell in 0..table.counts.size {
-      if repaired.is_tight(cell) { table.is_tight(cell) }
     }
   }
 }

@@ -141,6 +141,8 @@ fn stretch(table: Table, cell: Cell, nudge: Nudge, limit: Int) -> Reach {
   var counts = copy table.counts, left = limit
   while left > 0 and (nudge == :up or counts[cell] > 0) {
     decreases left
+
+    // Each turn starts from a valid table, and ends with one.
     invariant table.fits(counts) and 0 <= left <= limit
     invariant distance(table, cell, nudge, counts) == limit - left
 

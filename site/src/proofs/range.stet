@@ -62,7 +62,6 @@ proof fn are_bounded(table: Table, counts: [Int]) {
       0,
       largest_count,
     )
-    prove table.shape.sum_along(line, table.counts) <= largest_total
     prove counts[cell] <= table.shape.sum_along(line, counts)
   }
 }
@@ -123,8 +122,6 @@ proof fn tight_until_opened(table: Table, cell: Cell, up: Reach, down: Reach, ce
 
   claim table.is_tight(cell) and stays_tight(table, cell, cells)
 
-  walls_hold(table, table, cell, :up, up)
-  walls_hold(table, table, cell, :down, down)
   prove every repaired: Table {
     if repaired.shape == table.shape
         and repaired.counts == table.counts

@@ -68,7 +68,6 @@ proof fn takes_another(table: Table, cramped: [Cell], unmet: [Cell], cell: Cell)
     }
   } by {
     cells = range_list(0, table.counts.size)
-    prove any other in unmet { relies_on(table, repaired, other) }
     prove any other in 0..table.counts.size { other != cell and is_extra(table, repaired, other) }
     count_differs_at(
       cells,
