@@ -8,10 +8,11 @@ A drill for census table reviewers. Small counts are blanked out for privacy, bu
 
 The page tracks three kinds of leak, builds new tables around the one that you overlook, and lengthens the chains from two steps to seven as you improve. The arrow keys move about the table. Your record stays in your browser, and there's no server.
 
-    stet run --watch    # serves it at http://127.0.0.1:8080, with Node 22.15 or later
-    stet prove          # proves the claims
-    stet test           # runs the tests, a few of them in Chromium
-    stet release        # writes the site to site/dist
+    stet run --watch       # serves it at http://127.0.0.1:8080, with Node 22.15 or later
+    stet prove             # proves the claims
+    stet test              # runs the tests, a few of them in Chromium
+    stet test --scripts    # also times the presses on the built site
+    stet release           # writes the site to site/dist
 
 It's written in Stet, whose pages are experimental. It has been tried only in Chromium.
 
@@ -46,10 +47,17 @@ These hold for every table and every record that the page can load. A saved tabl
 - Every leak has a demonstration that reaches it. Each step names only blanks that do leak, and gives their true values.
 - Each step follows from the totals of the lines that it names, the published counts and the earlier steps' answers alone. Its value is what its added lines leave, less what its taken lines leave. Only a step that's forced by zero relies on counts not being negative (`deduction.follows`, `is_subtraction`).
 
+**Ranges**
+
+- Every blank has a range, and each end comes with a whole table that has no negative count and repeats every published count and total. No such table puts the blank outside the range (`range.of_blanks`, `is_exact`).
+- Every number between the ends fits too (`range.has_no_gaps`). A blank is called narrow if, and only if, its ends are 1 or 2 apart, which is to say that just two or three numbers fit.
+
 **Repairs**
 
 - A repair passes if, and only if, none of the original blanks leaks once its cells are hidden (`repair.closes_all_leaks`). Any published count can be hidden.
-- The smallest repair, which gives the hints and the fewest number of cells, hides only published counts and closes every leak. No repair that passes has fewer cells, and one is found whenever there is one (`repair.smallest`, `is_never_beaten`).
+- A repair that passes is graded firm if, and only if, every original blank that's narrow after it would also be narrow with every count hidden. Otherwise it's thin, and the blanks that are found to make it thin are exactly the other narrow ones. Only a repair that doesn't pass is refused (`firmness.grade`, `thin_blanks`, `beyond_help`).
+- The smallest firm repair, which gives the hints and the fewest cells for a firm repair, hides only published counts and is firm. No repair that's graded firm has fewer cells, and one is found whenever the leaks can be closed (`firmness.smallest_firm`, `is_never_beaten`).
+- The smallest repair, which gives the fewest cells that close the leaks, hides only published counts and closes every leak. No repair that passes has fewer cells, and one is found whenever there is one (`repair.smallest`, `is_never_beaten`).
 
 **New tables**
 
@@ -61,6 +69,7 @@ These hold for every table and every record that the page can load. A saved tabl
 - Handing in a table scores it once, by its own leaks and your marks. It's clean exactly when you marked every blank that leaks and no other. Each leak goes on the record of its kind, as caught or missed.
 - After that, pressing a blank, reviewing and repairing change no mark, and can't reopen the table for scoring.
 - Two clean tables in a row raise the level, three flawed ones lower it, and no other score moves it. A new level starts both runs afresh, whether you earned it or jumped to it (`progress.climbs`).
+- A table's first check adds one to the count for its repair's grade, and changes nothing else in the record. It also marks the table as counted, and a later check of a counted table changes nothing in the record. No other press on that table clears the mark or changes the three counts, and a newly dealt table doesn't have the mark (`Drill.check_repair`). That the mark outlasts a reload, and holds in another tab, is only tested.
 - Dealing another table changes nothing in the record, so a skip isn't scored and breaks no run. A jump changes only the level and the runs.
 - Each kind keeps the tallies of the last three tables that had it. The focus has the largest share of misses in those, and with no misses the kinds take turns.
 - A jump goes ahead if, and only if, any unchecked marks, unfinished repair and clean table toward the next level have been given up. Otherwise it changes nothing (`Drill.jump_to`, `Drill.stakes`).
@@ -73,18 +82,20 @@ These hold for every table and every record that the page can load. A saved tabl
 
 **Always an answer**
 
-- Dealing a table, judging its blanks, checking a repair and finding the smallest one all end, with no panic. The proofs leave out time, memory, and the stack, on which the search for a repair goes one call deeper for each cell that it hides.
-- The other proofs are about calls that return. Scoring is checked for overflow as it runs, and would panic if a lifetime count passed 2^56, which takes a save that's been edited by hand.
+- Dealing a table, judging its blanks, finding their ranges, grading a repair, and finding the smallest repair and the smallest firm one all end, with no panic. The proofs leave out time, memory, and the stack, on which the search for a repair goes one call deeper for each cell that it hides.
+- The other proofs are about calls that return. Scoring and counting a repair are checked for overflow as they run, and would panic if a lifetime count passed 2^56, which takes a save that's been edited by hand.
 
 ## What's only tested
 
-- The definition of a leak, against a separate model that tries every number in every blank.
+- The definitions of a leak, a range, a narrow blank and a firm repair, against a separate model that tries every number in every blank.
+- That no press takes over half a second. In Chromium, the search for a smallest firm repair took at most 0.1 s on 120,000 tables of the top level, built around lone blanks or zeros, and less on thousands of each other level and kind. test/presses.py plays the three hardest on the built site, where the slowest press took under 0.2 s. A table that's been edited into a save by hand may take far longer.
+- That a save from before repairs were counted opens as it was, and that its record is found in damaged text.
 - Which kind a demonstration is given, that it ends at its blank, and that none of its steps could be left out. The proofs about new tables and the record take the kinds and the lengths as `audit` gives them.
 - That the top levels' chains and zeros have steps with several lines, and that a spare is all but never needed.
 - That a record outlasts damage to the text after it, on drawn records and drawn damage, done before the page opens or while it's open. In text that's no longer JSON, the record is found only if it's as the page wrote it, apart from spaces.
 - That no control takes a key with Alt, Ctrl or Meta, and that no button leaves the focus on nothing. The message about a damaged save is in an alert, but hasn't been tried with a real screen reader.
 - That a tie for the focus goes to the plainer kind.
-- That each button calls the right rule, and all that's drawn and written. Page tests read back the figures, sums, sentences and lines, the verdict on a repair and the fewest number of cells. They try skips, jumps, reloads, two tabs, damaged or full storage, the keyboard, and windows from 320 pixels wide.
+- That each button calls the right rule, and all that's drawn and written. Page tests read back the figures, sums, sentences and lines, the ranges and the tables at their ends, the narrow flags, the verdict on a repair, the fewest numbers of cells and the three counts. They check where no range is shown. They try skips, jumps, reloads, two tabs, damaged or full storage, the keyboard, and windows from 320 pixels wide.
 
 ## The code
 
@@ -95,13 +106,15 @@ It's all in site/src.
 | shape, table | Define a table, and what it is to leak |
 | twin, balance | Decide whether a blank leaks, and prove it |
 | deduction, planner, audit | Find and carry out the demonstrations |
+| range | Finds a blank's range, and what would widen it |
 | repair | Judges a repair, and finds the smallest |
+| firmness | Grades a repair, and finds the smallest firm one |
 | level, draft, generator, spares, names | Invent tables |
 | score, progress, round, drill | Keep the record and the stages of a round |
 | scene, wording, cursor | Work out what to show |
 | salvage | Rescues the record from a damaged save |
 | trainee, viewing | Hold the page's state |
-| proofs/ | Hold the longer lemmas of deduction, planner and repair |
+| proofs/ | Hold the longer lemmas of deduction, planner, range and repair |
 | app and the rest | Draw it |
 
-The page uses Stet's look, icons, tabs, dialog and list_keys. It leaves extra/data_table and its grid, which are for lists of records to sort, filter and edit. This table is a fixed cross-tabulation with totals on two sides, and needs cells of a known size so that lines can be drawn over it. It leaves toasts and tooltips too, since each message belongs beside the table for as long as it applies, and shortcuts, since the only keys are the table's arrows.
+The page uses Stet's look, icons, tabs, dialog and list_keys. It leaves extra/data_table and its grid, which are for lists of records to sort, filter and edit. This table is a fixed cross-tabulation with totals on two sides, and needs cells of a known size so that lines can be drawn over it. The ranges are just a name and a value each, which fit two to a line on a phone, where a data table would give each its own card. It leaves toasts and tooltips too, since each message belongs beside the table for as long as it applies, and shortcuts, since the only keys are the table's arrows.
