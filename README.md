@@ -6,7 +6,7 @@ A drill for census table reviewers. Small counts are blanked out for privacy, bu
 2. **Review.** A leak is demonstrated step by step on the table. A safe blank is shown with two values, and with the least and the greatest that it could hold, in tables that have the same published figures. You can go on to Protect, or straight to the next table.
 3. **Protect.** Hide extra cells until the leaks are closed, and no blank is left with only two or three values. There are hints, and a fewest number of cells to aim for.
 
-The page tracks three kinds of leak, builds new tables around the one that you overlook, and lengthens the chains from two steps to seven as you improve. The arrow keys move about the table. Your record stays in your browser, and there's no server.
+The page tracks three kinds of leak, builds new tables around the one that you overlook, and lengthens the chains from two steps to seven as you improve. "Last table" brings back the one that you've just left. The arrow keys move about the table. Your record stays in your browser, and there's no server.
 
     stet run --watch       # serves it at http://127.0.0.1:8080, with Node 22.15 or later
     stet prove             # proves the claims
@@ -21,16 +21,19 @@ It's written in Stet, whose pages are experimental. It has been tried only in Ch
 - **A blank leaks exactly when only one whole number from 0 up fits the published counts and totals.** The tables blank every count under 10, but a reader isn't assumed to know that.
 - **Every blank that's called safe can be shown with two different values, in valid tables.**
 - **Any repair that closes all the leaks is accepted,** however many cells it hides. That's so even if one of its extra cells can be worked out. The page warns of that cell, and never calls it safe.
-- **A blank's range is exact: each end is shown in a valid table, and no valid table puts the blank outside it.** Review lists the ranges of the table as dealt. A checked repair, accepted or refused, lists them with your extra cells hidden, and those cells have ranges too. A leak shows its one number. No range is shown in Spot, or while you're choosing cells.
+- **A blank's range is exact: each end is shown in a valid table, and no valid table puts the blank outside it.** Review lists the ranges of the table as dealt. A checked repair, accepted or refused, lists them with your extra cells hidden, and those cells have ranges too. A leak shows its one number. No range is shown in Spot, or while you're choosing cells. If a safe blank's real count is an end of its range, its evidence says that this end is the real table.
 - A blank is *narrow* if exactly two or three numbers fit. It's still safe, and marking it is still a false alarm. Review lists the narrow blanks and flags them on the table, and Protect flags the same ones while you choose. Once a repair is checked, the flags are on the blanks that are narrow then, extra cells included.
 - **An accepted repair is *firm* if no original blank is narrow after it, and otherwise *thin*.** Extra cells may be narrow. A blank that would be narrow even with every count hidden doesn't make a repair thin, though it mustn't leak. Protect and each verdict name such blanks, and say that no repair can widen them enough.
-- Protect gives the fewest cells that close the leaks, and the fewest for a firm repair. **No firm repair has fewer cells than it says.** The hints lead to one of the smallest firm repairs. A firm repair is compared with the fewest for a firm one, and a thin repair with the fewest that close the leaks. "Try with fewer" is offered when yours has more than that. A thin verdict names the blanks that make it thin, with their ranges, and "Make it firm" goes back to choosing with your cells kept.
-- The first repair that you have checked on a table goes on your record as firm, thin or refused, with or without hints. **Each table adds at most one repair to the record,** even after a reload or in another tab. A skipped repair isn't counted, and repairs never affect your level, runs or focus. Start over erases the three counts, and a damaged table doesn't.
+- Protect gives the fewest cells that close the leaks, and the fewest for a firm repair. **No firm repair has fewer cells than it says.** The hints lead to one of the smallest firm repairs. A firm repair is compared with the fewest for a firm one, and a thin repair with the fewest that close the leaks. "Try with fewer" is offered when yours has more than that. A thin verdict says that its number is for closing the leaks, and gives the fewest for a firm repair too. It names the blanks that make it thin, with their ranges, and "Make it firm" goes back to choosing with your cells kept.
+- The first repair that you have checked on a table goes on your record as firm, thin or refused, with or without hints. **Each table adds at most one repair to the record,** even after a reload, in another tab, or when it's brought back. A skipped repair isn't counted, and repairs never affect your level, runs or focus. Start over erases the three counts, and a damaged table doesn't.
 - A leak's kind is that of its demonstration. It's *forced by zero* if any step relies on counts not being negative, a *lone blank* if one line's total gives it away at once, and otherwise a *chained subtraction*. So a leak may be forced by zero though a longer chain of subtractions would also find it. From level 5, some steps set several rows against several columns, unless the table is built around lone blanks.
 - A table is clean if you mark every leak and nothing else. Two clean tables in a row raise the level, and three flawed ones lower it. A table that you skip before checking isn't scored.
-- You can jump to any other level, but **a jump never drops unchecked marks, an unfinished repair or a clean table toward the next level unless you've said yes.** The page asks if you have any of those, and names just the ones that you have. A repair is unfinished if it has extra cells and the page isn't showing it as accepted, whether firm or thin, and there's no next level at the top. Cancel or Escape changes nothing, and the focus returns to the level's button. If another tab gives you one more of the three to lose meanwhile, the page asks again. Skip and "Next table" don't ask.
+- "Last table" is in Spot, Review and Protect, and brings back the table that you most recently left by Skip or "Next table". **The table that comes back is exactly the one that you left, with your marks.** It opens in Spot, where you can change them, with no extra cells, hints or penciled totals. The table that it replaces becomes the last table, and only one is kept. **Pressing "Last table" changes nothing in your record,** and it doesn't ask.
+- The last table outlasts a reload, and is the same in every tab. There's none, and so no button, on a first visit, after a jump or Start over, or in a save from before there was one.
+- **A table is scored only once, the first time that your marks on it are checked.** If you bring it back after that, you've seen its answers, so checking it again changes nothing in your record, and Spot and Review say so. If it comes back unscored, it's scored like any other, even if your level has changed meanwhile.
+- You can jump to any other level, but **a jump never drops unchecked marks, an unfinished repair or a clean table toward the next level unless you've said yes.** The page asks if you have any of those, and names just the ones that you have. Since a jump drops the last table, that includes the marks on one that you left in Spot. A repair is unfinished if it has extra cells and the page isn't showing it as accepted, whether firm or thin, and there's no next level at the top. Cancel or Escape changes nothing, and the focus returns to the level's button. If another tab gives you one more of these to lose meanwhile, the page asks again. Skip and "Next table" don't ask.
 - The kind in focus is the one that you've missed the largest share of, over the last three tables that had it. No other kind outnumbers it in a new table. With no recent misses, the kinds take turns.
-- **A record that can be read is never lost unless you've agreed to erase it, whatever has happened to the saved table.** If the saved table, marks or repair can't be read, you keep the whole record and get a new table for your level and focus, and nothing is scored. If the record can't be read, you start afresh. The page says which, to a screen reader too, until you move to another table. Your next change moves the unreadable text to `drill.unread`, in the browser's storage.
+- **A record that can be read is never lost unless you've agreed to erase it, whatever has happened to the saved table.** If the saved table, marks, repair or last table can't be read, you keep the whole record and get a new table for your level and focus, with no last table, and nothing is scored. If the record can't be read, you start afresh. The page says which, to a screen reader too, until you move to another table. Your next change moves the unreadable text to `drill.unread`, in the browser's storage.
 - A page that's already open when the save is damaged goes on with the drill that it has, and saves that. But if the damaged save has a readable record that the page hasn't seen, your next press takes that up, with a new table and the message.
 - A sound save opens exactly as it was, with no message. One from before repairs were counted has none counted, and its next check counts as its table's first.
 - No press should take over half a second on a dealt table, at any level.
