@@ -11,30 +11,35 @@ import ./score { Score }
 import ./shape { Cell }
 import ./spares { spare }
 
-pub data Drill is Json { progress: Progress, round: Round }
+// `last` is the round that she most recently left, just as she left it.
+pub data Drill is Json { progress: Progress, round: Round, last: Round? = none }
 
 // Everyone's first table is the same, so that it survives a reload before anything is saved.
 pub const first_seed: u32 = 3
 
 pub fn Drill.new(seed: u32, progress: Progress = Progress {}) -> Drill {
   claim never panics
-  claim result.progress == progress and result.is_newly_dealt()
+  claim result.progress == progress and result.is_newly_dealt() and result.last is none
 
   Drill { progress, round: round_for(progress, seed) }
 }
 
 pub fn Drill.hand_in(edit self) {
-  claim @progress.tables == old @progress.tables + (if old @round.stage == :spot { 1 } else { 0 })
+  spec is_first = old @round.stage == :spot and not old @round.was_scored_earlier
+  claim @progress.tables == old @progress.tables + Int(is_first)
   claim @round.stage != :spot
     and @round.table == old @round.table
     and @round.marks == old @round.marks
     and @round.is_repair_counted == old @round.is_repair_counted
-  claim if old @round.stage == :spot {
+    and identical(@last, old @last)
+  claim if is_first {
     is_counted(old @progress, @progress, Score(audit.audit(@round.table), @round.marks))
       and climbs(old @progress, @progress, is_clean(@round))
   } else {
-    identical(self, old self)
+    identical(@progress, old @progress)
   }
+
+  claim if old @round.stage != :spot { identical(self, old self) }
 
   if @round.hand_in() {
     @progress.add(Score(audit.audit(@round.table), @round.marks))
@@ -63,6 +68,8 @@ pub fn Drill.check_repair(edit self) {
   claim @round.is_repair_counted or @progress == old @progress
   claim if old @round.is_repair_counted { @round.is_repair_counted and @progress == old @progress }
 
+  claim identical(@last, old @last)
+
   if @round.check_repair() {
     @progress.repairs.add(firmness.grade(@round.table, @round.extras))
   }
@@ -74,8 +81,34 @@ pub fn Drill.deal(edit self, seed: u32) {
 
   // A table that's skipped isn't scored, and doesn't break a run.
   claim identical(@progress, old @progress) and @is_newly_dealt()
+  claim identical(@last, some(old @round))
 
-  @round = round_for(@progress, seed)
+  @last = replace(edit @round, round_for(@progress, seed))
+}
+
+// Swaps her table with the last one, if there is one.
+pub fn Drill.go_back(edit self) {
+  claim identical(@progress, old @progress)
+  claim if old @last is some(left) {
+    is_another_go(left, @round)
+      and @round.level == @progress.level
+      and identical(@last, some(old @round))
+  } else {
+    identical(self, old self)
+  }
+
+  left = @last else return
+  @last = replace(edit @round, left.reopened(@progress.level))
+}
+
+// It's the same table, with its names and her marks, back in Spot with no extra cells. It can add
+// to her record only what it hasn't added yet.
+spec fn is_another_go(left: Round, back: Round) -> Bool {
+  (back.table, back.seed, back.marks) == (left.table, left.seed, left.marks)
+    and back.stage == :spot
+    and back.extras.is_empty()
+    and back.was_scored_earlier == (left.stage != :spot or left.was_scored_earlier)
+    and back.is_repair_counted == left.is_repair_counted
 }
 
 // Work of hers that a jump would drop.
@@ -107,6 +140,7 @@ pub fn Drill.jump_to(edit self, rank: Level, seed: u32, given_up: [Stake]) {
   claim if succeeds {
     identical(@progress, Progress { ..old @progress, level: rank, clean_run: 0, flawed_run: 0 })
       and @is_newly_dealt()
+      and @last is none
   }
 
   // If she has agreed to nothing, she keeps every mark until it's scored, and loses no ground.
@@ -119,6 +153,7 @@ pub fn Drill.jump_to(edit self, rank: Level, seed: u32, given_up: [Stake]) {
   if stakes.any(stake => not given_up.has(stake)) { fail NeedsConsent { stakes } }
   @progress.move_to(rank)
   @deal(seed)
+  @last = none
 }
 
 // The table is the one for her level and her focus, and she has done nothing with it yet.
@@ -130,6 +165,7 @@ pub spec fn Drill.is_newly_dealt(self) -> Bool {
     and @round.marks.is_empty()
     and @round.extras.is_empty()
     and not @round.is_repair_counted
+    and not @round.was_scored_earlier
 }
 
 fn round_for(progress: Progress, seed: u32) -> Round {

@@ -1,4 +1,5 @@
 import ./audit { Kind }
+import ./table { Table }
 
 // Marks every leak but those of one kind, hands in, and returns the kinds that the table had.
 fn play(edit drill: Drill, blind_to: Kind?) -> List<Kind> {
@@ -110,5 +111,71 @@ test "whatever she presses, the record has the first check of each table and no 
     for grade in Grade.all {
       expect drill.progress.repairs.of(grade) == first_checks.count(it => it == grade)
     }
+  }
+}
+
+// One table as she'd remember it, for a model that keeps every table that was ever dealt.
+data Met {
+  seed: u32,
+  table: Table,
+  marks: List<Int> = [],
+  is_scored: Bool = false,
+  is_checked: Bool = false,
+}
+
+type Move = mark(u8) | hand_in | repair(u8) | skip | go_back | jump(Level) | reload
+type Moves = List<Move> where it.size <= 40
+
+test "wherever she goes, a table comes back as she left it, and goes on the record once" (
+  moves: Moves,
+) {
+  var drill = Drill(1), met = List<Met>(), current = 0, last: Int? = none
+  met.push(Met { seed: 1, table: drill.round.table })
+  for at, move in moves {
+    before = copy drill.progress
+    var may_count = false
+    match move {
+      :mark(choice) => {
+        blanks = drill.round.table.blanks()
+        drill.round.toggle_mark(blanks[Int(choice) % blanks.size])
+        met[current].marks = drill.round.marks
+      }
+      :hand_in => {
+        drill.hand_in()
+        may_count = not replace(edit met[current].is_scored, true)
+      }
+      :repair(cell) => if drill.round.stage != :spot {
+        drill.round.protect()
+        drill.round.toggle_extra(Int(cell) % drill.round.table.shape.size())
+        drill.check_repair()
+        may_count = not replace(edit met[current].is_checked, true)
+      }
+      :skip => {
+        drill.deal(u32(at))
+        met.push(Met { seed: u32(at), table: drill.round.table })
+        (current, last) = (met.size - 1, current)
+      }
+      :go_back => {
+        drill.go_back()
+        if last is some(left) {
+          (current, last) = (left, current)
+          expect drill.round.stage == :spot and drill.round.extras.is_empty()
+        }
+      }
+      :jump(rank) => {
+        drill.jump_to(rank, u32(at), Stake.all)
+        met.push(Met { seed: u32(at), table: drill.round.table })
+        (current, last, may_count) = (met.size - 1, none, true)
+      }
+      :reload => drill = json.decode<Drill>(json.encode(drill))
+    }
+
+    expect (drill.round.seed, drill.round.table, drill.round.marks)
+      == (met[current].seed, met[current].table, met[current].marks)
+    expect (drill.last is none) == (last is none)
+    expect may_count or drill.progress == before
+    expect drill.progress.tables == met.count(it => it.is_scored)
+    expect Grade.all.sum(grade => drill.progress.repairs.of(grade))
+      == met.count(it => it.is_checked)
   }
 }

@@ -9,7 +9,8 @@ import ./table { Table }
 pub type Stage = spot | review | protect | repair_checked
 pub Stage is Json
 
-// The seed also chooses the table's names.
+// The seed also chooses the table's names. `level` is hers when this go at the table began, and
+// `returns` is how often the table has been brought back for another.
 pub type Round {
   pub readonly seed: u32,
   pub readonly level: Level,
@@ -18,6 +19,8 @@ pub type Round {
   pub readonly marks: List<Cell> = [],
   pub readonly extras: List<Cell> = [],
   pub readonly is_repair_counted: Bool = false,
+  pub readonly returns: Size = 0,
+  pub readonly was_scored_earlier: Bool = false,
 }
   claim every cell in @marks { @table.hides(cell) }
   claim every cell in @extras { @table.shape.has(cell) and not @table.hides(cell) }
@@ -30,8 +33,23 @@ pub fn Round.new(seed: u32, rank: Level, take table: Table) -> Round {
   Round { seed, level: rank, table }
 }
 
+// Her marks have been handed in, on this go or an earlier one.
+pub fn Round.is_scored(self) -> Bool { @stage != :spot or @was_scored_earlier }
+
+// Another go at the same table, which remembers what the table has already added to her record.
+pub fn Round.reopened(self, rank: Level) -> Round {
+  Round {
+    ..self,
+    level: rank,
+    stage: :spot,
+    extras: [],
+    returns: @returns + 1,
+    was_scored_earlier: @is_scored(),
+  }
+}
+
 pub fn Round.toggle_mark(edit self, cell: Cell) {
-  // Once the answers have been shown, the marks are final.
+  // Once the answers have been shown, the marks are final for this go.
   claim if old @stage != :spot { identical(self, old self) }
   claim identical(self, Round { ..old self, marks: @marks })
   claim if @stage == :spot and @table.hides(cell) { is_toggled(old @marks, @marks, cell) }
@@ -39,14 +57,17 @@ pub fn Round.toggle_mark(edit self, cell: Cell) {
   if @stage == :spot and @table.hides(cell) { @marks = toggled(@marks, cell) }
 }
 
-// Returns false if the marks had been handed in already.
+// Returns true only the first time that the table is handed in, which is when it's scored.
 pub fn Round.hand_in(edit self) -> Bool {
-  claim result == (old @stage == :spot)
-  claim identical(self, Round { ..old self, stage: if result { :review } else { old @stage } })
+  claim result == (old @stage == :spot and not old @was_scored_earlier)
+  claim identical(self, Round {
+    ..old self,
+    stage: if old @stage == :spot { :review } else { old @stage },
+  })
 
   if @stage != :spot { return false }
   @stage = :review
-  true
+  not @was_scored_earlier
 }
 
 pub fn Round.review(edit self) {

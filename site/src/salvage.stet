@@ -16,6 +16,7 @@ pub fn rescue(text: Str) -> Salvage? {
   claim (result is none) == (json.try_decode<Drill>(text) is not none)
   claim if result is some(salvage) {
     salvage.drill.is_newly_dealt()
+      and salvage.drill.last is none
       and if record_in(text) is some(record) {
         salvage.loss == :just_the_table and salvage.drill.progress == record
       } else {
@@ -30,7 +31,7 @@ pub fn rescue(text: Str) -> Salvage? {
   Salvage { loss: :just_the_table, drill: Drill(fnv.hash_32(text), progress: record) }
 }
 
-// A saved Drill, with its round left unread.
+// A saved Drill, with its rounds left unread.
 data RecordOnly is Json { progress: Progress }
 
 fn record_in(text: Str) -> Progress? {
