@@ -284,3 +284,48 @@ test "an older save's record is found in text that's no longer JSON" {
   expect message(tab) == table_lost and tab.is_visible("Level 4: chains of 5 steps")
   expect tab.texts(css(".overall")) == ["1 table reviewed, with 0 false alarms."]
 }
+
+test "a save from before there was a last table opens as it was, and has none until she skips" {
+  saved = older_save
+    .replace(`"lone":`, `"repairs":{"firm":2,"thin":1,"refused":0},"lone":`)
+    .replace(`"extras":[1]`, `"extras":[1],"is_repair_counted":false`)
+  tab = open_saved(saved)
+  expect cells(tab)
+    == "8 45 25 7 25 1 4 38 23 32 0 38 0 57 28 35 8 59 17 44 36 2 25 56 25 34 24 7 19 45 6 6 18 26 6 29"
+  expect message(tab) == "" and not tab.is_visible("Last table") and saved_text(tab) == saved
+  expect tab.texts(css(".tally")) == ["Also hidden: B1"]
+  expect tab.is_visible("Level 4: chains of 5 steps")
+    and tab.is_visible("1 more clean table to move up")
+    and repairs(tab) == "2 firm, 1 thin, 0 refused"
+
+  // That page had scored the table, though its save doesn't say so in as many words.
+  record = saved_progress(tab)
+  tab.click("Skip")
+  tab.click("Last table")
+  expect tab.texts(css(".tally")) == ["Marked as leaks: A1, D1, F1, D4, D5, B6"]
+  tab.click("Check my marks")
+  expect saved_progress(tab) == record
+
+  tab.click("Start over")
+  tab.click("Erase my record")
+  expect not tab.is_visible("Last table")
+}
+
+test "whichever of her two tables is damaged, she keeps her record and gets a new one" {
+  tab = open_with(samples.chain(), progress: Progress { level: 2, tables: 7 })
+  tab.click("Skip this table")
+  if each(true, false) { tab.click("Last table") }
+  damage(tab, saved_text(tab).replace("[2,3,20,", "[3,20,"), :before_opening)
+  expect message(tab) == table_lost and not tab.is_visible("Last table")
+  mark_a_blank(tab)
+  expect saved_progress(tab) == Progress { level: 2, tables: 7 }
+}
+
+test "the message doesn't come back with its table" {
+  tab = open_with(samples.chain(), progress: Progress { tables: 7 })
+  damage(tab, each("\{oops", without_table(saved_text(tab))), :before_opening)
+  dealt = cells(tab)
+  tab.click("Skip this table")
+  tab.click("Last table")
+  expect cells(tab) == dealt and message(tab) == ""
+}

@@ -2,6 +2,7 @@
 import icons { Icon }
 import ./all_ranges { AllRanges }
 import ./evidence { Evidence }
+import ./last_table { LastTableButton }
 import ./narrow_flag { NarrowFlag }
 import ./review_panel { Chip }
 import ./shape { Cell }
@@ -54,6 +55,7 @@ pub view ProtectPanel() {
       <Icon name={icons.lightbulb}/>"Hint"
     </button>
     <button class="ghost" on.click={trainee.deal()}>"Skip"</button>
+    <LastTableButton/>
   </footer>
   if not viewing.hints.is_empty() {
     <p class="hint" role="status">
@@ -91,6 +93,7 @@ pub view RefusedPanel() {
   <footer>
     <button class="primary" on.click={trainee.protect()}>"Go on repairing"</button>
     <button class="ghost" on.click={trainee.deal()}>"Skip"</button>
+    <LastTableButton/>
   </footer>
   <AllRanges/>
 }
@@ -141,6 +144,7 @@ pub view AcceptedPanel() {
     if @extras.size > @fewest {
       <button class="ghost" on.click={trainee.protect()}>"Try with fewer"</button>
     }
+    <LastTableButton/>
   </footer>
   <AllRanges/>
 }

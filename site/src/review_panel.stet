@@ -2,6 +2,7 @@
 import ./all_ranges { AllRanges }
 import ./evidence { Evidence }
 import ./ladder { LevelNews }
+import ./last_table { LastTableButton }
 import ./narrow_flag { NarrowFlag }
 import ./outcomes { Seal }
 import ./score { Outcome, Score }
@@ -36,6 +37,7 @@ pub view ReviewPanel() {
   <footer>
     <button class="primary" on.click={trainee.protect()}>"Protect this table"</button>
     <button class="ghost" on.click={trainee.deal()}>"Next table"</button>
+    <LastTableButton/>
   </footer>
   <AllRanges/>
 }

@@ -33,6 +33,11 @@ pub fn Round.new(seed: u32, rank: Level, take table: Table) -> Round {
   Round { seed, level: rank, table }
 }
 
+// Tells one go at a table from every other, at that table or another.
+pub data Go { seed: u32, returns: Size }
+
+pub fn Round.go(self) -> Go { Go { seed: @seed, returns: @returns } }
+
 // Her marks have been handed in, on this go or an earlier one.
 pub fn Round.is_scored(self) -> Bool { @stage != :spot or @was_scored_earlier }
 

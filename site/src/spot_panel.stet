@@ -1,4 +1,5 @@
 // What's beside the table while the trainee marks its leaks.
+import ./last_table { LastTableButton }
 import ./trainee
 
 pub view SpotPanel() {
@@ -24,5 +25,6 @@ pub view SpotPanel() {
       "Check my marks"
     </button>
     <button class="ghost" on.click={trainee.deal()}>"Skip this table"</button>
+    <LastTableButton/>
   </footer>
 }

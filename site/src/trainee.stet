@@ -21,8 +21,8 @@ live saved = storage.slot(
   on.outside_change: @salvaged = inspect_save(),
 )
 
-// She's told of a loss for as long as she has the table that was dealt for it.
-pub live loss: Loss? = if @salvaged?.drill.round.seed == some(@round.seed) {
+// She's told of a loss until she leaves the table that was dealt for it.
+pub live loss: Loss? = if @salvaged?.drill.round.go() == some(@round.go()) {
   @salvaged?.loss
 } else {
   none
@@ -30,6 +30,7 @@ pub live loss: Loss? = if @salvaged?.drill.round.seed == some(@round.seed) {
 
 pub live round = @saved.value.round
 pub live progress = @saved.value.progress
+pub live has_last_table = @saved.value.last is not none
 pub live labels = Names(@round.seed)
 
 live dealt = @round.table
@@ -75,6 +76,11 @@ pub fn check_repair() { change(drill => drill.check_repair()) }
 pub fn deal() {
   seed = new_seed()
   change(drill => drill.deal(seed))
+  show_sheet()
+}
+
+pub fn go_back() {
+  change(drill => drill.go_back())
   show_sheet()
 }
 

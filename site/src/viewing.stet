@@ -1,6 +1,6 @@
 // Which blank's evidence is on show, and the help that the trainee has asked for. None of this is
 // saved.
-import ./round { Round }
+import ./round { Go, Round }
 import ./scene { Exhibit, Filling, Scene }
 import ./shape { Cell, Line }
 import ./trainee
@@ -10,15 +10,15 @@ data Choice { round: Round, exhibit: Exhibit }
 
 var choice: Choice? = none
 
-// Help lasts for as long as the table that it was given for.
-data Help { seed: u32, hints: Int = 0, penciled: List<Line> = [] }
+// Help lasts until she leaves the table that it was given for, and doesn't come back with it.
+data Help { go: Go, hints: Int = 0, penciled: List<Line> = [] }
 
 var given: Help? = none
 
-live help = if @given is some(kept) and kept.seed == trainee.round.seed {
+live help = if @given is some(kept) and kept.go == trainee.round.go() {
   kept
 } else {
-  Help { seed: trainee.round.seed }
+  Help { go: trainee.round.go() }
 }
 
 live all_hints: List<Cell> = if trainee.round.stage == :protect {
