@@ -175,6 +175,19 @@ test "a table that comes back goes on the record only for what it hasn't added y
   }
 }
 
+test "Spot and Review say so if an earlier go at the table was scored, and not otherwise" {
+  notice = "This table has been scored already, so your marks on this go don’t change your record."
+  tab = open_at(:spot)
+  for was_scored in [false, true] {
+    expect tab.is_visible(notice) == was_scored
+    tab.click("Check my marks")
+    expect tab.is_visible(notice) == was_scored
+    tab.click("Next table")
+    expect not tab.is_visible(notice)
+    tab.click(go_back)
+  }
+}
+
 test "a table from her old level doesn't bring news of the new one again" {
   tab = open_with(samples.chain(), progress: Progress { clean_run: 1 })
   hand_in(tab, "C2 C3")

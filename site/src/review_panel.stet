@@ -2,7 +2,7 @@
 import ./all_ranges { AllRanges }
 import ./evidence { Evidence }
 import ./ladder { LevelNews }
-import ./last_table { LastTableButton }
+import ./last_table { LastTableButton, ScoredEarlier }
 import ./narrow_flag { NarrowFlag }
 import ./outcomes { Seal }
 import ./score { Outcome, Score }
@@ -15,6 +15,7 @@ pub view ReviewPanel() {
 
   <h2>{headline(@result)}</h2>
   <LevelNews/>
+  <ScoredEarlier/>
   if viewing.exhibit is some(exhibit) {
     <Evidence exhibit={exhibit}/>
   } else {

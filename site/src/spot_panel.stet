@@ -1,5 +1,5 @@
 // What's beside the table while the trainee marks its leaks.
-import ./last_table { LastTableButton }
+import ./last_table { LastTableButton, ScoredEarlier }
 import ./trainee
 
 pub view SpotPanel() {
@@ -13,6 +13,7 @@ pub view SpotPanel() {
   <p class="muted">
     "To save some arithmetic, press a total and see what it leaves for its blanks."
   </p>
+  <ScoredEarlier/>
   <p class="tally" role="status">
     if @marks.is_empty() {
       "Nothing is marked yet. At least one blank leaks."
