@@ -112,15 +112,18 @@ spec fn is_another_go(left: Round, back: Round) -> Bool {
 }
 
 // Work of hers that a jump would drop.
-pub type Stake = marks | repair | clean_table
+pub type Stake = marks | last_marks | repair | clean_table
 
 pub fn Drill.stakes(self) -> List<Stake> {
   claim result.has(:marks) == (@round.stage == :spot and @round.marks.size > 0)
+  claim result.has(:last_marks)
+    == (@last is some(left) and left.stage == :spot and left.marks.size > 0)
   claim result.has(:repair) == (@round.extras.size > 0 and not is_shown_as_safe(@round))
   claim result.has(:clean_table) == (@progress.clean_run > 0 and @progress.level < 6)
 
   Stake.all.filter(stake => match stake {
-    :marks => @round.stage == :spot and not @round.marks.is_empty()
+    :marks => @round.has_unchecked_marks()
+    :last_marks => @last is some(left) and left.has_unchecked_marks()
     :repair => not @round.extras.is_empty() and not @round.is_accepted()
     :clean_table => @progress.clean_run > 0 and @progress.level < level.top
   })
@@ -146,6 +149,9 @@ pub fn Drill.jump_to(edit self, rank: Level, seed: u32, given_up: [Stake]) {
   // If she has agreed to nothing, she keeps every mark until it's scored, and loses no ground.
   claim if given_up.is_empty() {
     (@round.marks == old @round.marks or old @round.stage != :spot)
+      and (if old @last is some(left) and left.stage == :spot and left.marks.size > 0 {
+        identical(@last, old @last)
+      })
       and (@progress.clean_run == old @progress.clean_run or old @progress.level == 6)
   }
 

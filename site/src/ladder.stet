@@ -8,6 +8,7 @@ import ./wording
 
 table name_of(stake: Stake) -> Text {
   :marks       => "your unchecked marks"
+  :last_marks  => "your last table’s unchecked marks"
   :repair      => "your unfinished repair"
   :clean_table => "your clean table toward the next level"
 }

@@ -190,3 +190,31 @@ test "a jump asks about marks that this tab hasn't heard of" {
   tab.click("Cancel")
   expect tab.texts(css(".tally")) == ["Marked as leaks: C3"]
 }
+
+test "a jump drops the last table, so it asks about unchecked marks that she left there" {
+  tab = open_with(samples.chain())
+  tab.click("Skip this table")
+  tab.click("Last table")
+  press(tab, "A1 C3")
+  tab.click(each("Skip this table", "Last table"))
+  tab.click("Level 3")
+  expect warning(tab) == "You’ll lose your last table’s unchecked marks."
+  tab.click("Cancel")
+  press(tab, tab.texts(css("[data-ink=blank]"))[0])
+  tab.click("Last table")
+  expect tab.texts(css(".tally")) == ["Marked as leaks: A1, C3"]
+
+  tab.click("Level 3")
+  expect warning(tab) == "You’ll lose your unchecked marks and your last table’s unchecked marks."
+  tab.click(yes)
+  expect saved_progress(tab).level == 3 and not tab.is_visible("Last table")
+}
+
+test "a last table whose marks were checked is nothing to ask about, and nor are its extra cells" {
+  tab = open_with(samples.chain())
+  hand_in(tab, "C3")
+  tab.click("Protect this table")
+  press(tab, "C1")
+  tab.click("Skip")
+  expect jumps_at_once(tab, 2) and not tab.is_visible("Last table")
+}

@@ -53,6 +53,8 @@ pub fn Round.reopened(self, rank: Level) -> Round {
   }
 }
 
+pub fn Round.has_unchecked_marks(self) -> Bool { @stage == :spot and not @marks.is_empty() }
+
 pub fn Round.toggle_mark(edit self, cell: Cell) {
   // Once the answers have been shown, the marks are final for this go.
   claim if old @stage != :spot { identical(self, old self) }
