@@ -120,10 +120,18 @@ pub view AcceptedPanel() {
   <BeyondHelp/>
   <p class="cost">
     "Every original blank is now safe. You hid {count_cells(@extras)}"
-    if @extras.size == @fewest {
-      ", and {if @is_firm { "a firm repair" } else { "it" }} can’t be done with fewer."
+    if not @is_firm {
+      if @extras.size == @fewest {
+        ". The leaks can’t be closed with fewer"
+      } else {
+        ". The leaks can be closed with {@fewest.with_noun("cell", "cells")}"
+      }
+      if trainee.smallest_firm is some(firm) { ", and a firm repair takes at least {firm.size}" }
+      "."
+    } else if @extras.size == @fewest {
+      ", and a firm repair can’t be done with fewer."
     } else {
-      ". {if @is_firm { "A firm repair" } else { "It" }} can be done with {@fewest}."
+      ". A firm repair can be done with {@fewest}."
     }
     if not @needless.is_empty() {
       " Hiding {listed(@needless)} protects nothing, since a reader can work that out."

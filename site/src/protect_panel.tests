@@ -212,7 +212,7 @@ test "one cell may make a thin repair where another makes a firm one" {
   expect tab.is_visible(accepted) and ranges(tab).has("B2 0 to 7")
   expect verdict(tab) == [
     "{thin}A1 (0 to 2), B1 (1 to 3) and A2 (0 to 2).",
-    "{all_safe}1 extra cell, and it can’t be done with fewer.",
+    "{all_safe}1 extra cell. The leaks can’t be closed with fewer, and a firm repair takes at least 1.",
   ]
 
   tab.click("Make it firm")
@@ -248,8 +248,24 @@ test "a thin repair can be made firm, and is then compared with the fewest for a
 test "a thin repair is compared with the fewest that close the leaks" {
   tab = start_repairing(samples.two_to_widen())
   check_repair(tab, "B2 A3 B3")
-  expect tab.texts(css(".cost")) == ["{all_safe}3 extra cells. It can be done with 1."]
+  expect tab.texts(css(".cost")) == [
+    "{all_safe}3 extra cells. The leaks can be closed with 1 cell, and a firm repair takes at least 2.",
+  ]
   expect ways_on(tab) == ["Make it firm", "Next table", "Try with fewer"]
+}
+
+test "a thin verdict says that its number is for closing the leaks, and gives a firm repair's too" {
+  tab = start_repairing(samples.two_to_widen())
+  check_repair(tab, "B2 B3")
+  expect verdict(tab) == [
+    "{thin}D2 (0 to 2) and D3 (0 to 2).",
+    "{all_safe}2 extra cells. The leaks can be closed with 1 cell, and a firm repair takes at least 2.",
+  ]
+
+  tab.click("Try with fewer")
+  check_repair(tab, "B3")
+  expect verdict(tab)[1]
+    == "{all_safe}1 extra cell. The leaks can’t be closed with fewer, and a firm repair takes at least 2."
 }
 
 test "blanks that no repair can widen are named, and don't make a repair thin" {
