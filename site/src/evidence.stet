@@ -56,6 +56,8 @@ view TwoTables(cell: Cell, twin: [Int]) {
 }
 
 view Ends(range: Range) {
+  real = trainee.round.table.counts[range.cell]
+
   <p class="range">
     "{trainee.cell_name(range.cell)} can be " <strong>{wording.span(range)}</strong>
     ". No other number fits the published figures."
@@ -64,6 +66,10 @@ view Ends(range: Range) {
     <TableButton filling={:least} label="Least" cell={range.cell} count={range.least()}/>
     <TableButton filling={:greatest} label="Greatest" cell={range.cell} count={range.greatest()}/>
   </div>
+  if real == range.least() or real == range.greatest() {
+    end = if real == range.least() { "least" } else { "greatest" }
+    <p class="muted real-end">"Its {end} is its real count, so that end is the real table."</p>
+  }
 }
 
 // Puts a whole table on the sheet, in which `cell` has this count.

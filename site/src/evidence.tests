@@ -116,6 +116,8 @@ fn check_ends(tab: BrowserTab, table: Table, cell: Cell) {
     tab.click("{label} {name} = {count}")
     shown = tab.texts(css(".cell")).map(text => number(text))
     expect model.looks_the_same(table, shown) and shown[cell] == count
+    is_called_real = tab.texts(css(".real-end")).any(text => text.contains(label.lower_ascii()))
+    expect is_called_real == (shown == table.counts)
   }
 }
 

@@ -35,12 +35,20 @@ pub spec fn is_exact(table: Table, range: Range) -> Bool {
     }
 }
 
+// An end that's the blank's real count is shown in the real table.
+spec fn is_real_at_real_ends(table: Table, range: Range) -> Bool {
+  every end in [range.lowest, range.highest] {
+    end.get(range.cell) != table.counts.get(range.cell) or end == table.counts
+  }
+}
+
 pub fn of_blanks(table: Table) -> List<Range> {
   claim never panics
   claim terminates
   claim result.map(range => range.cell) == table.blanks()
   claim every range in result { is_exact(table, range) }
   claim every range in result { range.is_narrow() == table.is_narrow(range.cell) }
+  claim every range in result { is_real_at_real_ends(table, range) }
 
   table.blanks().map(cell => of(table, cell))
 }
@@ -59,6 +67,7 @@ fn of(table: Table, cell: Cell) -> Range {
   require table.hides(cell)
   claim result.cell == cell and is_exact(table, result)
   claim result.is_narrow() == table.is_narrow(cell)
+  claim is_real_at_real_ends(table, result)
 
   down = stretch(table, cell, :down, largest_total)
   up = stretch(table, cell, :up, largest_total)
@@ -137,6 +146,7 @@ fn stretch(table: Table, cell: Cell, nudge: Nudge, limit: Int) -> Reach {
   claim table.fits(result.counts) and 0 <= distance(table, cell, nudge, result.counts) <= limit
   claim distance(table, cell, nudge, result.counts) == limit
     or is_walled(table, cell, nudge, result.counts, result.wall)
+  claim distance(table, cell, nudge, result.counts) > 0 or result.counts == table.counts
 
   var counts = copy table.counts, left = limit
   while left > 0 and (nudge == :up or counts[cell] > 0) {
@@ -145,6 +155,7 @@ fn stretch(table: Table, cell: Cell, nudge: Nudge, limit: Int) -> Reach {
     // Each turn starts from a valid table, and ends with one.
     invariant table.fits(counts) and 0 <= left <= limit
     invariant distance(table, cell, nudge, counts) == limit - left
+    invariant left < limit or counts == table.counts
 
     outline = outline_of(table, counts)
     match twin.search(outline, cell, nudge) {

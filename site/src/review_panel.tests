@@ -97,6 +97,7 @@ test "a safe blank's evidence gives its range, and a whole table for each end" {
   expect tab.is_visible("8 values fit")
   expect tab.texts(css(".range"))
     == ["B1 can be 6 to 13. No other number fits the published figures."]
+  expect tab.count(css(".real-end")) == 0
   totals = tab.texts(css(".total"))
 
   tab.click("Least B1 = 6")
@@ -110,6 +111,18 @@ test "a safe blank's evidence gives its range, and a whole table for each end" {
 
   press(tab, "D1")
   expect tab.texts(css(".filling[aria-pressed=true]")) == ["Real table D1 = 5"]
+}
+
+test "an end that's the blank's real count is said to be the real table, and the other isn't" {
+  (name, span, end, button) =
+    each(("B1", "0 to 1", "least", "Least B1 = 0"), ("A1", "0 to 1", "greatest", "Greatest A1 = 1"))
+  tab = open_with(samples.small_row())
+  hand_in(tab, "C1")
+  press(tab, name)
+  tab.click(button)
+  expect tab.texts(css(".range strong")) == [span] and cells(tab) == "1 0 1 4 3 15 11 12 16"
+  expect tab.texts(css(".real-end"))
+    == ["Its {end} is its real count, so that end is the real table."]
 }
 
 test "a twin never takes from a zero" {
