@@ -1,9 +1,12 @@
 // The way back to the table that the trainee last left, and what she's told when she takes it.
+import icons { Icon }
 import ./trainee
 
 pub view LastTableButton() {
   if trainee.has_last_table {
-    <button class="ghost" on.click={trainee.go_back()}>"Last table"</button>
+    <button class="ghost" on.click={trainee.go_back()}>
+      <Icon name={icons.undo_2}/>"Last table"
+    </button>
   }
 }
 

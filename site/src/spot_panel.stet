@@ -13,7 +13,6 @@ pub view SpotPanel() {
   <p class="muted">
     "To save some arithmetic, press a total and see what it leaves for its blanks."
   </p>
-  <ScoredEarlier/>
   <p class="tally" role="status">
     if @marks.is_empty() {
       "Nothing is marked yet. At least one blank leaks."
@@ -28,4 +27,6 @@ pub view SpotPanel() {
     <button class="ghost" on.click={trainee.deal()}>"Skip this table"</button>
     <LastTableButton/>
   </footer>
+  // This is below the buttons, so that "Last table" stays under her thumb for a second press.
+  <ScoredEarlier/>
 }
