@@ -111,6 +111,20 @@ spec fn is_another_go(left: Round, back: Round) -> Bool {
     and back.is_repair_counted == left.is_repair_counted
 }
 
+// She can't earn anything by leaving a table whose answers she has seen, and coming back to it.
+pub proof fn is_not_scored_again(drill: Drill, seed: u32, cell: Cell) {
+  require drill.round.stage != :spot
+  claim if after_another_go(drill, seed, cell) returns after { after.progress == drill.progress }
+}
+
+fn after_another_go(take drill: Drill, seed: u32, cell: Cell) -> Drill {
+  drill.deal(seed)
+  drill.go_back()
+  drill.round.toggle_mark(cell)
+  drill.hand_in()
+  drill
+}
+
 // Work of hers that a jump would drop.
 pub type Stake = marks | last_marks | repair | clean_table
 

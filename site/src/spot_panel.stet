@@ -27,6 +27,7 @@ pub view SpotPanel() {
     <button class="ghost" on.click={trainee.deal()}>"Skip this table"</button>
     <LastTableButton/>
   </footer>
+
   // This is below the buttons, so that "Last table" stays under her thumb for a second press.
   <ScoredEarlier/>
 }
