@@ -60,6 +60,10 @@ async function play(name, save) {
   await drawn();
   await press("Check my repair");
   await press("Next table");
+  await press("Last table");
+  await press("Check my marks");
+  await press("Protect this table");
+  await press("Last table");
 }
 
 try {
