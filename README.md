@@ -53,6 +53,7 @@ These hold for every table and every record that the page can load. A saved tabl
 **Ranges**
 
 - Every blank has a range, and each end comes with a whole table that has no negative count and repeats every published count and total. No such table puts the blank outside the range (`range.of_blanks`, `is_exact`).
+- An end that's the blank's real count is shown in the real table (`range.is_real_at_real_ends`).
 - Every number between the ends fits too (`range.has_no_gaps`). A blank is called narrow if, and only if, its ends are 1 or 2 apart, which is to say that just two or three numbers fit.
 
 **Repairs**
@@ -69,36 +70,43 @@ These hold for every table and every record that the page can load. A saved tabl
 
 **The record**
 
-- Handing in a table scores it once, by its own leaks and your marks. It's clean exactly when you marked every blank that leaks and no other. Each leak goes on the record of its kind, as caught or missed.
-- After that, pressing a blank, reviewing and repairing change no mark, and can't reopen the table for scoring.
+- Handing in a table for the first time scores it, by its own leaks and your marks. It's clean exactly when you marked every blank that leaks and no other. Each leak goes on the record of its kind, as caught or missed.
+- After that, pressing a blank, reviewing and repairing change no mark, and can't reopen the table for scoring. If you leave it and bring it back, handing it in again changes nothing in the record (`Drill.hand_in`, `is_not_scored_again`).
 - Two clean tables in a row raise the level, three flawed ones lower it, and no other score moves it. A new level starts both runs afresh, whether you earned it or jumped to it (`progress.climbs`).
-- A table's first check adds one to the count for its repair's grade, and changes nothing else in the record. It also marks the table as counted, and a later check of a counted table changes nothing in the record. No other press on that table clears the mark or changes the three counts, and a newly dealt table doesn't have the mark (`Drill.check_repair`). That the mark outlasts a reload, and holds in another tab, is only tested.
-- Dealing another table changes nothing in the record, so a skip isn't scored and breaks no run. A jump changes only the level and the runs.
+- A table's first check adds one to the count for its repair's grade, and changes nothing else in the record. It also marks the table as counted, and a later check of a counted table changes nothing in the record. No other press on that table clears the mark or changes the three counts, nor does leaving it and bringing it back, and a newly dealt table doesn't have the mark (`Drill.check_repair`). That the mark outlasts a reload, and holds in another tab, is only tested.
+- Dealing another table changes nothing in the record, so a skip isn't scored and breaks no run. A jump changes only the record's level and runs.
 - Each kind keeps the tallies of the last three tables that had it. The focus has the largest share of misses in those, and with no misses the kinds take turns.
-- A jump goes ahead if, and only if, any unchecked marks, unfinished repair and clean table toward the next level have been given up. Otherwise it changes nothing (`Drill.jump_to`, `Drill.stakes`).
+- A jump goes ahead if, and only if, any unchecked marks, unfinished repair and clean table toward the next level have been given up, as have any unchecked marks on the last table. Otherwise it changes nothing (`Drill.jump_to`, `Drill.stakes`).
 - Start over runs, and the level buttons give anything up, only after you've said yes. These proofs assume Stet's experimental model of a page. That the question names what's given up, and that no other button erases the record, are only tested.
+
+**The last table**
+
+- Dealing another table keeps the one that you left as the last table, just as it was. Handing in and checking a repair leave the last table alone. A new drill has none, and nor has one after a jump (`Drill.deal`, `Drill.new`, `Drill.jump_to`).
+- Going back gives the last table's counts, blanks and marks, and the seed that chooses its title and names, in Spot with no extra cells. The table that it replaces becomes the last table. With no last table it changes nothing (`Drill.go_back`, `is_another_go`).
+- Going back changes nothing in the record. The table remembers whether it has been scored, and whether it has had a repair counted.
+- That the last table outlasts a reload, is the same in every tab, and comes back with no hints or pencil is only tested.
 
 **A damaged save**
 
-- A save that reads as a whole drill is never treated as damaged. For any other text, the drill that stands in has the whole of the record that was found in it, or a fresh one if none was, and an untouched table for that level and focus. The loss is put down to the table just when a record was found. No text makes this panic (`salvage.rescue`).
+- A save that reads as a whole drill is never treated as damaged. For any other text, the drill that stands in has the whole of the record that was found in it, or a fresh one if none was, an untouched table for that level and focus, and no last table. The loss is put down to the table just when a record was found. No text makes this panic (`salvage.rescue`).
 - Finding the record in the text is only tested, and so is the page's use of the stand-in.
 
 **Always an answer**
 
 - Dealing a table, judging its blanks, finding their ranges, grading a repair, and finding the smallest repair and the smallest firm one all end, with no panic. The proofs leave out time, memory, and the stack, on which the search for a repair goes one call deeper for each cell that it hides.
-- The other proofs are about calls that return. Scoring and counting a repair are checked for overflow as they run, and would panic if a lifetime count passed 2^56, which takes a save that's been edited by hand.
+- The other proofs are about calls that return. Scoring, counting a repair and going back are checked for overflow as they run, and would panic if a lifetime count passed 2^56, which takes a save that's been edited by hand.
 
 ## What's only tested
 
 - The definitions of a leak, a range, a narrow blank and a firm repair, against a separate model that tries every number in every blank.
 - That no press takes over half a second. In Chromium, the search for a smallest firm repair took at most 0.1 s on 120,000 tables of the top level, built around lone blanks or zeros, and less on thousands of each other level and kind. test/presses.py plays the three hardest on the built site, where the slowest press took under 0.2 s. A table that's been edited into a save by hand may take far longer.
-- That a save from before repairs were counted opens as it was, and that its record is found in damaged text.
+- That a save from before there was a last table opens as it was. That one from before repairs were counted does too, and that its record is found in damaged text.
 - Which kind a demonstration is given, that it ends at its blank, and that none of its steps could be left out. The proofs about new tables and the record take the kinds and the lengths as `audit` gives them.
 - That the top levels' chains and zeros have steps with several lines, and that a spare is all but never needed.
 - That a record outlasts damage to the text after it, on drawn records and drawn damage, done before the page opens or while it's open. In text that's no longer JSON, the record is found only if it's as the page wrote it, apart from spaces.
 - That no control takes a key with Alt, Ctrl or Meta, and that no button leaves the focus on nothing. The message about a damaged save is in an alert, but hasn't been tried with a real screen reader.
 - That a tie for the focus goes to the plainer kind.
-- That each button calls the right rule, and all that's drawn and written. Page tests read back the figures, sums, sentences and lines, the ranges and the tables at their ends, the narrow flags, the verdict on a repair, the fewest numbers of cells and the three counts. They check where no range is shown. They try skips, jumps, reloads, two tabs, damaged or full storage, the keyboard, and windows from 320 pixels wide.
+- That each button calls the right rule, and all that's drawn and written. Page tests read back the figures, sums, sentences and lines, the ranges and the tables at their ends, the narrow flags, the verdict on a repair, the fewest numbers of cells and the three counts. They check where no range is shown. They try skips, going back, jumps, reloads, two tabs, damaged or full storage, the keyboard, and windows from 320 pixels wide.
 
 ## The code
 
@@ -113,7 +121,7 @@ It's all in site/src.
 | repair | Judges a repair, and finds the smallest |
 | firmness | Grades a repair, and finds the smallest firm one |
 | level, draft, generator, spares, names | Invent tables |
-| score, progress, round, drill | Keep the record and the stages of a round |
+| score, progress, round, drill | Keep the record, the stages of a round and the last table |
 | scene, wording, cursor | Work out what to show |
 | salvage | Rescues the record from a damaged save |
 | trainee, viewing | Hold the page's state |
