@@ -41,67 +41,75 @@ It's written in Stet, whose pages are experimental. It has been tried only in Ch
 
 ## What's proved
 
-These hold for every table and every record that the page can load. A saved table can't be read if a cell holds more than a trillion, nor a record if its recent tallies are more than three tables could give.
+The proofs are about the rules, and not the page around them. **That each button gives the right table to the right rule, that the answer is shown correctly, and that your work outlasts a reload and is the same in every tab are only tested.**
+
+They hold for every table and every record that the page can load. It won't load a table with more than a trillion in a cell, or a record with more recent leaks than three tables could have. Below, a *valid* table is one that has no negative count, and repeats every published count and total.
 
 **Leaks**
 
-- A blank is judged a leak if, and only if, every way to fill in the table that fits the published figures puts the same number there (`Table.leaks`, `twin.find`, `audit`).
-- Each safe verdict comes with a second table that has no negative count, repeats every published count and total, and differs in that blank. None of its counts is more than 1 from the real one.
-- Every leak has a demonstration that reaches it. Each step names only blanks that do leak, and gives their true values.
-- Each step follows from the totals of the lines that it names, the published counts and the earlier steps' answers alone. Its value is what its added lines leave, less what its taken lines leave. Only a step that's forced by zero relies on counts not being negative (`deduction.follows`, `is_subtraction`).
+- A blank is judged a leak if, and only if, every valid table has the same number there (`Table.leaks`, `twin.find`, `audit`).
+- Every safe blank comes with a second valid table that has another number there. None of its counts is more than 1 from the real one.
+- Every leak has a demonstration that reaches it. Each step works out only blanks that do leak, and gives their true values.
+- Each step is a subtraction that needs only the totals of the lines that it names, the published counts and the earlier steps' answers. Only a step that's forced by zero relies on counts not being negative (`deduction.follows`, `is_subtraction`).
+- A leak's kind is only tested, and its demonstration isn't proved to be the shortest. The proofs below take the kinds and the numbers of steps on trust.
 
 **Ranges**
 
-- Every blank has a range, and each end comes with a whole table that has no negative count and repeats every published count and total. No such table puts the blank outside the range (`range.of_blanks`, `is_exact`).
-- An end that's the blank's real count is shown in the real table (`range.is_real_at_real_ends`).
-- Every number between the ends fits too (`range.has_no_gaps`). A blank is called narrow if, and only if, its ends are 1 or 2 apart, which is to say that just two or three numbers fit.
+- Every blank has a range. Each end comes with a valid table, and no valid table puts the blank outside the range (`range.of_blanks`, `is_exact`).
+- If an end is the blank's real count, its table is the real one (`range.is_real_at_real_ends`).
+- Every number between the ends fits too (`range.has_no_gaps`). A blank is called narrow if, and only if, just two or three numbers fit.
 
 **Repairs**
 
-- A repair passes if, and only if, none of the original blanks leaks once its cells are hidden (`repair.closes_all_leaks`). Any published count can be hidden.
-- A repair that passes is graded firm if, and only if, every original blank that's narrow after it would also be narrow with every count hidden. Otherwise it's thin, and the blanks that are found to make it thin are exactly the other narrow ones. Only a repair that doesn't pass is refused (`firmness.grade`, `thin_blanks`, `beyond_help`).
-- The smallest firm repair, which gives the hints and the fewest cells for a firm repair, hides only published counts and is firm. No repair that's graded firm has fewer cells, and one is found whenever the leaks can be closed (`firmness.smallest_firm`, `is_never_beaten`).
-- The smallest repair, which gives the fewest cells that close the leaks, hides only published counts and closes every leak. No repair that passes has fewer cells, and one is found whenever there is one (`repair.smallest`, `is_never_beaten`).
+- You can hide any published count. A repair is accepted if, and only if, no original blank leaks after it (`repair.closes_all_leaks`).
+- An accepted repair is thin if it leaves an original blank narrow, and otherwise it's firm. A blank that would be narrow even with every count hidden doesn't count. The list of blanks that make it thin is exact (`firmness.grade`, `thin_blanks`, `beyond_help`).
+- The fewest cells that close the leaks is right: some accepted repair hides that many, and none hides fewer (`repair.smallest`, `is_never_beaten`).
+- So is the fewest for a firm repair, and the repair that the hints come from is a firm one of that size (`firmness.smallest_firm`, `is_never_beaten`). Both numbers are found whenever the leaks can be closed.
 
 **New tables**
 
-- A table that's invented for you has your level's size, and its longest demonstration has one step more than your level. It has a leak of the kind in focus, and no other kind outnumbers that one. It has at least four safe blanks, blanks just the counts under 10, and can be repaired (`generator.is_built_for`).
-- Any other table that you're dealt is the spare for your level and focus. There are 18 spares, for when 2,000 attempts all fail. That they're as good is only tested, on each of them.
+- Every new table is either invented for your level and focus, or is one of 18 spares that are kept for when 2,000 attempts all fail.
+- An invented table has your level's size, and its longest demonstration has one step more than your level. It has a leak of the kind in focus, and no other kind outnumbers that one. It has at least four safe blanks, blanks just the counts under 10, and can be repaired (`generator.is_built_for`).
+- That the spares are as good, and are all but never needed, is only tested.
 
 **The record**
 
-- Handing in a table for the first time scores it, by its own leaks and your marks. It's clean exactly when you marked every blank that leaks and no other. Each leak goes on the record of its kind, as caught or missed.
-- After that, pressing a blank, reviewing and repairing change no mark, and can't reopen the table for scoring. If you leave it and bring it back, handing it in again changes nothing in the record (`Drill.hand_in`, `is_not_scored_again`).
-- Two clean tables in a row raise the level, three flawed ones lower it, and no other score moves it. A new level starts both runs afresh, whether you earned it or jumped to it (`progress.climbs`).
-- A table's first check adds one to the count for its repair's grade, and changes nothing else in the record. It also marks the table as counted, and a later check of a counted table changes nothing in the record. No other press on that table clears the mark or changes the three counts, nor does leaving it and bringing it back, and a newly dealt table doesn't have the mark (`Drill.check_repair`). That the mark outlasts a reload, and holds in another tab, is only tested.
+- A table is scored the first time that your marks on it are checked. It's clean exactly when you marked every blank that leaks and no other. Each leak goes on the record of its kind, as caught or missed.
+- It's never scored again. Your marks can't change in Review or Protect, and if you bring the table back, checking it again changes nothing in the record (`Drill.hand_in`, `is_not_scored_again`).
+- Two clean tables in a row raise the level, three flawed ones lower it, and no other score moves it. It stays between 1 and 6. A new level starts both runs afresh, whether you earned it or jumped to it (`progress.climbs`).
+- The first repair that's checked on a table adds one to your count of firm, thin or refused repairs, and changes nothing else in the record. Later repairs of that table add nothing, even if you leave it and bring it back (`Drill.check_repair`).
 - Dealing another table changes nothing in the record, so a skip isn't scored and breaks no run. A jump changes only the record's level and runs.
-- Each kind keeps the tallies of the last three tables that had it. The focus has the largest share of misses in those, and with no misses the kinds take turns.
-- A jump goes ahead if, and only if, any unchecked marks, unfinished repair and clean table toward the next level have been given up, as have any unchecked marks on the last table. Otherwise it changes nothing (`Drill.jump_to`, `Drill.stakes`).
-- Start over runs, and the level buttons give anything up, only after you've said yes. These proofs assume Stet's experimental model of a page. That the question names what's given up, and that no other button erases the record, are only tested.
+- The kind in focus is the one that you've missed the largest share of, over the last three tables that had it. With no such misses, the kinds take turns, moving on each time that a table is scored.
+
+**Asking first**
+
+- A jump changes nothing until you've agreed to lose all that it would drop: unchecked marks on this table or the last, an unfinished repair, and a clean table toward the next level. Once you have, or if there's nothing to lose, it goes ahead (`Drill.jump_to`, `Drill.stakes`).
+- The page takes you to have agreed to that, or to Start over, only after you've said yes. This proof assumes Stet's experimental model of a page. That the question names what you'd lose, and that no other button erases the record, are only tested.
 
 **The last table**
 
-- Dealing another table keeps the one that you left as the last table, just as it was. Handing in and checking a repair leave the last table alone. A new drill has none, and nor has one after a jump (`Drill.deal`, `Drill.new`, `Drill.jump_to`).
-- Going back gives the last table's counts, blanks and marks, and the seed that chooses its title and names, in Spot with no extra cells. The table that it replaces becomes the last table. With no last table it changes nothing (`Drill.go_back`, `is_another_go`).
-- Going back changes nothing in the record. The table remembers whether it has been scored, and whether it has had a repair counted.
-- That the last table outlasts a reload, is the same in every tab, and comes back with no hints or pencil is only tested.
+- When another table is dealt, the one that you left becomes the last table, just as it was. Checking your marks or a repair leaves the last table alone. There's none in a new drill, or after a jump (`Drill.deal`, `Drill.new`, `Drill.jump_to`).
+- Going back gives you the last table's counts, blanks and marks, in Spot with no extra cells. The table that it replaces becomes the last table (`Drill.go_back`, `is_another_go`).
+- Going back changes nothing in the record. With no last table, it changes nothing at all.
+- The table keeps the random number that chooses its title and names. That they look the same, and that its hints and pencil are gone, are only tested.
 
 **A damaged save**
 
-- A save that reads as a whole drill is never treated as damaged. For any other text, the drill that stands in has the whole of the record that was found in it, or a fresh one if none was, an untouched table for that level and focus, and no last table. The loss is put down to the table just when a record was found. No text makes this panic (`salvage.rescue`).
-- Finding the record in the text is only tested, and so is the page's use of the stand-in.
+- A save that can be read whole is never treated as damaged. That includes some that are damaged: a changed count, or a misspelled field name, can go unnoticed, and the page then says nothing.
+- For any other save, you keep all of the record if one is found in it, and otherwise you start afresh. Either way you get a new table for your level and focus, and no last table. No text makes this panic (`salvage.rescue`).
+- Finding the record in a damaged save is only tested.
 
 **Always an answer**
 
-- Dealing a table, judging its blanks, finding their ranges, grading a repair, and finding the smallest repair and the smallest firm one all end, with no panic. The proofs leave out time, memory, and the stack, on which the search for a repair goes one call deeper for each cell that it hides.
-- The other proofs are about calls that return. Scoring, counting a repair and going back are checked for overflow as they run, and would panic if a lifetime count passed 2^56, which takes a save that's been edited by hand.
+- Dealing a table, judging its blanks, finding their ranges, grading a repair, and finding the two smallest repairs all finish, with no panic. The proofs don't cover how long that takes, or running out of memory or stack.
+- The other proofs hold whenever the step finishes. Scoring, counting a repair and going back would panic if a lifetime count passed 2^56, which takes a save that's been edited by hand.
 
 ## What's only tested
 
 - The definitions of a leak, a range, a narrow blank and a firm repair, against a separate model that tries every number in every blank.
 - That no press takes over half a second. In Chromium, the search for a smallest firm repair took at most 0.1 s on 120,000 tables of the top level, built around lone blanks or zeros, and less on thousands of each other level and kind. test/presses.py plays the three hardest on the built site, where the slowest press took under 0.2 s on one machine, and under 0.4 s on a slower one. A table that's been edited into a save by hand may take far longer.
 - That a save from before there was a last table opens as it was. That one from before repairs were counted does too, and that its record is found in damaged text.
-- Which kind a demonstration is given, that it ends at its blank, and that none of its steps could be left out. The proofs about new tables and the record take the kinds and the lengths as `audit` gives them.
+- Which kind a demonstration is given, that it ends at its blank, and that none of its steps could be left out.
 - That the top levels' chains and zeros have steps with several lines, and that a spare is all but never needed.
 - That a record outlasts damage to the text after it, on drawn records and drawn damage, done before the page opens or while it's open. In text that's no longer JSON, the record is found only if it's as the page wrote it, apart from spaces.
 - That no control takes a key with Alt, Ctrl or Meta, and that no button leaves the focus on nothing. The message about a damaged save is in an alert, but hasn't been tried with a real screen reader.
