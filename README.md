@@ -107,7 +107,7 @@ They hold for every table and every record that the page can load. It won't load
 ## What's only tested
 
 - The definitions of a leak, a range, a narrow blank and a firm repair, against a separate model that tries every number in every blank.
-- That no press takes over half a second. In Chromium, the search for a smallest firm repair took at most 0.1 s on 120,000 tables of the top level, built around lone blanks or zeros, and less on thousands of each other level and kind. test/presses.py plays the three hardest on the built site, where the slowest press took under 0.2 s on one machine, and under 0.4 s on a slower one. A table that's been edited into a save by hand may take far longer.
+- That no press takes over half a second. In Chromium, the search for a smallest firm repair took at most 0.1 s on 120,000 tables of the top level, built around lone blanks or zeros, and less on thousands of each other level and kind. test/presses.py plays the three hardest on the built site, where the slowest press took from 0.1 to 0.3 s on a slow, shared machine. A table that's been edited into a save by hand may take far longer.
 - That a save from before there was a last table opens as it was. That one from before repairs were counted does too, and that its record is found in damaged text.
 - Which kind a demonstration is given, that it ends at its blank, and that none of its steps could be left out.
 - That the top levels' chains and zeros have steps with several lines, and that a spare is all but never needed.

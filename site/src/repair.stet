@@ -125,10 +125,15 @@ fn repair_within(table: Table, cramped: [Cell], budget: Size) -> List<Cell>? {
   weak_lines = weak_lines_of(table, cramped)
   if fewest_to_mend(table, cramped, weak_lines) > budget { return none }
 
+  // Most tries end here, where one fault is enough, and listing every need would be wasted.
+  if budget == 0 {
+    if is_sealed(table, cramped) { return [] }
+    proof takes_a_cell(table, cramped)
+    return none
+  }
+
   needs = needs_of(table, cramped, weak_lines)
   choices = needs.min_by(cells => cells.size) else return []
-  proof takes_a_cell(table, cramped, choices)
-  if budget == 0 { return none }
 
   for at, cell in choices {
     invariant every tried in choices[..at] { is_no_help(table, cramped, tried, budget) }
@@ -145,6 +150,15 @@ fn repair_within(table: Table, cramped: [Cell], budget: Size) -> List<Cell>? {
   }
 
   none
+}
+
+// Nothing leaks, and the `cramped` blanks are wide.
+fn is_sealed(table: Table, cramped: [Cell]) -> Bool {
+  proved require every cell in cramped { table.hides(cell) }
+  claim result == (not has_leak(table) and every cell in cramped { not table.is_tight(cell) })
+
+  cramped.all(cell => range.openings(table, cell) is none)
+    and table.blanks().all(cell => twin.find(table, cell) is not none)
 }
 
 // The lines whose totals give a blank away by themselves, or leave too little for a cramped one.

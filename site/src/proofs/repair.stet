@@ -47,8 +47,9 @@ spec fn is_no_help(table: Table, cramped: [Cell], cell: Cell, budget: Int) -> Bo
   }
 }
 
-proof fn takes_a_cell(table: Table, cramped: [Cell], choices: [Cell]) {
-  require needs_one_of(table, cramped, choices)
+// An answer with no extra cell would be the table itself.
+proof fn takes_a_cell(table: Table, cramped: [Cell]) {
+  require has_leak(table) or any cell in cramped { table.is_tight(cell) }
   claim needs_at_least(table, cramped, 1)
 
   prove every repaired: Table {
