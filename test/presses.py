@@ -5,12 +5,13 @@ import http.server
 import json
 import os
 import queue
-import shutil
 import signal
 import subprocess
 import sys
 import tempfile
 import threading
+
+import chromium
 
 LIMIT_MS = 500
 TRIES = 3  # A busy machine can hold up any press, but it won't hold up the same one every time.
@@ -103,11 +104,11 @@ class Site(http.server.SimpleHTTPRequestHandler):
         pass
 
 
-def time_presses(chromium, url):
+def time_presses(url):
     with tempfile.TemporaryDirectory(ignore_cleanup_errors=True) as profile:
         flags = ["--headless", "--no-sandbox", "--window-size=1400,1000", f"--user-data-dir={profile}"]
         browser = subprocess.Popen(
-            [chromium, *flags, url], stderr=subprocess.DEVNULL, start_new_session=True
+            [chromium.PROGRAM, *flags, url], stderr=subprocess.DEVNULL, start_new_session=True
         )
         try:
             return reports.get(timeout=120)
@@ -117,19 +118,14 @@ def time_presses(chromium, url):
 
 
 def main():
-    chromium = os.environ.get("CHROME_PATH") or shutil.which("chromium")
-    if not chromium:
-        with open(os.environ["SKIP_FILE"], "w") as reason:
-            reason.write("Chromium wasn't found")
-        return
-
+    chromium.take_turn(alone=True)
     handler = functools.partial(Site, directory=os.environ["SITE"])
     server = http.server.ThreadingHTTPServer(("127.0.0.1", 0), handler)
     threading.Thread(target=server.serve_forever, daemon=True).start()
 
     best = {}
     for _ in range(TRIES):
-        times = time_presses(chromium, f"http://127.0.0.1:{server.server_port}/driver")
+        times = time_presses(f"http://127.0.0.1:{server.server_port}/driver")
         if "error" in times:
             sys.exit(times["error"])
         best = {press: min(ms, best.get(press, ms)) for press, ms in times.items()}
