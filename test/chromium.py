@@ -22,7 +22,8 @@ class Site(http.server.SimpleHTTPRequestHandler):
 
 
 @functools.cache
-def address():
+def address(site):
+    """Each number gives a copy of the site, which has storage of its own."""
     handler = functools.partial(Site, directory=os.environ["SITE"])
     server = http.server.ThreadingHTTPServer(("127.0.0.1", 0), handler)
     threading.Thread(target=server.serve_forever, daemon=True).start()
@@ -84,8 +85,9 @@ class Browser:
 class Tab:
     """Opens the page. `stored` is put in the browser's localStorage first."""
 
-    def __init__(self, browser, stored=None):
+    def __init__(self, browser, stored=None, site=0):
         self.browser = browser
+        self.address = address(site)
         target = browser.call("Target.createTarget", url="about:blank")["targetId"]
         self.session = browser.call("Target.attachToTarget", targetId=target, flatten=True)["sessionId"]
         self.resize(1280, 900)
@@ -110,7 +112,7 @@ class Tab:
 
     def visit(self, path, awaited):
         self.run("window.isOld = true")
-        self.call("Page.navigate", url=address() + path)
+        self.call("Page.navigate", url=self.address + path)
         expect(lambda: self.run(f"!window.isOld && !!document.querySelector('{awaited}')"), True)
 
     def reload(self):
@@ -118,6 +120,7 @@ class Tab:
         self.draw()
 
     def draw(self):
+        self.call("Page.bringToFront")  # A tab that's behind another gets no frames.
         self.run("new Promise(done => requestAnimationFrame(() => setTimeout(done)))")
 
     def texts(self, selector):
@@ -142,11 +145,11 @@ class Tab:
         return [text for text in self.texts("[role=alert]") if text]
 
 
-def expect(read, expected):
+def expect(read, expected, when="in the end"):
     """Gives the page a moment to show what's expected."""
     deadline = time.monotonic() + 10
     while (found := read()) != expected:
-        assert time.monotonic() < deadline, f"expected {expected!r}, and found {found!r}"
+        assert time.monotonic() < deadline, f"{when}, expected {expected!r}, and found {found!r}"
         time.sleep(0.05)
 
 

@@ -1,5 +1,6 @@
 #!/usr/bin/env python3
 """Kills the browser five seconds after a change, and opens the page again."""
+import shutil
 import time
 
 from chromium import Tab, check, expect
@@ -72,4 +73,51 @@ def an_older_save_opens_and_start_over_outlasts_a_crash(browser):
     assert tab.messages() == []
 
 
-check(three_tables_and_a_mark_outlast_a_crash, an_older_save_opens_and_start_over_outlasts_a_crash)
+# From OLDER_SAVE, these make every kind of change that there is.
+CHANGES = [
+    ["A2"],
+    ["Check my repair"],
+    ["2. Review"],
+    ["Last table"],
+    ["A1"],
+    ["Check my marks"],
+    ["Protect this table"],
+    ["Skip"],
+    ["Level 2"],
+    ["Start over", "Erase my record"],
+]
+
+
+def every_change_outlasts_the_worst_crash(browser):
+    """Each site stops after one more of the changes. The crash takes all that's new in localStorage."""
+    sites = range(len(CHANGES))
+    for site in sites:
+        Tab(browser, {"drill": OLDER_SAVE}, site)
+    browser.close()
+    local_storage, as_it_was = f"{browser.profile}/Default/Local Storage", f"{browser.profile}/copy"
+    shutil.copytree(local_storage, as_it_was)
+    browser.start()
+
+    tabs = [Tab(browser, site=site) for site in sites]
+    for at, labels in enumerate(CHANGES):
+        for tab in tabs[at:]:
+            before = tab.texts(".page")
+            tab.press(*labels)
+            assert tab.texts(".page") != before, f"{labels} changed nothing"
+    pages = [tab.texts(".page") for tab in tabs]
+
+    time.sleep(5)
+    browser.kill()
+    shutil.rmtree(local_storage)
+    shutil.move(as_it_was, local_storage)
+    browser.start()
+    for site, page in enumerate(pages):
+        tab = Tab(browser, site=site)
+        expect(lambda: tab.texts(".page"), page, f"after {CHANGES[site]}")
+
+
+check(
+    three_tables_and_a_mark_outlast_a_crash,
+    an_older_save_opens_and_start_over_outlasts_a_crash,
+    every_change_outlasts_the_worst_crash,
+)
