@@ -11,7 +11,7 @@ The page tracks three kinds of leak, builds new tables around the one that you o
     stet run --watch       # serves it at http://127.0.0.1:8080, with Node 22.15 or later
     stet prove             # proves the claims
     stet test              # runs the tests, a few of them in Chromium
-    stet test --scripts    # also times the presses on the built site
+    stet test --scripts    # also runs the scripts in test/, on the built site
     stet release           # writes the site to site/dist
 
 It's written in Stet, whose pages are experimental. It has been tried only in Chromium.
@@ -33,15 +33,17 @@ It's written in Stet, whose pages are experimental. It has been tried only in Ch
 - **A table is scored only once, the first time that your marks on it are checked.** If you bring it back after that, you've seen its answers, so checking it again changes nothing in your record, and Spot and Review say so. If it comes back unscored, it's scored like any other, even if your level has changed meanwhile.
 - You can jump to any other level, but **a jump never drops unchecked marks, an unfinished repair or a clean table toward the next level unless you've said yes.** The page asks if you have any of those, and names just the ones that you have. Since a jump drops the last table, that includes the marks on one that you left in Spot. A repair is unfinished if it has extra cells and the page isn't showing it as accepted, whether firm or thin, and there's no next level at the top. Cancel or Escape changes nothing, and the focus returns to the level's button. If another tab gives you one more of these to lose meanwhile, the page asks again. Skip and "Next table" don't ask.
 - The kind in focus is the one that you've missed the largest share of, over the last three tables that had it. No other kind outnumbers it in a new table. With no recent misses, the kinds take turns.
-- **A record that can be read is never lost unless you've agreed to erase it, whatever has happened to the saved table.** If the saved table, marks, repair or last table can't be read, you keep the whole record and get a new table for your level and focus, with no last table, and nothing is scored. If the record can't be read, you start afresh. The page says which, to a screen reader too, until you move to another table. Your next change moves the unreadable text to `drill.unread`, in the browser's storage.
+- **A change that's five seconds old outlasts a killed browser,** and so does Start over. A newer one may be lost, without a message. After a crash, the page may open as it was earlier, and catch up a moment later. A press in that moment is dropped.
+- **A record that can be read is never lost unless you've agreed to erase it, whatever has happened to the saved table.** If the saved table, marks, repair or last table can't be read, you keep the whole record and get a new table for your level and focus, with no last table, and nothing is scored. If the record can't be read, you start afresh. The page says which, to a screen reader too, until you move to another table. Your next change moves the unreadable text to `drill.unread`, beside the save.
 - A page that's already open when the save is damaged goes on with the drill that it has, and saves that. But if the damaged save has a readable record that the page hasn't seen, your next press takes that up, with a new table and the message.
 - A sound save opens exactly as it was, with no message. One from before repairs were counted has none counted, and its next check counts as its table's first.
+- The save is `drill` in Stet's `:unsent` area, which is kept in localStorage and copied to IndexedDB, so clearing localStorage alone doesn't erase it. Earlier pages used plain localStorage. Such a save is moved by your first change, and whatever an earlier page saves after that is ignored.
 - No press should take over half a second on a dealt table, at any level.
 - A key that's pressed with Alt, Ctrl or Meta is left to the browser. After Start over, the focus is on the new table's instructions.
 
 ## What's proved
 
-The proofs are about the rules, and not the page around them. **That each button gives the right table to the right rule, that the answer is shown correctly, and that your work outlasts a reload and is the same in every tab are only tested.**
+The proofs are about the rules, and not the page around them. **That each button gives the right table to the right rule, that the answer is shown correctly, and that your work outlasts a reload or a crash and is the same in every tab are only tested.**
 
 They hold for every table and every record that the page can load. It won't load a table with more than a trillion in a cell, or a record with more recent leaks than three tables could have. Below, a *valid* table is one that has no negative count, and repeats every published count and total.
 
@@ -108,7 +110,8 @@ They hold for every table and every record that the page can load. It won't load
 
 - The definitions of a leak, a range, a narrow blank and a firm repair, against a separate model that tries every number in every blank.
 - That no press takes over half a second. In Chromium, the search for a smallest firm repair took at most 0.1 s on 120,000 tables of the top level, built around lone blanks or zeros, and less on thousands of each other level and kind. test/presses.py plays the three hardest on the built site, where the slowest press took from 0.1 to 0.3 s on a slow, shared machine. A table that's been edited into a save by hand may take far longer.
-- That a save from before there was a last table opens as it was. That one from before repairs were counted does too, and that its record is found in damaged text.
+- That each kind of change outlasts a crash. test/crashes.py kills Chromium five seconds after each, and takes away what it had written to localStorage. A power cut hasn't been tried.
+- That a save from plain localStorage opens as it was, and is moved. That one from before there was a last table opens as it was. That one from before repairs were counted does too, and that its record is found in damaged text.
 - Which kind a demonstration is given, that it ends at its blank, and that none of its steps could be left out.
 - That the top levels' chains and zeros have steps with several lines, and that a spare is all but never needed.
 - That a record outlasts damage to the text after it, on drawn records and drawn damage, done before the page opens or while it's open. In text that's no longer JSON, the record is found only if it's as the page wrote it, apart from spaces.

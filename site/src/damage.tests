@@ -1,6 +1,6 @@
 // What the page does with a save that it can't read.
 import json
-import test_tabs { BrowserTab, css, open_blank_tab, open_tab, role }
+import test_tabs { BrowserTab, TabStorageArea, css, open_blank_tab, open_tab, role }
 import ./audit
 import ./drill { Drill }
 import ./names
@@ -19,7 +19,7 @@ const record_lost: Text = "Your saved record couldn’t be read, so you’re sta
 fn message(tab: BrowserTab) -> Text { tab.texts(role(:alert)).join("") }
 
 fn saved_text(tab: BrowserTab) -> Text {
-  tab.stored(:local, "drill") else panic("nothing was saved")
+  tab.stored(:unsent, "drill") else panic("nothing was saved")
 }
 
 fn mark_a_blank(tab: BrowserTab) { press(tab, tab.texts(css("[data-ink=blank]"))[0]) }
@@ -51,7 +51,7 @@ test "a damaged table is replaced, and her record is kept" {
   figures = tab.texts(css(".figures"))
   saved = saved_text(tab)
   damaged = each(without_last_count(saved), without_table(saved), with_published_mark(saved))
-  tab.store(:local, "drill", damaged)
+  tab.store(:unsent, "drill", damaged)
   tab.reload()
   expect tab.is_visible("Level 4: chains of 5 steps")
   expect tab.is_visible("1 more clean table to move up")
@@ -67,17 +67,17 @@ test "a damaged table is replaced, and her record is kept" {
   expect marks.size == 1 and message(tab) == table_lost
   tab.reload()
   expect cells(tab) == dealt and tab.texts(css(".cell[aria-pressed=true]")) == marks
-  expect tab.texts(css(".figures")) == figures and tab.stored(:local, "drill.unread") == damaged
+  expect tab.texts(css(".figures")) == figures and tab.stored(:unsent, "drill.unread") == damaged
 }
 
 test "a record that can't be read gives way to a fresh one, and the page says so" {
   tab = after_a_clean_table_at_level_4()
-  tab.store(:local, "drill", "\{oops")
+  tab.store(:unsent, "drill", "\{oops")
   tab.reload()
   expect tab.is_visible("Level 1: chains of 2 steps") and tab.count(css(".overall")) == 0
   expect message(tab) == record_lost
   tab.click("Skip this table")
-  expect message(tab) == "" and tab.stored(:local, "drill.unread") == "\{oops"
+  expect message(tab) == "" and tab.stored(:unsent, "drill.unread") == "\{oops"
 }
 
 test "a first visit has no message" { expect message(open_tab("/")) == "" }
@@ -87,7 +87,7 @@ test "a first visit has no message" { expect message(open_tab("/")) == "" }
 type Timing = before_opening | heard | unheard
 
 fn damage(tab: BrowserTab, text: Str, timing: Timing) {
-  tab.store(:local, "drill", text, is_heard: timing == :heard)
+  tab.store(:unsent, "drill", text, is_heard: timing == :heard)
   if timing == :before_opening { tab.reload() }
 }
 
@@ -142,7 +142,7 @@ test "an open page that has the whole drill goes on with it, and saves over the 
   tab.click("Check my marks")
   tab.reload()
   expect tab.is_visible("A clean table. You caught every leak.") and message(tab) == ""
-  expect saved_progress(tab).tables == 8 and tab.stored(:local, "drill.unread") == damaged
+  expect saved_progress(tab).tables == 8 and tab.stored(:unsent, "drill.unread") == damaged
 }
 
 test "an open page that's behind the damaged save takes its record, and scores nothing" {
@@ -153,7 +153,7 @@ test "an open page that's behind the damaged save takes its record, and scores n
   tab.click("Check my marks")
   expect message(tab) == table_lost and tab.is_disabled("Check my marks")
   expect saved_progress(tab) == Progress { level: 2, tables: 9 }
-  expect tab.stored(:local, "drill.unread") == damaged
+  expect tab.stored(:unsent, "drill.unread") == damaged
 }
 
 test "the record comes from the latest damaged save, and not from an earlier one" {
@@ -205,7 +205,7 @@ test "either message lasts through its table, and goes with it" {
 test "a save that's been cleared away is a first visit" {
   tab = open_with(samples.chain(), progress: Progress { tables: 7 })
   damage(tab, without_table(saved_text(tab)), :before_opening)
-  tab.store(:local, "drill", none)
+  tab.store(:unsent, "drill", none)
   expect message(tab) == "" and cells(tab) == cells(open_tab("/", browser: "fresh"))
 }
 
@@ -218,14 +218,16 @@ const sound_save: Text = `{"progress":{"level":2,"tables":9,"clean_run":1,"flawe
   + `"is_blank":[true,false,false,false]},"stage":"protect","marks":[0],"extras":[2]}}`
 
 test "a sound save opens as it was, with no message" {
-  tab = open_blank_tab()
-  tab.store(:local, "drill", sound_save)
-  tab.visit("/")
+  area = each(TabStorageArea.local, :unsent)
+  tab = open_tab("/")
+  tab.store(area, "drill", sound_save)
+  tab.reload()
   expect message(tab) == "" and cells(tab) == "1 10 11 12"
   expect tab.texts(css(".tally")) == ["Also hidden: A2"]
   expect tab.texts(css(".overall")) == ["9 tables reviewed, with 4 false alarms."]
   expect tab.is_visible("1 more clean table to move up")
-  expect saved_text(tab) == sound_save and tab.stored_keys(:local) == ["drill"]
+  expect tab.stored(area, "drill") == sound_save
+  expect tab.stored_keys(:local) + tab.stored_keys(:unsent) == ["drill"]
 }
 
 // The page wrote this before it counted repairs, at level 4 with one clean table and one extra
@@ -241,6 +243,7 @@ const older_save: Text = `{"progress":{"level":4,"tables":1,"clean_run":1,"flawe
   + `false,false,false,true,false,false,true,true,false,false,true,false]},`
   + `"stage":"protect","marks":[0,3,5,21,27,31],"extras":[1]}}`
 
+// Earlier pages saved in `:local`.
 fn open_saved(text: Str) -> BrowserTab {
   tab = open_blank_tab()
   tab.store(:local, "drill", text)
@@ -285,6 +288,41 @@ test "an older save's record is found in text that's no longer JSON" {
   expect tab.texts(css(".overall")) == ["1 table reviewed, with 0 false alarms."]
 }
 
+test "an older save goes once her first change is saved, and not before" {
+  (first, second) = (open_saved(older_save), open_tab("/"))
+  first.set_storage_full(true)
+  press(first, "C1")
+  expect first.stored(:local, "drill") == older_save
+  first.set_storage_full(false)
+  press(first, "E1")
+  expect first.stored_keys(:local) == [] and first.stored_keys(:unsent) == ["drill"]
+  expect second.texts(css(".tally")) == ["Also hidden: B1, C1 and E1"]
+}
+
+test "her first change builds on what an older page has just saved in another tab" {
+  tab = open_saved(older_save)
+  tab.store(:local, "drill", older_save.replace("[1]", "[1,2]"), is_heard: each(true, false))
+  press(tab, "E1")
+  expect tab.texts(css(".tally")) == ["Also hidden: B1, C1 and E1"]
+}
+
+test "an older save that's damaged is set aside like any other, and its record is kept" {
+  (damaged, timing) = (without_last_count(older_save), Timing.all[each(0..3)])
+  tab = open_saved(older_save)
+  tab.store(:local, "drill", damaged, is_heard: timing == :heard)
+  if timing == :before_opening {
+    tab.reload()
+    mark_a_blank(tab)
+    expect message(tab) == table_lost
+  } else {
+    press(tab, "C1")
+    expect message(tab) == "" and tab.texts(css(".tally")) == ["Also hidden: B1 and C1"]
+  }
+
+  expect saved_progress(tab) == json.decode<Drill>(older_save).progress
+  expect tab.stored_keys(:local) == [] and tab.stored(:unsent, "drill.unread") == damaged
+}
+
 test "a save from before there was a last table opens as it was, and has none until she skips" {
   saved = older_save
     .replace(`"lone":`, `"repairs":{"firm":2,"thin":1,"refused":0},"lone":`)
@@ -292,14 +330,15 @@ test "a save from before there was a last table opens as it was, and has none un
   tab = open_saved(saved)
   expect cells(tab)
     == "8 45 25 7 25 1 4 38 23 32 0 38 0 57 28 35 8 59 17 44 36 2 25 56 25 34 24 7 19 45 6 6 18 26 6 29"
-  expect message(tab) == "" and not tab.is_visible("Last table") and saved_text(tab) == saved
+  expect message(tab) == "" and not tab.is_visible("Last table")
+  expect tab.stored(:local, "drill") == saved
   expect tab.texts(css(".tally")) == ["Also hidden: B1"]
   expect tab.is_visible("Level 4: chains of 5 steps")
     and tab.is_visible("1 more clean table to move up")
     and repairs(tab) == "2 firm, 1 thin, 0 refused"
 
   // That page had scored the table, though its save doesn't say so in as many words.
-  record = saved_progress(tab)
+  record = json.decode<Drill>(saved).progress
   tab.click("Skip")
   tab.click("Last table")
   expect tab.texts(css(".tally")) == ["Marked as leaks: A1, D1, F1, D4, D5, B6"]

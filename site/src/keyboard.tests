@@ -58,10 +58,10 @@ test "whichever button she presses, and however she answers, something has the f
   screen = Screen.all[each(0..6)]
   answer = each("button:first-child", "button:last-child")
   tab = open_at(screen)
-  saved = tab.stored(:local, "drill")
+  saved = tab.stored(:unsent, "drill")
 
   for stop in 1..100 {
-    tab.store(:local, "drill", saved)
+    tab.store(:unsent, "drill", saved)
     tab.reload()
     for _ in 0..stop { tab.press("tab") }
     is_last = tab.is_focused("Start over")

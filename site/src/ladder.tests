@@ -79,13 +79,13 @@ fn jumps_at_once(tab: BrowserTab, rank: Int) -> Bool {
 test "a jump asks about unchecked marks, which Cancel keeps and Yes drops" {
   tab = open_with(samples.chain(), progress: Progress { level: 3, tables: 4, lone: practiced() })
   press(tab, "A1 C3")
-  saved = tab.stored(:local, "drill")
+  saved = tab.stored(:unsent, "drill")
   tab.click("Level 5")
   expect tab.is_visible("Jump to level 5?") and warning(tab) == "You’ll lose your unchecked marks."
   tab.click("Cancel")
   expect tab.is_focused("Level 5") and tab.texts(css(".tally")) == ["Marked as leaks: A1, C3"]
   tab.reload()
-  expect tab.stored(:local, "drill") == saved
+  expect tab.stored(:unsent, "drill") == saved
   expect tab.texts(css(".tally")) == ["Marked as leaks: A1, C3"]
 
   tab.click("Level 5")
@@ -183,8 +183,8 @@ test "she's asked again if another tab adds to her work while she decides" {
 
 test "a jump asks about marks that this tab hasn't heard of" {
   tab = open_with(samples.chain())
-  saved = tab.stored(:local, "drill") else panic("nothing was saved")
-  tab.store(:local, "drill", saved.replace(`"marks":[]`, `"marks":[8]`), is_heard: false)
+  saved = tab.stored(:unsent, "drill") else panic("nothing was saved")
+  tab.store(:unsent, "drill", saved.replace(`"marks":[]`, `"marks":[8]`), is_heard: false)
   tab.click("Level 3")
   expect warning(tab) == "You’ll lose your unchecked marks."
   tab.click("Cancel")

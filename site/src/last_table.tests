@@ -94,13 +94,13 @@ test "the last table outlasts a reload, and is the same in every tab" {
 test "there's no last table after a jump, even for a tab that hasn't heard of it" {
   tab = open_tab("/")
   tab.click(skip)
-  before = tab.stored(:local, "drill")
+  before = tab.stored(:unsent, "drill")
   tab.click("Level 3")
   expect tab.is_visible("Level 3: chains of 4 steps") and not tab.is_visible(go_back)
 
-  (jumped, dealt) = (tab.stored(:local, "drill"), sheet(tab))
-  tab.store(:local, "drill", before)
-  tab.store(:local, "drill", jumped, is_heard: false)
+  (jumped, dealt) = (tab.stored(:unsent, "drill"), sheet(tab))
+  tab.store(:unsent, "drill", before)
+  tab.store(:unsent, "drill", jumped, is_heard: false)
   tab.click(go_back)
   expect sheet(tab) == dealt and not tab.is_visible(go_back)
 }

@@ -1,6 +1,6 @@
 // Helpers for the page tests.
 import json
-import test_tabs { BrowserTab, css, open_blank_tab }
+import test_tabs { BrowserTab, css, open_tab }
 import ./drill { Drill }
 import ./progress { Progress }
 import ./round { Round }
@@ -8,18 +8,17 @@ import ./table { Table }
 
 // Opens the page with this table on the desk. The seed chooses its names.
 pub fn open_with(table: Table, progress: Progress = Progress {}, seed: u32 = 1) -> BrowserTab {
-  tab = open_blank_tab()
-  tab.store(:local, "drill", json.encode(Drill {
+  tab = open_tab("/")
+  tab.store(:unsent, "drill", json.encode(Drill {
     progress,
     round: Round(seed, progress.level, table),
   }))
 
-  tab.visit("/")
   tab
 }
 
 pub fn saved_progress(tab: BrowserTab) -> Progress {
-  json.decode<Drill>(tab.stored(:local, "drill") else panic("nothing was saved")).progress
+  json.decode<Drill>(tab.stored(:unsent, "drill") else panic("nothing was saved")).progress
 }
 
 // What each cell shows, in reading order.

@@ -49,9 +49,9 @@ test "after she misses a zero, the next table is built around zeros" {
 test "a saved record that's been damaged gives way to a fresh one" {
   tab = open_with(samples.chain())
   hand_in(tab, "C3")
-  saved = tab.stored(:local, "drill") else panic("nothing was saved")
+  saved = tab.stored(:unsent, "drill") else panic("nothing was saved")
   huge = `{"caught":4000000000,"missed":4000000000},`
-  tab.store(:local, "drill", saved.replace(`"recent":[{`, `"recent":[` + huge + `{`))
+  tab.store(:unsent, "drill", saved.replace(`"recent":[{`, `"recent":[` + huge + `{`))
   tab.reload()
   expect figures(tab) == ["None met yet", "None met yet", "None met yet"]
 }
@@ -133,13 +133,13 @@ test "two tabs count a table's repair once" {
 test "a tab that hasn't heard of another's check doesn't count its own" {
   tab = start_repairing()
   press(tab, "B2")
-  unchecked = tab.stored(:local, "drill")
+  unchecked = tab.stored(:unsent, "drill")
   tab.click("Check my repair")
   if each(true, false) { tab.click("Make it firm") }
-  checked = tab.stored(:local, "drill")
+  checked = tab.stored(:unsent, "drill")
 
-  tab.store(:local, "drill", unchecked)
-  tab.store(:local, "drill", checked, is_heard: false)
+  tab.store(:unsent, "drill", unchecked)
+  tab.store(:unsent, "drill", checked, is_heard: false)
   expect repairs(tab) == "0 firm, 0 thin, 0 refused"
   tab.click("Check my repair")
   expect repairs(tab) == "0 firm, 1 thin, 0 refused"

@@ -12,12 +12,18 @@ import ./shape { Cell }
 
 const save_key = "drill"
 
-// A damaged save stays as it is until her next change, when the slot moves it to "drill.unread".
+// A damaged save stays as it is until her next change, which moves it to "drill.unread".
 var salvaged = inspect_save()
 
+// Earlier pages saved in `:local`. Such a save stands in until her first change, and isn't moved
+// sooner, since a crash may have taken a newer one that's about to be put back.
+live older = storage.slot(save_key, Drill(first_seed))
+
+// `:unsent` is the area that outlasts a killed browser.
 live saved = storage.slot(
   save_key,
-  @salvaged?.drill else Drill(first_seed),
+  @salvaged?.drill else @older.value,
+  area: :unsent,
   on.outside_change: @salvaged = inspect_save(),
 )
 
@@ -92,7 +98,7 @@ pub fn jump_to(rank: Level, given_up: [Stake]) -> List<Stake>? {
 }
 
 pub fn start_over() {
-  @saved.set(Drill(new_seed()))
+  save(() => @saved.set(Drill(new_seed())))
 
   // Her button goes with the record, and the panel isn't round it to catch the focus.
   Window.focus("parts-panel")
@@ -106,14 +112,28 @@ fn change<E>(make_change: pure fn(edit Drill) fails E) fails E {
       and found != @salvaged
       and found.loss == :just_the_table
       and found.drill.progress != @progress {
-    @saved.set(found.drill)
+    save(() => @saved.set(found.drill))
     @salvaged = found
   } else {
-    @saved.change(make_change)
+    save(() => @saved.change(make_change))
   }
 }
 
-fn inspect_save() -> Salvage? { salvage.rescue(try Storage.get(:local, save_key)) }
+fn save<E>(write: fn() fails E) fails E {
+  @older.read_again()
+  write()
+  if Storage.get(:unsent, save_key) is not none { remove_older_save() }
+}
+
+fn remove_older_save() {
+  text = Storage.get(:local, save_key) else return
+  _ = Storage.set(:local, save_key, none)
+  if salvage.rescue(text) is not none { _ = Storage.set(:unsent, "{save_key}.unread", text) }
+}
+
+fn inspect_save() -> Salvage? {
+  salvage.rescue(try (Storage.get(:unsent, save_key) else Storage.get(:local, save_key)))
+}
 
 // On a phone, the button that was pressed may be a screen below the new table.
 fn show_sheet() { Window.scroll_into_view("sheet") }
