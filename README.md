@@ -34,7 +34,8 @@ It's written in Stet, whose pages are experimental. It has been tried only in Ch
 - You can jump to any other level, but **a jump never drops unchecked marks, an unfinished repair or a clean table toward the next level unless you've said yes.** The page asks if you have any of those, and names just the ones that you have. Since a jump drops the last table, that includes the marks on one that you left in Spot. A repair is unfinished if it has extra cells and the page isn't showing it as accepted, whether firm or thin, and there's no next level at the top. Cancel or Escape changes nothing, and the focus returns to the level's button. If another tab gives you one more of these to lose meanwhile, the page asks again. Skip and "Next table" don't ask.
 - The kind in focus is the one that you've missed the largest share of, over the last three tables that had it. No other kind outnumbers it in a new table. With no recent misses, the kinds take turns.
 - **A change that's five seconds old outlasts a killed browser,** and so does Start over. A newer one may be lost, without a message. After a crash, the page may open as it was earlier, and catch up a moment later. A press in that moment is dropped.
-- **A record that can be read is never lost unless you've agreed to erase it, whatever has happened to the saved table.** If the saved table, marks, repair or last table can't be read, you keep the whole record and get a new table for your level and focus, with no last table, and nothing is scored. If the record can't be read, you start afresh. The page says which, to a screen reader too, until you move to another table. Your next change moves the unreadable text to `drill.unread`, beside the save.
+- **A record that can be read is never lost unless you've agreed to erase it, whatever has happened to the saved table.** If the saved table, marks, repair or last table can't be read, you keep the whole record and get a new table for your level and focus, with no last table, and nothing is scored. If the record can't be read, you start afresh. The page says which, to a screen reader too, until you move to another table. Your next change moves the unreadable text to `drill.unread`, beside the save, or its first million bytes if it's longer.
+- **No damage to the save keeps the page from saving again.**
 - A page that's already open when the save is damaged goes on with the drill that it has, and saves that. But if the damaged save has a readable record that the page hasn't seen, your next press takes that up, with a new table and the message.
 - A sound save opens exactly as it was, with no message. One from before repairs were counted has none counted, and its next check counts as its table's first.
 - The save is `drill` in Stet's `:unsent` area, which is kept in localStorage and copied to IndexedDB, so clearing localStorage alone doesn't erase it. Earlier pages used plain localStorage. Such a save is moved by your first change, and whatever an earlier page saves after that is ignored.
@@ -115,6 +116,7 @@ They hold for every table and every record that the page can load. It won't load
 - Which kind a demonstration is given, that it ends at its blank, and that none of its steps could be left out.
 - That the top levels' chains and zeros have steps with several lines, and that a spare is all but never needed.
 - That a record outlasts damage to the text after it, on drawn records and drawn damage, done before the page opens or while it's open. In text that's no longer JSON, the record is found only if it's as the page wrote it, apart from spaces.
+- That the page saves again after damage. test/damage.py tries halves of surrogate pairs, other odd characters, and text that fills the browser's storage.
 - That no control takes a key with Alt, Ctrl or Meta, and that no button leaves the focus on nothing. The message about a damaged save is in an alert, but hasn't been tried with a real screen reader.
 - That a tie for the focus goes to the plainer kind.
 - That each button calls the right rule, and all that's drawn and written. Page tests read back the figures, sums, sentences and lines, the ranges and the tables at their ends, the narrow flags, the verdict on a repair, the fewest numbers of cells and the three counts. They check where no range is shown. They try skips, going back, jumps, reloads, two tabs, damaged or full storage, the keyboard, and windows from 320 pixels wide.

@@ -1,4 +1,6 @@
 // The saved drill, and the changes that the page can make to it.
+import json
+import page { StorageArea }
 import storage
 import ./audit
 import ./drill { Drill, Stake, first_seed }
@@ -11,6 +13,10 @@ import ./salvage { Loss, Salvage }
 import ./shape { Cell }
 
 const save_key = "drill"
+
+// A save is some 2,000 bytes, and a browser stores about 5 million. What's kept of a damaged one
+// mustn't crowd out those that follow.
+const longest_unread = 1_000_000
 
 // A damaged save stays as it is until her next change, which moves it to "drill.unread".
 var salvaged = inspect_save()
@@ -121,14 +127,26 @@ fn change<E>(make_change: pure fn(edit Drill) fails E) fails E {
 
 fn save<E>(write: fn() fails E) fails E {
   @older.read_again()
+  set_damage_aside(:local)
+  set_damage_aside(:unsent)
   write()
-  if Storage.get(:unsent, save_key) is not none { remove_older_save() }
+  if Storage.get(:unsent, save_key) is not none { _ = Storage.set(:local, save_key, none) }
 }
 
-fn remove_older_save() {
-  text = Storage.get(:local, save_key) else return
-  _ = Storage.set(:local, save_key, none)
-  if salvage.rescue(text) is not none { _ = Storage.set(:unsent, "{save_key}.unread", text) }
+// A slot would do this too, but it never saves again if it has no room for a copy of the text, or
+// if the text has half of a surrogate pair, which is read as U+FFFD and so seems to have changed.
+fn set_damage_aside(area: StorageArea) {
+  text = Storage.get(area, save_key) else return
+  drill = json.try_decode<Drill>(text)
+  if drill is not none and text.size <= longest_unread and not text.contains("\u{FFFD}") { return }
+
+  rescued = @salvaged
+  if not Storage.set(area, save_key, json.encode(drill else @saved.value)) { return }
+  _ = Storage.set(:unsent, "{save_key}.unread", text.first_bytes(longest_unread))
+
+  // The slot takes this for another tab's change, but that mustn't end the message about her loss.
+  @saved.read_again()
+  @salvaged = rescued
 }
 
 fn inspect_save() -> Salvage? {
