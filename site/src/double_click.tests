@@ -1,6 +1,8 @@
 // A double click on a button that changes the table counts as one press.
 import test_tabs { BrowserTab, css, open_tab, wait }
-import ./pages { cells, press }
+import ./pages { cells, hand_in, open_with, press }
+import ./progress { Progress }
+import ./samples
 
 with test_tabs
 
@@ -33,4 +35,70 @@ test "presses that are a second apart both count, and so do both halves of one o
   expect marks(tab) == ""
   press(tab, blank)
   expect marks(tab) == blank
+}
+
+type Screen = spot | review | protect | refused | thin | firm
+
+// She has a record and a last table, and has taken the one on the sheet this far.
+fn open_at(screen: Screen) -> BrowserTab {
+  tab = open_with(samples.two_to_widen(), progress: Progress { tables: 1 })
+  for button in ["Skip this table", "Last table"] {
+    tab.click(button)
+    wait(1s)
+  }
+
+  if screen == :spot { return tab }
+  hand_in(tab, "A1")
+  if screen == :review { return tab }
+
+  tab.click("Protect this table")
+  press(tab, match screen {
+    :refused => "D1"
+    :firm => "B2 D1"
+    else => "B2"
+  })
+
+  if screen != :protect { tab.click("Check my repair") }
+  tab
+}
+
+fn click_in_place(tab: BrowserTab) {
+  tab.pointer_down()
+  tab.pointer_up()
+}
+
+test "if a press changes the table, the rest of its double click does nothing" {
+  set_time_limit(120s)
+  tab = open_at(Screen.all[each(0..6)])
+  (width, height, gap) = each((1280, 900, 450ms), (390, 664, 100ms))
+  tab.resize(width, height)
+  saved = tab.stored(:unsent, "drill")
+  var changes = 0
+
+  footer = List.filled_by(tab.count(css(".panel footer button")), at => {
+    css(".panel footer button:nth-of-type({at + 1})")
+  })
+
+  for button in footer + ["Level 2", "Start over"] {
+    tab.store(:unsent, "drill", saved)
+    wait(1s)
+    sheet = tab.texts(css(".sheet th, .total"))
+    tab.hover(button)
+    click_in_place(tab)
+    if tab.count(css("dialog")) > 0 {
+      wait(1s)
+      tab.hover(css(".confirm-buttons .danger"))
+      click_in_place(tab)
+    }
+
+    if tab.texts(css(".sheet th, .total")) == sheet { continue }
+    changes += 1
+    after_one = tab.screen()
+    wait(gap)
+    click_in_place(tab)
+    expect tab.screen() == after_one
+  }
+
+  // Each screen can deal a table, go back, jump and start over.
+  expect changes == 4
 }
