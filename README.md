@@ -29,6 +29,7 @@ It's written in Stet, whose pages are experimental. It has been tried only in Ch
 - A leak's kind is that of its demonstration. It's *forced by zero* if any step relies on counts not being negative, a *lone blank* if one line's total gives it away at once, and otherwise a *chained subtraction*. So a leak may be forced by zero though a longer chain of subtractions would also find it. From level 5, some steps set several rows against several columns, unless the table is built around lone blanks.
 - A table is clean if you mark every leak and nothing else. Two clean tables in a row raise the level, and three flawed ones lower it. A table that you skip before checking isn't scored.
 - "Last table" is in Spot, Review and Protect, and brings back the table that you most recently left by Skip or "Next table". **The table that comes back is exactly the one that you left, with your marks.** It opens in Spot, where you can change them, with no extra cells, hints or penciled totals. The table that it replaces becomes the last table, and only one is kept. **Pressing "Last table" changes nothing in your record,** and it doesn't ask.
+- **A double click changes the table once at most.** If a click or tap changes the table, another within half a second and 40 pixels of it is ignored, whatever it lands on. That goes for Skip, "Next table", "Last table", a level, and saying yes to a jump or to Start over. It doesn't hold back keys, or quick presses that leave the table in place, as on cells, totals and "Next step".
 - The last table outlasts a reload, and is the same in every tab. There's none, and so no button, on a first visit, after a jump or Start over, or in a save from before there was one.
 - **A table is scored only once, the first time that your marks on it are checked.** If you bring it back after that, you've seen its answers, so checking it again changes nothing in your record, and Spot and Review say so. If it comes back unscored, it's scored like any other, even if your level has changed meanwhile.
 - You can jump to any other level, but **a jump never drops unchecked marks, an unfinished repair or a clean table toward the next level unless you've said yes.** The page asks if you have any of those, and names just the ones that you have. Since a jump drops the last table, that includes the marks on one that you left in Spot. A repair is unfinished if it has extra cells and the page isn't showing it as accepted, whether firm or thin, and there's no next level at the top. Cancel or Escape changes nothing, and the focus returns to the level's button. If another tab gives you one more of these to lose meanwhile, the page asks again. Skip and "Next table" don't ask.
@@ -117,6 +118,7 @@ They hold for every table and every record that the page can load. It won't load
 - That the top levels' chains and zeros have steps with several lines, and that a spare is all but never needed.
 - That a record outlasts damage to the text after it, on drawn records and drawn damage, done before the page opens or while it's open. In text that's no longer JSON, the record is found only if it's as the page wrote it, apart from spaces.
 - That the page saves again after damage. test/damage.py tries halves of surrogate pairs, other odd characters, and text that fills the browser's storage.
+- That a double click counts once, on each button that changes the table, in a wide window and a phone's.
 - That no control takes a key with Alt, Ctrl or Meta, and that no button leaves the focus on nothing. The message about a damaged save is in an alert, but hasn't been tried with a real screen reader.
 - That a tie for the focus goes to the plainer kind.
 - That each button calls the right rule, and all that's drawn and written. Page tests read back the figures, sums, sentences and lines, the ranges and the tables at their ends, the narrow flags, the verdict on a repair, the fewest numbers of cells and the three counts. They check where no range is shown. They try skips, going back, jumps, reloads, two tabs, damaged or full storage, the keyboard, and windows from 320 pixels wide.
@@ -138,6 +140,7 @@ It's all in site/src.
 | scene, wording, cursor | Work out what to show |
 | salvage | Rescues the record from a damaged save |
 | trainee, viewing | Hold the page's state |
+| double_click | Drops the second half of a double click |
 | proofs/ | Hold the longer lemmas of deduction, planner, range and repair |
 | app and the rest | Draw it |
 

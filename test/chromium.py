@@ -129,7 +129,7 @@ class Tab:
     def button(self, label):
         """A script for the button that has this text or label, or for a cell such as "B2"."""
         return f"""[...document.querySelectorAll("button")].find(it =>
-            (it.ariaLabel ?? it.textContent).split(",")[0].trim() == {json.dumps(label)})"""
+            `${{(it.ariaLabel ?? it.textContent).trim()}},`.startsWith({json.dumps(label + ",")}))"""
 
     def press(self, *labels):
         for label in labels:

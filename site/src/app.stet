@@ -1,5 +1,6 @@
 // A drill for census reviewers, in spotting the blanked-out counts that a table's totals give away.
 import widgets/dialog
+import ./double_click
 import ./ladder { Ladder }
 import ./loss_notice { LossNotice }
 import ./panel { Panel }
@@ -14,7 +15,11 @@ claim before trainee.start_over() { dialog.confirm returned true }
 claim before trainee.jump_to(_, given_up) { given_up.is_empty() or dialog.confirm returned true }
 
 view Page() {
-  <div class="page">
+  <div
+    class="page"
+    on.mount={double_click.drop_second_halves()}
+    on.pointerup={double_click.note_lift(event)}
+  >
     <header class="masthead">
       <hgroup>
         <h1><span class="redacted">"Hidden"</span> " Cells That " <em>"Leak"</em></h1>

@@ -1,8 +1,11 @@
 // A double click on a button that changes the table counts as one press.
 import test_tabs { BrowserTab, css, open_tab, wait }
+import ./audit
+import ./names
 import ./pages { cells, hand_in, open_with, press }
 import ./progress { Progress }
 import ./samples
+import ./spares { spare }
 
 with test_tabs
 
@@ -101,4 +104,38 @@ test "if a press changes the table, the rest of its double click does nothing" {
 
   // Each screen can deal a table, go back, jump and start over.
   expect changes == 4
+}
+
+test "a double tap that strays onto the next level's button jumps once" {
+  tab = open_tab("/")
+  tab.resize(390, 664)
+  tab.tap("Level 3")
+  wait(300ms)
+  tab.tap("Level 4")
+  expect tab.is_visible("Level 3: chains of 4 steps")
+  wait(250ms)
+  tab.tap("Level 4")
+  expect tab.is_visible("Level 4: chains of 5 steps")
+}
+
+test "a key, or a press somewhere else, counts straight after a double click" {
+  tab = open_with(samples.chain())
+  tab.double_click("Skip this table")
+  if each(true, false) { tab.press_in("Last table", "enter") } else { tab.click("Last table") }
+  press(tab, "C3")
+  expect cells(tab) == "A1 B1 20 A2 B2 C2 11 12 C3" and marks(tab) == "C3"
+}
+
+test "both halves of a double click count on a total, and on Next step" {
+  tab = open_with(spare(2, :chain))
+  tab.double_click(css("tbody tr:first-child .total"))
+  expect tab.count(css(".leftover")) == 0
+
+  deepest =
+    audit.audit(spare(2, :chain)).max_by(finding => finding.step_count()) else panic("no blanks")
+  name = names.of_cell(spare(2, :chain).shape, deepest.cell)
+  hand_in(tab, name)
+  press(tab, name)
+  tab.double_click("Next step")
+  expect tab.is_visible("Step 3 of 3")
 }

@@ -51,6 +51,7 @@ test "a second press brings back the table that the first replaced, and neither 
   press(tab, blank)
   tab.click(go_back)
   expect tab.count(css("dialog")) == 0 and sheet(tab) == first and marks(tab) == ""
+  wait(1s)
   tab.click(go_back)
   expect sheet(tab) == second and marks(tab) == blank
 }
@@ -60,12 +61,14 @@ test "only one table is kept" {
   var dealt: List<Text> = [sheet(tab)]
   for _ in 0..3 {
     tab.click(skip)
+    wait(1s)
     dealt.push(sheet(tab))
   }
 
   expect Set.of(dealt).size == 4
   for at in [2, 3, 2] {
     tab.click(go_back)
+    wait(1s)
     expect sheet(tab) == dealt[at]
   }
 
