@@ -124,7 +124,7 @@ class Tab:
         self.run("new Promise(done => requestAnimationFrame(() => setTimeout(done)))")
 
     def texts(self, selector):
-        return self.run(f"[...document.querySelectorAll({json.dumps(selector)})].map(it => it.innerText.trim())")
+        return self.run(f"[...document.querySelectorAll({json.dumps(selector)})].map(it => it.innerText?.trim())")
 
     def button(self, label):
         """A script for the button that has this text or label, or for a cell such as "B2"."""

@@ -26,8 +26,8 @@ async function difference(...pngs) {
 }"""
 
 
-def open_in(browser, scheme, site):
-    tab = Tab(browser, site=site)
+def open_in(browser, scheme, site, stored=None):
+    tab = Tab(browser, stored, site)
     media = {"forced-colors": "active", "prefers-color-scheme": scheme}
     tab.call("Emulation.setEmulatedMedia", features=[{"name": k, "value": v} for k, v in media.items()])
     tab.resize(1280, 1400)
@@ -68,9 +68,72 @@ def protect_has_four_looks(browser):
             assert is_different == (group != other_group), f"{scheme}: {name} and {other}, {is_different=}"
 
         assert tab.texts(".panel h2 + p") == [
-            "The solid blanks leak in the original table. Press published counts to hide them too, "
-            "until each solid blank could hold more than one number."
+            "The solid blanks leak in the original table, and the outlined ones are safe. "
+            "Press published counts to hide them too, until each solid blank could hold more than one number."
         ]
 
 
-check(protect_has_four_looks)
+# Each of these means something, so the page has to look different once the script takes it away.
+SIGNS = {
+    ".cell.on-show": "it.classList.remove('on-show')",
+    ".cell.hinted": "it.classList.remove('hinted')",
+    ".cell .narrow-flag": "it.style.visibility = 'hidden'",
+    ".cell .seal": "it.style.visibility = 'hidden'",
+    ".shift": "it.style.visibility = 'hidden'",
+    ".leftover": "it.style.visibility = 'hidden'",
+    ".links line": "it.style.visibility = 'hidden'",
+    "[data-band=added]": "it.style.visibility = 'hidden'",
+    "[data-band=taken]": "it.style.visibility = 'hidden'",
+    "rect[data-band=taken]": "it.dataset.band = 'added'",
+    ".total[aria-pressed=true]": "it.style.fontSize = 0",
+    ".chips [aria-pressed=true]": "it.ariaPressed = false",
+    ".filling[aria-pressed=true]": "it.ariaPressed = false",
+    ".rungs [aria-pressed=true]": "it.ariaPressed = false",
+}
+
+# E5 gives away C5, and C2 leaks by rows against columns. The square at A1 is narrow.
+COUNTS = [1, 2, 20, 21, 30, 1, 1, 5, 22, 31, 23, 24, 6, 7, 32, 25, 26, 1, 2, 33, 27, 28, 4, 29, 3]
+TABLE = {"shape": {"rows": 5, "columns": 5}, "counts": COUNTS, "is_blank": [count < 10 for count in COUNTS]}
+SAVE = {"drill": json.dumps({"progress": {}, "round": {"seed": 1, "level": 1, "table": TABLE}})}
+
+# The presses that lead from each screen to the next.
+SCREENS = [
+    ["A1", "Pencil in what’s left"],
+    ["Check my marks", "C5", "Next step"],
+    ["C2"],
+    ["C3", "Greatest C3 = 7"],
+    ["Protect this table", "D1", "Hint"],
+    ["Check my repair", "C5", "Next step"],
+]
+
+
+def shows(tab, selector, script):
+    """Whether the script plainly changes how the first match looks. It's undone afterward."""
+    element = f"document.querySelector({json.dumps(selector)})"
+    box = box_round(tab, element)
+    before = picture(tab, box)
+    tab.run(f"var it = {element}, was = it.cloneNode(); {script}")
+    after = picture(tab, box)
+    tab.run("for (const name of it.getAttributeNames()) it.setAttribute(name, was.getAttribute(name) ?? '')")
+    return differ(tab, before, after)
+
+
+def whatever_has_a_meaning_shows(browser):
+    """On each screen, every ink can be read and told from the others there, and every sign shows."""
+    failures, met = set(), set()
+    for site, scheme in enumerate(["light", "dark"]):
+        tab = open_in(browser, scheme, site, SAVE)
+        for labels in SCREENS:
+            tab.press(*labels)
+            inks = sorted(set(tab.run("[...document.querySelectorAll('.cell')].map(it => it.dataset.ink)")))
+            changes = [(f"[data-ink={ink}]", "it.style.fontSize = 0") for ink in inks]
+            changes += [(f"[data-ink={a}]", f"it.dataset.ink = '{b}'") for a, b in itertools.combinations(inks, 2)]
+            changes += [(sign, script) for sign, script in SIGNS.items() if tab.texts(sign)]
+            met |= {selector for selector, _ in changes}
+            failures |= {f"{scheme}: {it} after {script}" for it, script in changes if not shows(tab, it, script)}
+
+    assert not failures, "these look no different:\n" + "\n".join(sorted(failures))
+    assert len(met - set(SIGNS)) == 9 and met >= set(SIGNS), f"only these were met: {met}"
+
+
+check(protect_has_four_looks, whatever_has_a_meaning_shows)
