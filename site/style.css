@@ -93,6 +93,11 @@ h1, h2, h3 { font-family: var(--font-heading); letter-spacing: -0.01em }
   &[data-outcome=rightly_left] { background: #7a7364 }
 }
 
+@media (forced-colors: active) {
+  .seal[data-outcome] { border: 1px solid; background: Canvas; color: CanvasText }
+  .seal[data-outcome=missed] svg { fill: CanvasText }
+}
+
 @media (max-width: 62rem) {
   .desk { grid-template-columns: minmax(0, 1fr); gap: 0.75rem }
 }

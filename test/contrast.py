@@ -3,7 +3,7 @@
 import itertools
 import json
 
-from chromium import Tab, check
+from chromium import Tab, check, expect
 
 # Two pictures differ plainly if this many pixels have changed by a third of the way from black to white.
 PLAINLY = 30
@@ -68,9 +68,11 @@ def protect_has_four_looks(browser):
             assert is_different == (group != other_group), f"{scheme}: {name} and {other}, {is_different=}"
 
         assert tab.texts(".panel h2 + p") == [
-            "The solid blanks leak in the original table, and the outlined ones are safe. "
+            "The solid blanks leak in the original table, and those with an unbroken outline are safe. "
             "Press published counts to hide them too, until each solid blank could hold more than one number."
         ]
+        tab.call("Emulation.setEmulatedMedia", features=[])
+        expect(lambda: tab.texts(".panel h2 + p")[0].split(".")[0], "The red blanks leak in the original table")
 
 
 # Each of these means something, so the page has to look different once the script takes it away.

@@ -13,3 +13,7 @@
 }
 
 .narrow-flag :global(svg) { width: 90%; height: 90%; stroke-width: 3 }
+
+@media (forced-colors: active) {
+  .narrow-flag { border: 1px solid; background: Canvas; color: CanvasText }
+}

@@ -1,4 +1,5 @@
 // What's beside the table while the trainee repairs it, and once her repair has been checked.
+import browser
 import icons { Icon }
 import ./all_ranges { AllRanges }
 import ./evidence { Evidence }
@@ -10,6 +11,8 @@ import ./trainee
 import ./viewing
 import ./wording
 
+const high_contrast = "(forced-colors: active)"
+
 live extras = trainee.round.extras.sorted()
 
 fn listed(cells: [Cell]) -> Text {
@@ -20,10 +23,7 @@ fn count_cells(cells: [Cell]) -> Text { cells.size.with_noun("extra cell", "extr
 
 pub view ProtectPanel() {
   <h2>"Hide extra cells to close the leaks"</h2>
-  <p>
-    "The red blanks leak in the original table. Press published counts to hide them too, "
-    "until each red blank could hold more than one number."
-  </p>
+  <Instructions/>
   <p class="aim">
     "Aim for a " <strong>"firm"</strong> " repair, which leaves no original blank narrow. "
     "A blank is narrow if only two or three numbers fit."
@@ -62,6 +62,27 @@ pub view ProtectPanel() {
       "One of the smallest firm repairs hides {listed(viewing.hints)}{more_hints()}."
     </p>
   }
+}
+
+// A contrast theme has no red, and can be turned on at any time.
+view Instructions() {
+  var is_high_contrast = Window.matches_media(high_contrast)
+
+  fn follow_theme() {
+    window.match_media(high_contrast).on_change(change => @is_high_contrast = change.matches)
+  }
+
+  (look, safe_ones) = if @is_high_contrast {
+    ("solid", ", and those with an unbroken outline are safe")
+  } else {
+    ("red", "")
+  }
+
+  <p on.mount={follow_theme()}>
+    "The {look} blanks leak in the original table{safe_ones}. "
+    "Press published counts to hide them too, "
+    "until each {look} blank could hold more than one number."
+  </p>
 }
 
 fn more_hints() -> Text {

@@ -113,3 +113,7 @@ tfoot th, tfoot td { box-shadow: inset 0 1px var(--bar), inset 0 -2px var(--bar)
   th small { font-size: var(--heading-size) }
   tbody small { margin-inline: 0 }
 }
+
+@media (forced-colors: active) {
+  .sheet { --paper: Canvas; --bar: CanvasText; --leak: CanvasText; --pencil: CanvasText }
+}

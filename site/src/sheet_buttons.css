@@ -149,3 +149,26 @@
   .shift { margin-top: 0.5rem; font-size: 0.55rem }
   .cell.is-name { font-size: 0.7rem }
 }
+
+/* A contrast theme has no red or green, so the inks differ by their fill and their border. */
+@media (forced-colors: active) {
+  .cell[data-ink], .cell[data-ink]:hover {
+    forced-color-adjust: none;
+    border: var(--edge, 0);
+    background: var(--fill, Canvas);
+    color: var(--print, CanvasText);
+    box-shadow: none;
+  }
+  .cell[data-ink=blank], .cell[data-ink=peeked] { --edge: 2px solid }
+  .cell[data-ink=known] { --edge: 5px double }
+  .cell[data-ink=extra] { --edge: 3px dashed }
+  .cell[data-ink=extra]:not(:focus-visible) { outline: none }
+  .cell:is([data-ink=marked], [data-ink=leaking], [data-ink=just_found], [data-ink=on_loop]) {
+    --fill: CanvasText;
+    --print: Canvas;
+  }
+
+  /* A ring is measured from inside the border, and has to clear the widest. */
+  .cell.on-show::before { inset: -6px; border: 2px solid Highlight }
+  .cell.hinted::before { inset: -8px; border: 4px dotted Highlight }
+}
