@@ -1,8 +1,13 @@
 // On a phone, a step has to be in view together with the figures that it uses.
-import test_tabs { BoundingBox, BrowserTab, css }
-import ./pages { hand_in, open_with }
+import test_tabs { BoundingBox, BrowserTab, css, wait }
+import ./audit { Kind }
+import ./names
+import ./pages { check_repair, hand_in, open_with, press }
 import ./progress { Progress }
+import ./repair
 import ./samples
+import ./spares { spare }
+import ./table { Table }
 
 with test_tabs
 
@@ -46,4 +51,65 @@ test "she goes through G7's seven steps at level 6 without scrolling" {
 
     if cell != "G7" { tab.click("Next step") }
   }
+}
+
+// Her thumb stays where "Next step" first was, so nothing here scrolls for her.
+fn expect_every_step_in_view(tab: BrowserTab) {
+  expect_step_in_view(tab)
+  if not tab.is_visible("Next step") { return }
+
+  tab.hover("Next step")
+  while not tab.is_disabled("Next step") {
+    before = tab.texts(css(".position"))
+    tab.pointer_down()
+    tab.pointer_up()
+    expect tab.texts(css(".position")) != before
+    expect_step_in_view(tab)
+  }
+}
+
+fn deepest_leak(table: Table) -> Text {
+  deepest = audit.audit(table).max_by(finding => finding.step_count()) else panic("no blanks")
+  names.of_cell(table.shape, deepest.cell)
+}
+
+test "at any level, a demonstration opens in view and stays there, however she comes to it" {
+  set_time_limit(120s)
+  rank = each(1..=6)
+  table = spare(rank, Kind.all[each(0..3)])
+
+  // She's about to drop a level, which adds a line of news to the panel.
+  tab = open_with(table, progress: Progress { level: rank, flawed_run: 2 })
+  tab.resize(width, height)
+  hand_in(tab, deepest_leak(table))
+  expect_every_step_in_view(tab)
+  tab.click(css("dd[data-outcome=caught] button"))
+  expect_every_step_in_view(tab)
+
+  // The blank is on show already, but she has scrolled away from it.
+  tab.scroll_by(css("html"), 0.0, -2000.0)
+  wait(1s)
+  press(tab, deepest_leak(table))
+  expect_step_in_view(tab)
+
+  extra = table.shape.cells().first_where(cell => {
+    not table.hides(cell) and not repair.closes_all_leaks(table, [cell])
+  }) else panic("any repair would do")
+
+  tab.click("Protect this table")
+  check_repair(tab, names.of_cell(table.shape, extra))
+  expect_every_step_in_view(tab)
+  tab.click(css(".chips button:last-child"))
+  expect_every_step_in_view(tab)
+}
+
+test "a wide window isn't scrolled to a demonstration" {
+  tab = seven_steps()
+  tab.resize(1280, 500)
+  hand_in(tab, "B1")
+  tab.scroll_by(css("html"), 0.0, -2000.0)
+  wait(1s)
+  before = tab.bounding_box(css(".sheet"))
+  press(tab, "A4")
+  expect tab.is_visible("How A4 leaks") and tab.bounding_box(css(".sheet")) == before
 }
