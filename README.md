@@ -40,6 +40,7 @@ It's written in Stet, whose pages are experimental. It has been tried only in Ch
 - A page that's already open when the save is damaged goes on with the drill that it has, and saves that. But if the damaged save has a readable record that the page hasn't seen, your next press takes that up, with a new table and the message.
 - A sound save opens exactly as it was, with no message. One from before repairs were counted has none counted, and its next check counts as its table's first.
 - The save is `drill` in Stet's `:unsent` area, which is kept in localStorage and copied to IndexedDB, so clearing localStorage alone doesn't erase it. Earlier pages used plain localStorage. Such a save is moved by your first change, and whatever an earlier page saves after that is ignored.
+- On a phone of 390 by 664 or more, you can go through a demonstration without scrolling, in Review or for a checked repair. The page scrolls to it as it opens, so that each step's sentence, sum and buttons are in view with its lines and their totals. To make room, a large table's rows are shorter from Review on. In a smaller window, or for a step that's too long to fit, you may have to scroll, and the page keeps the buttons in view. Windows over 576 pixels wide get none of this.
 - In high contrast (forced colors), the table takes the theme's colors. A published count is bare, a blank is outlined, and an extra cell is dashed. A blank is solid if it's marked, leaks in Protect, has just been worked out, or differs in the other table that's on show. One from an earlier step has a double outline. A step's lines are framed, with dashes if they're taken away, and a hint is a dotted ring. Protect then speaks of solid blanks, and not red ones.
 - No press should take over half a second on a dealt table, at any level.
 - A key that's pressed with Alt, Ctrl or Meta is left to the browser. After Start over, the focus is on the new table's instructions.
@@ -120,6 +121,7 @@ They hold for every table and every record that the page can load. It won't load
 - That a record outlasts damage to the text after it, on drawn records and drawn damage, done before the page opens or while it's open. In text that's no longer JSON, the record is found only if it's as the page wrote it, apart from spaces.
 - That the page saves again after damage. test/damage.py tries halves of surrogate pairs, other odd characters, and text that fills the browser's storage.
 - That each kind of cell and each sign on the table can be told apart in light and dark contrast. test/contrast.py compares their pixels, with Chromium's emulation and not a real Windows theme.
+- That a demonstration stays in view at 390 by 664, for each level and kind. That depends on the fonts, and has been tried only with those of Chromium on Linux.
 - That a double click counts once, on each button that changes the table, in a wide window and a phone's.
 - That no control takes a key with Alt, Ctrl or Meta, and that no button leaves the focus on nothing. The message about a damaged save is in an alert, but hasn't been tried with a real screen reader.
 - That a tie for the focus goes to the plainer kind.

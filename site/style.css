@@ -105,4 +105,14 @@ h1, h2, h3 { font-family: var(--font-heading); letter-spacing: -0.01em }
 @media (max-width: 36rem) {
   .page { padding: 0.75rem 0.5rem 2rem }
   .panel { padding: 0.75rem 1rem 1rem }
+
+  /* A demonstration comes straight after the headline, as near to the table as it can. */
+  .desk:has(.step) {
+    gap: 0.4rem;
+
+    .panel { padding: 0 0.5rem 1rem }
+    .panel-body { gap: 0.5rem; padding-top: 0.5rem }
+    .panel-body > h2 { order: -1; font-size: 1rem }
+    .evidence { order: -1 }
+  }
 }

@@ -11,7 +11,7 @@ import ./wording
 pub view Evidence(exhibit: Exhibit) {
   live name = trainee.cell_name(exhibit.finding.cell)
 
-  <section class="evidence" class.is-safe={not exhibit.finding.is_leak()} aria-label="Evidence">
+  <section id="evidence" class="evidence" class.is-safe={not exhibit.finding.is_leak()} aria-label="Evidence">
     match exhibit.finding.verdict {
       :leak(steps) => {
         <header>
@@ -84,6 +84,15 @@ view TableButton(filling: Filling, label: Str, cell: Cell, count: Int) {
 }
 
 view Demonstration(steps: [Step], at: Int) {
+  // On a phone, the step is below the table. If they don't both fit, its buttons stay in view.
+  task keep_in_view {
+    restart on viewing.choices_made
+
+    if not Window.matches_media("(max-width: 36rem)") { return }
+    Window.scroll_into_view("figures")
+    Window.scroll_into_view("evidence")
+  }
+
   step = steps.get(at) else return
   known = scene.found_by(steps[..at])
 

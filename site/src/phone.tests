@@ -27,6 +27,11 @@ fn expect_step_in_view(tab: BrowserTab) {
   lines = tab.bounding_boxes(css("[data-band]"))
   expect (words + lines).filter(box => not is_in_window(box)) == []
   expect not lines.any(line => line.overlaps(tab.bounding_box(css(".panel"))))
+
+  // The bands have to lie on the rows, though those are shorter than in Spot.
+  (bands, rows) = (tab.bounding_box(css(".overlay")), tab.bounding_boxes(css("tbody, tfoot")))
+  expect (bands.y - rows[0].y).abs() < 1.0
+    and (bands.height - rows[0].height - rows[1].height).abs() < 1.0
 }
 
 fn seven_steps() -> BrowserTab {

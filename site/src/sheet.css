@@ -2,6 +2,7 @@
 .sheet {
   --label-width: 7.5rem;
   --row-height: clamp(2.9rem, 21rem / var(--rows), 4.25rem);
+  --cell-gap: 0.7rem;
   --figure-size: 1.2rem;
   --heading-size: 0.92rem;
   --column-width: calc((100cqw - var(--label-width)) / (var(--columns) + 1));
@@ -112,6 +113,19 @@ tfoot th, tfoot td { box-shadow: inset 0 1px var(--bar), inset 0 -2px var(--bar)
   header h2 { margin-bottom: 0.2rem; font-size: 1.15rem }
   th small { font-size: var(--heading-size) }
   tbody small { margin-inline: 0 }
+
+  /* From Review on, the figures end the sheet, and leave room in the window for a step below. */
+  .is-answered {
+    --row-height: clamp(2rem, (100svh - 22.75rem) / (var(--rows) + 1), 2.6rem);
+    --cell-gap: calc(var(--row-height) * 0.2);
+    display: flex;
+    flex-direction: column;
+    padding-bottom: 0.25rem;
+  }
+  .is-answered .grid { order: 1 }
+  .is-answered table { margin: 0 }
+  .is-answered footer { margin: 0 0 0.4rem }
+  .is-answered thead :is(th, td) { height: 2.3rem; line-height: 1.3 }
 }
 
 @media (forced-colors: active) {

@@ -23,6 +23,7 @@ pub view Sheet() {
   <section
     id="sheet"
     class="sheet light"
+    class.is-answered={trainee.round.stage != :spot}
     style.--rows={@layout.rows}
     style.--columns={@layout.columns}
   >
@@ -31,7 +32,7 @@ pub view Sheet() {
       <h2 id="sheet-title">{trainee.labels.title}</h2>
       if trainee.is_accepted { <strong class="stamp">"Cleared"</strong> }
     </header>
-    <div class="grid">
+    <div id="figures" class="grid">
       <table role="grid" aria-labelledby="sheet-title" on.keydown={move_focus(event)}>
         <thead><Headings/></thead>
         <tbody>

@@ -29,7 +29,7 @@
   display: grid;
   place-items: center;
   width: min(80%, 4rem);
-  height: min(var(--row-height) - 0.7rem, 2.5rem);
+  height: min(var(--row-height) - var(--cell-gap), 2.5rem);
   min-height: 0;
   margin: auto;
   padding: 0;
@@ -144,8 +144,20 @@
 
 @media (max-width: 36rem) {
   .cell { width: 88% }
-  .cell :global(.seal) { top: -0.35rem; right: -0.1rem; width: 0.9rem; height: 0.9rem }
-  .cell :global(.narrow-flag) { top: -0.35rem; left: -0.05rem; width: 0.75rem; height: 0.75rem }
+
+  /* The signs stay above the figure, however short the cell is. */
+  .cell :global(.seal) {
+    top: calc(50% - 1.3rem);
+    right: -0.1rem;
+    width: 0.9rem;
+    height: 0.9rem;
+  }
+  .cell :global(.narrow-flag) {
+    top: calc(50% - 1.3rem);
+    left: -0.05rem;
+    width: 0.75rem;
+    height: 0.75rem;
+  }
   .shift { margin-top: 0.5rem; font-size: 0.55rem }
   .cell.is-name { font-size: 0.7rem }
 }

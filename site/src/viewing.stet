@@ -10,6 +10,9 @@ data Choice { round: Round, exhibit: Exhibit }
 
 var choice: Choice? = none
 
+// This goes up even if she chooses what's on show already.
+pub var choices_made = 0
+
 // Help lasts until she leaves the table that it was given for, and doesn't come back with it.
 data Help { go: Go, hints: Int = 0, penciled: List<Line> = [] }
 
@@ -84,4 +87,7 @@ pub fn toggle_all_pencils() {
   }
 }
 
-fn show(take next: Exhibit) { @choice = Choice { round: trainee.round, exhibit: next } }
+fn show(take next: Exhibit) {
+  @choice = Choice { round: trainee.round, exhibit: next }
+  @choices_made += 1
+}
