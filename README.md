@@ -34,7 +34,7 @@ It's written in Stet, whose pages are experimental. It has been tried only in Ch
 - **A table is scored only once, the first time that your marks on it are checked.** If you bring it back after that, you've seen its answers, so checking it again changes nothing in your record, and Spot and Review say so. If it comes back unscored, it's scored like any other, even if your level has changed meanwhile.
 - You can jump to any other level, but **a jump never drops unchecked marks, an unfinished repair or a clean table toward the next level unless you've said yes.** The page asks if you have any of those, and names just the ones that you have. Since a jump drops the last table, that includes the marks on one that you left in Spot. A repair is unfinished if it has extra cells and the page isn't showing it as accepted, whether firm or thin, and there's no next level at the top. Cancel or Escape changes nothing, and the focus returns to the level's button. If another tab gives you one more of these to lose meanwhile, the page asks again. Skip and "Next table" don't ask.
 - The kind in focus is the one that you've missed the largest share of, over the last three tables that had it. No other kind outnumbers it in a new table. With no recent misses, the kinds take turns.
-- **A change that's five seconds old outlasts a killed browser,** and so does Start over. A newer one may be lost, without a message. After a crash, the page may open as it was earlier, and catch up a moment later. A press in that moment is dropped.
+- **A change that's five seconds old outlasts a killed browser,** and so does Start over. A newer one may be lost, without a message, and so may one that a reload or a closed tab cut off in its first 20 ms or so. After a crash, the page may open as it was earlier, and catch up a moment later. A press in that moment is dropped.
 - **A record that can be read is never lost unless you've agreed to erase it, whatever has happened to the saved table.** If the saved table, marks, repair or last table can't be read, you keep the whole record and get a new table for your level and focus, with no last table, and nothing is scored. If the record can't be read, you start afresh. The page says which, to a screen reader too, until you move to another table. Your next change moves the unreadable text to `drill.unread`, beside the save, or its first million bytes if it's longer.
 - **No damage to the save keeps the page from saving again.**
 - A page that's already open when the save is damaged goes on with the drill that it has, and saves that. But if the damaged save has a readable record that the page hasn't seen, your next press takes that up, with a new table and the message.

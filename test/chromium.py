@@ -106,9 +106,8 @@ class Tab:
         return reply["result"].get("value")
 
     def resize(self, width, height):
-        self.call(
-            "Emulation.setDeviceMetricsOverride", width=width, height=height, deviceScaleFactor=1, mobile=False
-        )
+        screen = {"width": width, "height": height, "deviceScaleFactor": 1, "mobile": False}
+        self.call("Emulation.setDeviceMetricsOverride", **screen)
 
     def visit(self, path, awaited):
         self.run("window.isOld = true")
@@ -124,7 +123,8 @@ class Tab:
         self.run("new Promise(done => requestAnimationFrame(() => setTimeout(done)))")
 
     def texts(self, selector):
-        return self.run(f"[...document.querySelectorAll({json.dumps(selector)})].map(it => it.innerText?.trim())")
+        matches = f"[...document.querySelectorAll({json.dumps(selector)})]"
+        return self.run(f"{matches}.map(it => it.innerText?.trim())")
 
     def button(self, label):
         """A script for the button that has this text or label, or for a cell such as "B2"."""

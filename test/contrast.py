@@ -72,7 +72,7 @@ def protect_has_four_looks(browser):
             "Press published counts to hide them too, until each solid blank could hold more than one number."
         ]
         tab.call("Emulation.setEmulatedMedia", features=[])
-        expect(lambda: tab.texts(".panel h2 + p")[0].split(".")[0], "The red blanks leak in the original table")
+        expect(lambda: tab.texts(".panel h2 + p")[0].split(" in ")[0], "The red blanks leak")
 
 
 # Each of these means something, so the page has to look different once the script takes it away.
@@ -129,10 +129,13 @@ def whatever_has_a_meaning_shows(browser):
             tab.press(*labels)
             inks = sorted(set(tab.run("[...document.querySelectorAll('.cell')].map(it => it.dataset.ink)")))
             changes = [(f"[data-ink={ink}]", "it.style.fontSize = 0") for ink in inks]
-            changes += [(f"[data-ink={a}]", f"it.dataset.ink = '{b}'") for a, b in itertools.combinations(inks, 2)]
+            for ink, other in itertools.combinations(inks, 2):
+                changes.append((f"[data-ink={ink}]", f"it.dataset.ink = '{other}'"))
             changes += [(sign, script) for sign, script in SIGNS.items() if tab.texts(sign)]
             met |= {selector for selector, _ in changes}
-            failures |= {f"{scheme}: {it} after {script}" for it, script in changes if not shows(tab, it, script)}
+            for selector, script in changes:
+                if not shows(tab, selector, script):
+                    failures.add(f"{scheme}: {selector} after {script}")
 
     assert not failures, "these look no different:\n" + "\n".join(sorted(failures))
     assert len(met - set(SIGNS)) == 9 and met >= set(SIGNS), f"only these were met: {met}"

@@ -11,7 +11,12 @@ import ./wording
 pub view Evidence(exhibit: Exhibit) {
   live name = trainee.cell_name(exhibit.finding.cell)
 
-  <section id="evidence" class="evidence" class.is-safe={not exhibit.finding.is_leak()} aria-label="Evidence">
+  <section
+    id="evidence"
+    class="evidence"
+    class.is-safe={not exhibit.finding.is_leak()}
+    aria-label="Evidence"
+  >
     match exhibit.finding.verdict {
       :leak(steps) => {
         <header>

@@ -19,7 +19,13 @@ line { vector-effect: non-scaling-stroke }
 /* A tint can't be seen in a contrast theme, so the lines are framed instead. */
 @media (forced-colors: active) {
   .overlay { overflow: visible; mix-blend-mode: normal }
-  [data-band] { fill: none; stroke: Highlight; stroke-width: 3px; opacity: 1; vector-effect: non-scaling-stroke }
+  [data-band] {
+    fill: none;
+    stroke: Highlight;
+    stroke-width: 3px;
+    opacity: 1;
+    vector-effect: non-scaling-stroke;
+  }
   [data-band=taken] { stroke-dasharray: 8 6 }
   .links { stroke: Highlight; opacity: 1 }
 }
