@@ -133,8 +133,14 @@ class Tab:
 
     def press(self, *labels):
         for label in labels:
-            self.run(f"{self.button(label)}.click()")
-            self.draw()
+            self.click(self.button(label))
+
+    def press_first(self, selector):
+        self.click(f"document.querySelector({json.dumps(selector)})")
+
+    def click(self, script):
+        self.run(f"{script}.click()")
+        self.draw()
 
     def mark_a_blank(self):
         self.press(name := self.texts("[data-ink=blank]")[0])

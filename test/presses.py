@@ -1,17 +1,10 @@
 #!/usr/bin/env python3
 """Times every kind of press on the built site, in Chromium, since a page test has no real clock."""
-import functools
-import http.server
 import json
-import os
-import queue
-import signal
-import subprocess
 import sys
-import tempfile
-import threading
+import time
 
-import chromium
+from chromium import Tab, new_browser, take_turn
 
 LIMIT_MS = 500
 TRIES = 3  # A busy machine can hold up any press, but it won't hold up the same one every time.
@@ -27,111 +20,80 @@ HARDEST = [
 ]
 VAST = "400000000 300000000 20  200000000 100000000 5  11 12 6"
 
-# Plays a round of each save, and sends back how long each press took, up to its drawing.
-DRIVER = """<iframe width="1280" height="900"></iframe><script type="module">
-const frame = document.querySelector("iframe"), times = {};
-const all = selector => [...frame.contentDocument.querySelectorAll(selector)];
-const button = text => all("button").find(it => it.textContent.trim() == text);
-const drawn = () => new Promise(done => requestAnimationFrame(() => setTimeout(done)));
 
-async function play(name, save) {
-  async function press(label, target = button(label)) {
-    const start = performance.now();
-    target.click();
-    await drawn();
-    times[`${name}: ${label}`] = Math.max(times[`${name}: ${label}`] ?? 0, performance.now() - start);
-  }
-
-  localStorage.drill = JSON.stringify(save);
-  await new Promise(done => { frame.onload = done; frame.src = "/"; });
-  while (!button("Check my marks")) await drawn();
-  await press("a blank", all("[data-ink=blank]")[0]);
-  await press("Check my marks");
-  await press("a safe blank", all("dd[data-outcome=rightly_left] button")[0]);
-  await press("Greatest", all(".ends button")[1]);
-  await press("Protect this table");
-  while (button("Hint").ariaDisabled != "true") await press("Hint");
-  for (const cell of all(".hinted")) await press("a count", cell);
-  await press("Check my repair");
-  if (!all("[data-grade=firm]").length) throw `${name}: the hints didn't make a firm repair`;
-
-  await press("2. Review");
-  await press("3. Protect");
-  for (const cell of all("[data-ink=published]")) cell.click();
-  await drawn();
-  await press("Check my repair");
-  await press("Next table");
-  await press("Last table");
-  await press("Check my marks");
-  await press("Protect this table");
-  await press("Last table");
-}
-
-try {
-  for (const [name, save] of Object.entries(SAVES)) await play(name, save);
-} catch (error) {
-  times.error = String(error);
-}
-fetch("/", { method: "POST", body: JSON.stringify(times) });
-</script>"""
-
-
-def save_of(text, columns, is_blank=lambda count: count < 10):
+def table_of(text, columns, is_blank=lambda count: count < 10):
     counts = [int(word) for word in text.split()]
     shape = {"rows": len(counts) // columns, "columns": columns}
-    table = {"shape": shape, "counts": counts, "is_blank": [is_blank(count) for count in counts]}
-    return {"progress": {"level": 6}, "round": {"seed": 1, "level": 6, "table": table}}
+    return {"shape": shape, "counts": counts, "is_blank": [is_blank(count) for count in counts]}
 
 
-saves = {f"hard table {at + 1}": save_of(text, 7) for at, text in enumerate(HARDEST)}
-saves["vast table"] = save_of(VAST, 3, lambda count: not 10 <= count <= 20)
-reports = queue.Queue()
+TABLES = {f"hard table {at + 1}": table_of(text, 7) for at, text in enumerate(HARDEST)}
+TABLES["vast table"] = table_of(VAST, 3, lambda count: not 10 <= count <= 20)
 
 
-class Site(http.server.SimpleHTTPRequestHandler):
-    def do_GET(self):
-        if self.path != "/driver":
-            return super().do_GET()
-        self.send_response(200)
-        self.send_header("Content-Type", "text/html")
-        self.end_headers()
-        self.wfile.write(DRIVER.replace("SAVES", json.dumps(saves)).encode())
+def play(tab, name, table):
+    """Plays a round of the table. Returns the longest that each press took, up to its drawing."""
+    times = {}
 
-    def do_POST(self):
-        reports.put(json.loads(self.rfile.read(int(self.headers["Content-Length"]))))
+    def press(label, selector=None):
+        start = time.monotonic()
+        if selector:
+            tab.press_first(selector)
+        else:
+            tab.press(label)
+        times[label] = max(times.get(label, 0), 1000 * (time.monotonic() - start))
 
-    def log_message(self, *_):
-        pass
+    def protect():
+        press("Protect this table")
+        shown = tab.texts(".cell")  # Protect shows every count, even those of the blanks.
+        assert shown == [str(count) for count in table["counts"]], f"{name} isn't on the sheet: {shown}"
+
+    press("a blank", "[data-ink=blank]")
+    press("Check my marks")
+    press("a safe blank", "dd[data-outcome=rightly_left] button")
+    press("Greatest", ".ends button:last-child")
+    protect()
+    while tab.run(f"{tab.button('Hint')}.ariaDisabled") != "true":
+        press("Hint")
+    for _ in tab.texts(".hinted"):
+        press("a count", ".hinted[data-ink=published]")
+    press("Check my repair")
+    assert tab.texts("[data-grade=firm]"), f"{name}: the hints didn't make a firm repair"
+
+    press("2. Review")
+    press("3. Protect")
+    for _ in tab.texts("[data-ink=published]"):
+        press("a count", "[data-ink=published]")
+    press("Check my repair")
+    press("Next table")
+    press("Last table")
+    press("Check my marks")
+    protect()
+    press("Last table")
+    return times
 
 
-def time_presses(url):
-    with tempfile.TemporaryDirectory(ignore_cleanup_errors=True) as profile:
-        flags = ["--headless", "--no-sandbox", "--window-size=1400,1000", f"--user-data-dir={profile}"]
-        browser = subprocess.Popen(
-            [chromium.PROGRAM, *flags, url], stderr=subprocess.DEVNULL, start_new_session=True
-        )
-        try:
-            return reports.get(timeout=120)
-        finally:
-            os.killpg(browser.pid, signal.SIGKILL)
-            browser.wait()
+def time_presses():
+    times = {}
+    with new_browser() as browser:
+        # The page ignores plain localStorage once it has saved, so each table has a site of its own.
+        for site, (name, table) in enumerate(TABLES.items()):
+            save = {"progress": {"level": 6}, "round": {"seed": 1, "level": 6, "table": table}}
+            tab = Tab(browser, {"drill": json.dumps(save)}, site)
+            times[name] = play(tab, name, table)
+            tab.call("Page.close")
+    return times
 
 
 def main():
-    chromium.take_turn(alone=True)
-    handler = functools.partial(Site, directory=os.environ["SITE"])
-    server = http.server.ThreadingHTTPServer(("127.0.0.1", 0), handler)
-    threading.Thread(target=server.serve_forever, daemon=True).start()
-
-    best = {}
+    take_turn(alone=True)
+    best = {name: {} for name in TABLES}
     for _ in range(TRIES):
-        times = time_presses(f"http://127.0.0.1:{server.server_port}/driver")
-        if "error" in times:
-            sys.exit(times["error"])
-        best = {press: min(ms, best.get(press, ms)) for press, ms in times.items()}
-        slowest = max(best, key=best.get)
-        print(f"The slowest press took {best[slowest]:.0f} ms ({slowest}).")
-        if best[slowest] <= LIMIT_MS:
+        for name, times in time_presses().items():
+            best[name] = {press: min(ms, best[name].get(press, ms)) for press, ms in times.items()}
+            slowest = max(best[name], key=best[name].get)
+            print(f"{name}: the slowest press took {best[name][slowest]:.0f} ms ({slowest}).")
+        if all(ms <= LIMIT_MS for times in best.values() for ms in times.values()):
             return
     sys.exit(f"That's over {LIMIT_MS} ms.")
 
