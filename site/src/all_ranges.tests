@@ -1,5 +1,5 @@
 import test_tabs { css, open_tab }
-import ./pages { check_repair, hand_in, open_with, press, ranges }
+import ./pages { check_repair, first_blank, hand_in, open_with, press, ranges, start_repairing }
 import ./samples
 import ./spares { spare }
 
@@ -29,9 +29,7 @@ test "the first table's ranges are given in Review and after a check, and at no 
 }
 
 test "a refused repair has ranges too, which go when she chooses another cell" {
-  tab = open_with(samples.two_to_widen())
-  hand_in(tab, "A1")
-  tab.click("Protect this table")
+  tab = start_repairing(samples.two_to_widen())
   check_repair(tab, "D1")
   expect tab.is_visible("1 blank still leaks.")
   expect ranges(tab)[..3] == ["A1 4 to 7", "B1 6", "D1 12 to 15"]
@@ -49,7 +47,7 @@ test "every range can be read in a window that's 320 pixels wide" {
   table = each(spare(6, :zero), samples.vast())
   tab = open_with(table)
   tab.resize(320, 640)
-  hand_in(tab, tab.texts(css("[data-ink=blank]"))[0])
+  hand_in(tab, first_blank(tab))
   expect ranges(tab).size == table.blanks().size
   expect not tab.overflows_horizontally(css(".panel, .ranges dl, .ranges dl div, .ranges dd"))
   expect tab.bounding_box(css(".ranges dl div:first-child dd")).height >= 14.0

@@ -1,5 +1,5 @@
 import test_tabs { css, open_blank_tab, open_tab, wait }
-import ./pages { cells, hand_in, open_with, press }
+import ./pages { cells, hand_in, marks, open_with, press }
 import ./samples
 
 with test_tabs
@@ -17,7 +17,7 @@ test "marks can be made and taken back, and outlast a reload" {
   press(tab, "C3 A1 C2 A1")
   tab.reload()
   expect tab.texts(css(".tally")) == ["Marked as leaks: C2, C3"]
-  expect tab.texts(css(".cell[aria-pressed=true]")) == ["C2", "C3"]
+  expect marks(tab) == "C2 C3"
 }
 
 test "a first visit gets a table, and skipping it gets another" {

@@ -1,13 +1,16 @@
 // What the page does with a save that it can't read.
 import json
-import test_tabs { BrowserTab, TabStorageArea, css, open_blank_tab, open_tab, role }
+import test_tabs { BrowserTab, css, open_blank_tab, open_tab, role }
 import ./audit
 import ./drill { Drill }
 import ./names
-import ./pages { cells, hand_in, open_with, press, repairs, saved_progress }
+import ./pages { cells, first_blank, hand_in, marks, open_with, press, repairs }
 import ./progress { Progress }
 import ./round { Round }
 import ./samples
+import ./stored {
+  plain_area, put_save, save_area, save_key, saved_progress, saved_text, unread_text,
+}
 
 with test_tabs
 
@@ -17,12 +20,6 @@ const table_lost: Text =
 const record_lost: Text = "Your saved record couldn’t be read, so you’re starting afresh."
 
 fn message(tab: BrowserTab) -> Text { tab.texts(role(:alert)).join("") }
-
-fn saved_text(tab: BrowserTab) -> Text {
-  tab.stored(:unsent, "drill") else panic("nothing was saved")
-}
-
-fn mark_a_blank(tab: BrowserTab) { press(tab, tab.texts(css("[data-ink=blank]"))[0]) }
 
 fn after_a_clean_table_at_level_4() -> BrowserTab {
   tab = open_tab("/")
@@ -51,7 +48,7 @@ test "a damaged table is replaced, and her record is kept" {
   figures = tab.texts(css(".figures"))
   saved = saved_text(tab)
   damaged = each(without_last_count(saved), without_table(saved), with_published_mark(saved))
-  tab.store(:unsent, "drill", damaged)
+  put_save(tab, damaged)
   tab.reload()
   expect tab.is_visible("Level 4: chains of 5 steps")
   expect tab.is_visible("1 more clean table to move up")
@@ -62,22 +59,22 @@ test "a damaged table is replaced, and her record is kept" {
   expect message(tab) == table_lost
 
   dealt = cells(tab)
-  mark_a_blank(tab)
-  marks = tab.texts(css(".cell[aria-pressed=true]"))
-  expect marks.size == 1 and message(tab) == table_lost
+  press(tab, first_blank(tab))
+  marked = marks(tab)
+  expect marked.words().list().size == 1 and message(tab) == table_lost
   tab.reload()
-  expect cells(tab) == dealt and tab.texts(css(".cell[aria-pressed=true]")) == marks
-  expect tab.texts(css(".figures")) == figures and tab.stored(:unsent, "drill.unread") == damaged
+  expect cells(tab) == dealt and marks(tab) == marked
+  expect tab.texts(css(".figures")) == figures and unread_text(tab) == damaged
 }
 
 test "a record that can't be read gives way to a fresh one, and the page says so" {
   tab = after_a_clean_table_at_level_4()
-  tab.store(:unsent, "drill", "\{oops")
+  put_save(tab, "\{oops")
   tab.reload()
   expect tab.is_visible("Level 1: chains of 2 steps") and tab.count(css(".overall")) == 0
   expect message(tab) == record_lost
   tab.click("Skip this table")
-  expect message(tab) == "" and tab.stored(:unsent, "drill.unread") == "\{oops"
+  expect message(tab) == "" and unread_text(tab) == "\{oops"
 }
 
 test "a first visit has no message" { expect message(open_tab("/")) == "" }
@@ -87,7 +84,7 @@ test "a first visit has no message" { expect message(open_tab("/")) == "" }
 type Timing = before_opening | heard | unheard
 
 fn damage(tab: BrowserTab, text: Str, timing: Timing) {
-  tab.store(:unsent, "drill", text, is_heard: timing == :heard)
+  put_save(tab, text, is_heard: timing == :heard)
   if timing == :before_opening { tab.reload() }
 }
 
@@ -122,7 +119,7 @@ test "whatever happens to the text after the record, and whenever, the record st
   to = min(from + cut, saved.size)
   damage(tab, saved[..from] + scraps[Int(scrap) % scraps.size] + saved[to..], timing)
 
-  mark_a_blank(tab)
+  press(tab, first_blank(tab))
   tab.click("Skip this table")
   expect saved_progress(tab) == record
 }
@@ -142,7 +139,7 @@ test "an open page that has the whole drill goes on with it, and saves over the 
   tab.click("Check my marks")
   tab.reload()
   expect tab.is_visible("A clean table. You caught every leak.") and message(tab) == ""
-  expect saved_progress(tab).tables == 8 and tab.stored(:unsent, "drill.unread") == damaged
+  expect saved_progress(tab).tables == 8 and unread_text(tab) == damaged
 }
 
 test "an open page that's behind the damaged save takes its record, and scores nothing" {
@@ -153,7 +150,7 @@ test "an open page that's behind the damaged save takes its record, and scores n
   tab.click("Check my marks")
   expect message(tab) == table_lost and tab.is_disabled("Check my marks")
   expect saved_progress(tab) == Progress { level: 2, tables: 9 }
-  expect tab.stored(:unsent, "drill.unread") == damaged
+  expect unread_text(tab) == damaged
 }
 
 test "the record comes from the latest damaged save, and not from an earlier one" {
@@ -171,7 +168,7 @@ test "two tabs are dealt the same new table, and each is told" {
   second = open_tab("/")
   expect message(first) == table_lost and message(second) == table_lost
   expect cells(first) == cells(second)
-  mark_a_blank(first)
+  press(first, first_blank(first))
   second.click("Check my marks")
   expect first.has_text(css(".overall"), "8 tables reviewed")
 }
@@ -180,7 +177,7 @@ test "the drill goes on from a damaged table when the browser can't save" {
   tab = open_with(samples.chain(), progress: Progress { level: 2, tables: 7 })
   damage(tab, without_table(saved_text(tab)), :before_opening)
   tab.set_storage_full(true)
-  mark_a_blank(tab)
+  press(tab, first_blank(tab))
   tab.click("Check my marks")
   expect tab.has_text(css(".overall"), "8 tables reviewed")
   tab.reload()
@@ -191,7 +188,7 @@ test "either message lasts through its table, and goes with it" {
   tab = open_with(samples.chain(), progress: Progress { tables: 7 })
   (text, expected) = each(("\{oops", record_lost), (without_table(saved_text(tab)), table_lost))
   damage(tab, text, :before_opening)
-  mark_a_blank(tab)
+  press(tab, first_blank(tab))
   tab.click("Check my marks")
   tab.click("Protect this table")
   expect message(tab) == expected
@@ -205,7 +202,7 @@ test "either message lasts through its table, and goes with it" {
 test "a save that's been cleared away is a first visit" {
   tab = open_with(samples.chain(), progress: Progress { tables: 7 })
   damage(tab, without_table(saved_text(tab)), :before_opening)
-  tab.store(:unsent, "drill", none)
+  put_save(tab, none)
   expect message(tab) == "" and cells(tab) == cells(open_tab("/", browser: "fresh"))
 }
 
@@ -218,16 +215,16 @@ const sound_save: Text = `{"progress":{"level":2,"tables":9,"clean_run":1,"flawe
   + `"is_blank":[true,false,false,false]},"stage":"protect","marks":[0],"extras":[2]}}`
 
 test "a sound save opens as it was, with no message" {
-  area = each(TabStorageArea.local, :unsent)
+  area = each(plain_area, save_area)
   tab = open_tab("/")
-  tab.store(area, "drill", sound_save)
+  put_save(tab, sound_save, area: area)
   tab.reload()
   expect message(tab) == "" and cells(tab) == "1 10 11 12"
   expect tab.texts(css(".tally")) == ["Also hidden: A2"]
   expect tab.texts(css(".overall")) == ["9 tables reviewed, with 4 false alarms."]
   expect tab.is_visible("1 more clean table to move up")
-  expect tab.stored(area, "drill") == sound_save
-  expect tab.stored_keys(:local) + tab.stored_keys(:unsent) == ["drill"]
+  expect saved_text(tab, area: area) == sound_save
+  expect tab.stored_keys(plain_area) + tab.stored_keys(save_area) == [save_key]
 }
 
 // The page wrote this before it counted repairs, at level 4 with one clean table and one extra
@@ -246,7 +243,7 @@ const older_save: Text = `{"progress":{"level":4,"tables":1,"clean_run":1,"flawe
 // Earlier pages saved in `:local`.
 fn open_saved(text: Str) -> BrowserTab {
   tab = open_blank_tab()
-  tab.store(:local, "drill", text)
+  put_save(tab, text, area: plain_area)
   tab.visit("/")
   tab
 }
@@ -292,16 +289,16 @@ test "an older save goes once her first change is saved, and not before" {
   (first, second) = (open_saved(older_save), open_tab("/"))
   first.set_storage_full(true)
   press(first, "C1")
-  expect first.stored(:local, "drill") == older_save
+  expect saved_text(first, area: plain_area) == older_save
   first.set_storage_full(false)
   press(first, "E1")
-  expect first.stored_keys(:local) == [] and first.stored_keys(:unsent) == ["drill"]
+  expect first.stored_keys(plain_area) == [] and first.stored_keys(save_area) == [save_key]
   expect second.texts(css(".tally")) == ["Also hidden: B1, C1 and E1"]
 }
 
 test "her first change builds on what an older page has just saved in another tab" {
   tab = open_saved(older_save)
-  tab.store(:local, "drill", older_save.replace("[1]", "[1,2]"), is_heard: each(true, false))
+  put_save(tab, older_save.replace("[1]", "[1,2]"), area: plain_area, is_heard: each(true, false))
   press(tab, "E1")
   expect tab.texts(css(".tally")) == ["Also hidden: B1, C1 and E1"]
 }
@@ -309,10 +306,10 @@ test "her first change builds on what an older page has just saved in another ta
 test "an older save that's damaged is set aside like any other, and its record is kept" {
   (damaged, timing) = (without_last_count(older_save), Timing.all[each(0..3)])
   tab = open_saved(older_save)
-  tab.store(:local, "drill", damaged, is_heard: timing == :heard)
+  put_save(tab, damaged, area: plain_area, is_heard: timing == :heard)
   if timing == :before_opening {
     tab.reload()
-    mark_a_blank(tab)
+    press(tab, first_blank(tab))
     expect message(tab) == table_lost
   } else {
     press(tab, "C1")
@@ -320,7 +317,7 @@ test "an older save that's damaged is set aside like any other, and its record i
   }
 
   expect saved_progress(tab) == json.decode<Drill>(older_save).progress
-  expect tab.stored_keys(:local) == [] and tab.stored(:unsent, "drill.unread") == damaged
+  expect tab.stored_keys(plain_area) == [] and unread_text(tab) == damaged
 }
 
 test "a save from before there was a last table opens as it was, and has none until she skips" {
@@ -331,7 +328,7 @@ test "a save from before there was a last table opens as it was, and has none un
   expect cells(tab)
     == "8 45 25 7 25 1 4 38 23 32 0 38 0 57 28 35 8 59 17 44 36 2 25 56 25 34 24 7 19 45 6 6 18 26 6 29"
   expect message(tab) == "" and not tab.is_visible("Last table")
-  expect tab.stored(:local, "drill") == saved
+  expect saved_text(tab, area: plain_area) == saved
   expect tab.texts(css(".tally")) == ["Also hidden: B1"]
   expect tab.is_visible("Level 4: chains of 5 steps")
     and tab.is_visible("1 more clean table to move up")
@@ -356,7 +353,7 @@ test "whichever of her two tables is damaged, she keeps her record and gets a ne
   if each(true, false) { tab.click("Last table") }
   damage(tab, saved_text(tab).replace("[2,3,20,", "[3,20,"), :before_opening)
   expect message(tab) == table_lost and not tab.is_visible("Last table")
-  mark_a_blank(tab)
+  press(tab, first_blank(tab))
   expect saved_progress(tab) == Progress { level: 2, tables: 7 }
 }
 

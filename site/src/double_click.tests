@@ -1,15 +1,14 @@
 // A double click on a button that changes the table counts as one press.
 import test_tabs { BrowserTab, css, open_tab, wait }
-import ./audit
-import ./names
-import ./pages { cells, hand_in, open_with, press }
+import ./pages {
+  Route, Screen, cells, deepest_leak, first_blank, hand_in, marks, open_at, open_with, press,
+}
 import ./progress { Progress }
 import ./samples
 import ./spares { spare }
+import ./stored { put_save, saved_text }
 
 with test_tabs
-
-fn marks(tab: BrowserTab) -> Text { tab.texts(css(".cell[aria-pressed=true]")).join(" ") }
 
 test "a double click skips one table, and another brings it back" {
   tab = open_tab("/")
@@ -33,36 +32,11 @@ test "presses that are a second apart both count, and so do both halves of one o
   tab.click("Last table")
   expect cells(tab) == second
 
-  blank = copy tab.texts(css("[data-ink=blank]"))[0]
+  blank = first_blank(tab)
   tab.double_click("{blank}, blank")
   expect marks(tab) == ""
   press(tab, blank)
   expect marks(tab) == blank
-}
-
-type Screen = spot | review | protect | refused | thin | firm
-
-// She has a record and a last table, and has taken the one on the sheet this far.
-fn open_at(screen: Screen) -> BrowserTab {
-  tab = open_with(samples.two_to_widen(), progress: Progress { tables: 1 })
-  for button in ["Skip this table", "Last table"] {
-    tab.click(button)
-    wait(1s)
-  }
-
-  if screen == :spot { return tab }
-  hand_in(tab, "A1")
-  if screen == :review { return tab }
-
-  tab.click("Protect this table")
-  press(tab, match screen {
-    :refused => "D1"
-    :firm => "B2 D1"
-    else => "B2"
-  })
-
-  if screen != :protect { tab.click("Check my repair") }
-  tab
 }
 
 fn click_in_place(tab: BrowserTab) {
@@ -72,10 +46,11 @@ fn click_in_place(tab: BrowserTab) {
 
 test "if a press changes the table, the rest of its double click does nothing" {
   set_time_limit(120s)
-  tab = open_at(Screen.all[each(0..6)])
+  route = Route(Screen.all[each(0..6)])
+  tab = open_at(Route { ..route, progress: Progress { tables: 1 }, has_last_table: true })
   (width, height, gap) = each((1280, 900, 450ms), (390, 664, 100ms))
   tab.resize(width, height)
-  saved = tab.stored(:unsent, "drill")
+  saved = saved_text(tab)
   var changes = 0
 
   footer = List.filled_by(tab.count(css(".panel footer button")), at => {
@@ -83,7 +58,7 @@ test "if a press changes the table, the rest of its double click does nothing" {
   })
 
   for button in footer + ["Level 2", "Start over"] {
-    tab.store(:unsent, "drill", saved)
+    put_save(tab, saved)
     wait(1s)
     sheet = tab.texts(css(".sheet th, .total"))
     tab.hover(button)
@@ -131,9 +106,7 @@ test "both halves of a double click count on a total, and on Next step" {
   tab.double_click(css("tbody tr:first-child .total"))
   expect tab.count(css(".leftover")) == 0
 
-  deepest =
-    audit.audit(spare(2, :chain)).max_by(finding => finding.step_count()) else panic("no blanks")
-  name = names.of_cell(spare(2, :chain).shape, deepest.cell)
+  name = deepest_leak(spare(2, :chain))
   hand_in(tab, name)
   press(tab, name)
   tab.double_click("Next step")

@@ -1,40 +1,28 @@
 // What holds for the keyboard all over the page.
 import test_tabs { BrowserTab, css }
-import ./pages { hand_in, open_with, press }
+import ./pages { Route, Screen, open_at }
 import ./progress { Progress }
 import ./samples
+import ./stored { put_save, saved_text }
 
 with test_tabs
 
-type Screen = spot | review | protect | refused | thin | firm
-
-fn open_at(screen: Screen) -> BrowserTab {
-  table = if screen == :thin { samples.small_row() } else { samples.chain() }
-  tab = open_with(table, progress: Progress { tables: 1 })
-  if screen == :spot {
-    press(tab, "C3")
-    return tab
+// She has a record, so the last button on the page is "Start over".
+fn route_to(screen: Screen) -> Route {
+  (table, marks, extras) = match screen {
+    :thin => (samples.small_row(), "C1", "C2")
+    :refused => (samples.chain(), "C3", "C1")
+    else => (samples.chain(), "C3", "A3")
   }
 
-  hand_in(tab, if screen == :thin { "C1" } else { "C3" })
-  if screen == :review { return tab }
-
-  tab.click("Protect this table")
-  press(tab, match screen {
-    :refused => "C1"
-    :thin => "C2"
-    else => "A3"
-  })
-
-  if screen != :protect { tab.click("Check my repair") }
-  tab
+  Route { screen, table, marks, extras, progress: Progress { tables: 1 } }
 }
 
 const moving_keys: List<Text> = ["left", "right", "up", "down", "home", "end", "pageup", "pagedown"]
 
 test "no control takes a key that's pressed with Alt, Ctrl or Meta" {
   set_time_limit(120s)
-  tab = open_at(Screen.all[each(0..6)])
+  tab = open_at(route_to(Screen.all[each(0..6)]))
   held = each("alt", "ctrl", "meta", "ctrl+shift")
   before = tab.screen()
 
@@ -57,11 +45,11 @@ test "whichever button she presses, and however she answers, something has the f
   set_time_limit(120s)
   screen = Screen.all[each(0..6)]
   answer = each("button:first-child", "button:last-child")
-  tab = open_at(screen)
-  saved = tab.stored(:unsent, "drill")
+  tab = open_at(route_to(screen))
+  saved = saved_text(tab)
 
   for stop in 1..100 {
-    tab.store(:unsent, "drill", saved)
+    put_save(tab, saved)
     tab.reload()
     for _ in 0..stop { tab.press("tab") }
     is_last = tab.is_focused("Start over")

@@ -1,8 +1,11 @@
 import json
 import test_tabs { BrowserTab, css, open_tab }
-import ./pages { cells, check_repair, hand_in, open_with, press, saved_progress }
+import ./pages {
+  cells, check_repair, first_blank, hand_in, marks, open_with, press, start_repairing,
+}
 import ./progress { Progress, Repairs }
 import ./samples
+import ./stored { put_save, saved_progress, saved_text }
 
 with test_tabs
 
@@ -48,7 +51,7 @@ test "a table that's skipped before checking isn't scored, even if it has marks"
   tab = open_with(samples.chain(), progress: before)
   press(tab, "C3 A1")
   tab.click("Skip this table")
-  expect saved_progress(tab) == before and tab.count(css(".cell[aria-pressed=true]")) == 0
+  expect saved_progress(tab) == before and marks(tab) == ""
 }
 
 test "a repair changes only the count of its own grade, and a skipped one changes nothing" {
@@ -79,18 +82,18 @@ fn jumps_at_once(tab: BrowserTab, rank: Int) -> Bool {
 test "a jump asks about unchecked marks, which Cancel keeps and Yes drops" {
   tab = open_with(samples.chain(), progress: Progress { level: 3, tables: 4, lone: practiced() })
   press(tab, "A1 C3")
-  saved = tab.stored(:unsent, "drill")
+  saved = saved_text(tab)
   tab.click("Level 5")
   expect tab.is_visible("Jump to level 5?") and warning(tab) == "You’ll lose your unchecked marks."
   tab.click("Cancel")
   expect tab.is_focused("Level 5") and tab.texts(css(".tally")) == ["Marked as leaks: A1, C3"]
   tab.reload()
-  expect tab.stored(:unsent, "drill") == saved
+  expect saved_text(tab) == saved
   expect tab.texts(css(".tally")) == ["Marked as leaks: A1, C3"]
 
   tab.click("Level 5")
   tab.click(yes)
-  expect tab.count(css(".cell")) == 49 and tab.count(css(".cell[aria-pressed=true]")) == 0
+  expect tab.count(css(".cell")) == 49 and marks(tab) == ""
   expect saved_progress(tab) == Progress { level: 5, tables: 4, lone: practiced() }
 }
 
@@ -143,9 +146,7 @@ test "a jump asks about a repair, unless the page is showing it as accepted" {
 }
 
 test "a thin repair counts as accepted, so a jump doesn't ask about it" {
-  tab = open_with(samples.two_to_widen())
-  hand_in(tab, "A1")
-  tab.click("Protect this table")
+  tab = start_repairing(samples.two_to_widen())
   check_repair(tab, "B2")
   expect tab.is_visible("Make it firm") and jumps_at_once(tab, 2)
 }
@@ -157,9 +158,7 @@ test "a mark that's been taken back or checked is nothing to lose" {
 }
 
 test "a jump names both things that she has, and her own level asks nothing" {
-  tab = open_with(samples.chain())
-  hand_in(tab, "C2 C3")
-  tab.click("Protect this table")
+  tab = start_repairing(samples.chain(), marks: "C2 C3")
   press(tab, "A3")
   tab.click("Level 1")
   expect tab.count(css("dialog")) == 0 and tab.texts(css(".tally")) == ["Also hidden: A3"]
@@ -183,8 +182,8 @@ test "she's asked again if another tab adds to her work while she decides" {
 
 test "a jump asks about marks that this tab hasn't heard of" {
   tab = open_with(samples.chain())
-  saved = tab.stored(:unsent, "drill") else panic("nothing was saved")
-  tab.store(:unsent, "drill", saved.replace(`"marks":[]`, `"marks":[8]`), is_heard: false)
+  saved = saved_text(tab)
+  put_save(tab, saved.replace(`"marks":[]`, `"marks":[8]`), is_heard: false)
   tab.click("Level 3")
   expect warning(tab) == "You’ll lose your unchecked marks."
   tab.click("Cancel")
@@ -200,7 +199,7 @@ test "a jump drops the last table, so it asks about unchecked marks that she lef
   tab.click("Level 3")
   expect warning(tab) == "You’ll lose your last table’s unchecked marks."
   tab.click("Cancel")
-  press(tab, tab.texts(css("[data-ink=blank]"))[0])
+  press(tab, first_blank(tab))
   tab.click("Last table")
   expect tab.texts(css(".tally")) == ["Marked as leaks: A1, C3"]
 
@@ -211,9 +210,7 @@ test "a jump drops the last table, so it asks about unchecked marks that she lef
 }
 
 test "a last table whose marks were checked is nothing to ask about, and nor are its extra cells" {
-  tab = open_with(samples.chain())
-  hand_in(tab, "C3")
-  tab.click("Protect this table")
+  tab = start_repairing(samples.chain(), marks: "C3")
   press(tab, "C1")
   tab.click("Skip")
   expect jumps_at_once(tab, 2) and not tab.is_visible("Last table")

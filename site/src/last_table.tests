@@ -1,7 +1,11 @@
 import test_tabs { BrowserTab, css, open_blank_tab, open_tab, wait }
-import ./pages { cells, check_repair, hand_in, open_with, press, repairs, saved_progress }
+import ./pages {
+  Route, Screen, cells, check_repair, first_blank, hand_in, marks, open_at, open_with,
+  pencil_in_a_total, press, repairs,
+}
 import ./progress { Progress }
 import ./samples
+import ./stored { put_save, saved_progress, saved_text }
 
 with test_tabs
 
@@ -10,15 +14,6 @@ const skip = "Skip this table"
 
 // All that's written on the sheet: its title, names, figures and pencil.
 fn sheet(tab: BrowserTab) -> Text { tab.texts(css(".sheet"))[0] }
-
-fn marks(tab: BrowserTab) -> Text { tab.texts(css(".cell[aria-pressed=true]")).join(" ") }
-
-fn first_blank(tab: BrowserTab) -> Text { tab.texts(css("[data-ink=blank]"))[0] }
-
-fn pencil_in_a_total(tab: BrowserTab) {
-  tab.click(css("tbody tr:first-child .total"))
-  expect tab.count(css(".leftover")) == 1
-}
 
 test "a skipped table comes back with her marks, and she can take it through all three parts" {
   tab = open_tab("/")
@@ -97,41 +92,20 @@ test "the last table outlasts a reload, and is the same in every tab" {
 test "there's no last table after a jump, even for a tab that hasn't heard of it" {
   tab = open_tab("/")
   tab.click(skip)
-  before = tab.stored(:unsent, "drill")
+  before = saved_text(tab)
   tab.click("Level 3")
   expect tab.is_visible("Level 3: chains of 4 steps") and not tab.is_visible(go_back)
 
-  (jumped, dealt) = (tab.stored(:unsent, "drill"), sheet(tab))
-  tab.store(:unsent, "drill", before)
-  tab.store(:unsent, "drill", jumped, is_heard: false)
+  (jumped, dealt) = (saved_text(tab), sheet(tab))
+  put_save(tab, before)
+  put_save(tab, jumped, is_heard: false)
   tab.click(go_back)
   expect sheet(tab) == dealt and not tab.is_visible(go_back)
 }
 
-type Screen = spot | review | protect | refused | thin | firm
-
-// She has a last table, and has taken the one on the sheet this far, with all the help there is.
-fn open_at(screen: Screen) -> BrowserTab {
-  tab = open_with(samples.two_to_widen())
-  tab.click(skip)
-  tab.click(go_back)
-  press(tab, "A1 C2")
-  pencil_in_a_total(tab)
-  if screen == :spot { return tab }
-
-  tab.click("Check my marks")
-  if screen == :review { return tab }
-
-  tab.click("Protect this table")
-  tab.click("Hint")
-  press(tab, match screen {
-    :refused => "D1"
-    :firm => "B2 D1"
-    else => "B2"
-  })
-
-  if screen != :protect { tab.click("Check my repair") }
-  tab
+// She has a last table, and takes all the help there is with the one on the sheet.
+fn route_to(screen: Screen) -> Route {
+  Route { ..Route(screen), marks: "A1 C2", has_last_table: true, takes_help: true }
 }
 
 test "however she leaves a table, it comes back in Spot with her marks and nothing else" {
@@ -142,7 +116,7 @@ test "however she leaves a table, it comes back in Spot with her marks and nothi
     :review | :thin | :firm => "Next table"
   }
 
-  tab = open_at(screen)
+  tab = open_at(route_to(screen))
   record = saved_progress(tab)
   for button in [each(way_on, go_back), go_back] {
     tab.press_in(button, "enter")
@@ -164,7 +138,7 @@ test "a table that comes back goes on the record only for what it hasn't added y
     (Screen.protect, "1 firm, 0 thin, 0 refused"),
     (Screen.refused, "0 firm, 0 thin, 1 refused"),
   )
-  tab = open_at(screen)
+  tab = open_at(route_to(screen))
   record = saved_progress(tab)
   for _ in 0..2 {
     tab.click(go_back)
@@ -180,7 +154,7 @@ test "a table that comes back goes on the record only for what it hasn't added y
 
 test "Spot and Review say so if an earlier go at the table was scored, and not otherwise" {
   notice = "This table has been scored already, so your marks on this go don’t change your record."
-  tab = open_at(:spot)
+  tab = open_at(route_to(:spot))
   for was_scored in [false, true] {
     expect tab.is_visible(notice) == was_scored
     tab.click("Check my marks")

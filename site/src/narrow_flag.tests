@@ -1,5 +1,5 @@
 import test_tabs { css }
-import ./pages { check_repair, flagged, hand_in, open_with, press, ranges }
+import ./pages { check_repair, flagged, hand_in, open_with, press, ranges, start_repairing }
 import ./samples
 
 with test_tabs
@@ -31,9 +31,7 @@ test "a table with no narrow blank has no list of them" {
 }
 
 test "the flags stay as they were while she chooses, and follow her repair once it's checked" {
-  tab = open_with(samples.narrow_square())
-  hand_in(tab, "C2")
-  tab.click("Protect this table")
+  tab = start_repairing(samples.narrow_square(), marks: "C2")
   press(tab, "B3")
   expect flagged(tab) == "A1 B1 A2 B2"
   expect tab.texts(css(".narrow-blanks")) == ["Narrow in the original table: A1, B1, A2 and B2"]

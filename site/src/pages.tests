@@ -1,32 +1,106 @@
 // Helpers for the page tests.
 import json
-import test_tabs { BrowserTab, css, open_tab }
+import test_tabs { BrowserTab, css, open_tab, wait }
+import ./audit
 import ./drill { Drill }
+import ./names
 import ./progress { Progress }
 import ./round { Round }
+import ./samples
+import ./stored { put_save }
 import ./table { Table }
 
 // Opens the page with this table on the desk. The seed chooses its names.
 pub fn open_with(table: Table, progress: Progress = Progress {}, seed: u32 = 1) -> BrowserTab {
   tab = open_tab("/")
-  tab.store(:unsent, "drill", json.encode(Drill {
-    progress,
-    round: Round(seed, progress.level, table),
-  }))
-
+  put_save(tab, json.encode(Drill { progress, round: Round(seed, progress.level, table) }))
   tab
 }
 
-pub fn saved_progress(tab: BrowserTab) -> Progress {
-  json.decode<Drill>(tab.stored(:unsent, "drill") else panic("nothing was saved")).progress
+// Each thing that the panel can show. A repair that's been checked is refused, thin or firm.
+pub type Screen = spot | review | protect | refused | thin | firm
+
+// What she has, and what she presses, on the way to a screen. With `takes_help`, she pencils in a
+// total in Spot, and asks for a hint in Protect.
+pub data Route {
+  screen: Screen,
+  table: Table,
+  marks: Text,
+  extras: Text,
+  progress: Progress = Progress {},
+  has_last_table: Bool = false,
+  takes_help: Bool = false,
+}
+
+// A plain way to each screen, for a test to vary.
+pub fn Route.new(screen: Screen) -> Route {
+  Route {
+    screen,
+    table: samples.two_to_widen(),
+    marks: if screen == :spot { "" } else { "A1" },
+    extras: match screen {
+      :refused => "D1"
+      :firm => "B2 D1"
+      else => "B2"
+    },
+  }
+}
+
+pub fn open_at(route: Route) -> BrowserTab {
+  tab = open_with(route.table, progress: route.progress)
+  if route.has_last_table {
+    for button in ["Skip this table", "Last table"] {
+      tab.click(button)
+      wait(1s)  // The next press mustn't pass for the rest of a double click.
+    }
+  }
+
+  press(tab, route.marks)
+  if route.takes_help { pencil_in_a_total(tab) }
+  if route.screen == :spot { return tab }
+
+  tab.click("Check my marks")
+  if route.screen == :review { return tab }
+
+  tab.click("Protect this table")
+  if route.takes_help { tab.click("Hint") }
+  press(tab, route.extras)
+  if route.screen == :protect { return tab }
+
+  tab.click("Check my repair")
+  expect (tab.texts(css(".grade strong")).first() else "It’s refused.")
+    == "It’s {route.screen.name}."
+  tab
+}
+
+// Opens Protect, with no extra cells yet.
+pub fn start_repairing(table: Table, marks: Str = "A1") -> BrowserTab {
+  open_at(Route { screen: :protect, table, marks, extras: "" })
 }
 
 // What each cell shows, in reading order.
 pub fn cells(tab: BrowserTab) -> Text { tab.texts(css(".sheet .cell")).join(" ") }
 
+// The cells that are pressed in, such as "B2 C2". In Spot, those are her marks.
+pub fn marks(tab: BrowserTab) -> Text { tab.texts(css(".cell[aria-pressed=true]")).join(" ") }
+
+// The name of the first blank that isn't marked.
+pub fn first_blank(tab: BrowserTab) -> Text { tab.texts(css("[data-ink=blank]"))[0] }
+
+// The name of the leak that has the longest demonstration.
+pub fn deepest_leak(table: Table) -> Text {
+  deepest = audit.audit(table).max_by(finding => finding.step_count()) else panic("no blanks")
+  names.of_cell(table.shape, deepest.cell)
+}
+
 // Presses each of some cells, such as "C2 C3".
-pub fn press(tab: BrowserTab, names: Str) {
-  for name in names.words() { tab.click(css(".cell[aria-label^='{name},']")) }
+pub fn press(tab: BrowserTab, cell_names: Str) {
+  for name in cell_names.words() { tab.click(css(".cell[aria-label^='{name},']")) }
+}
+
+pub fn pencil_in_a_total(tab: BrowserTab) {
+  tab.click(css("tbody tr:first-child .total"))
+  expect tab.count(css(".leftover")) == 1
 }
 
 pub fn hand_in(tab: BrowserTab, marks: Str) {

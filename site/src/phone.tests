@@ -2,7 +2,7 @@
 import test_tabs { BoundingBox, BrowserTab, css, wait }
 import ./audit { Kind }
 import ./names
-import ./pages { check_repair, hand_in, open_with, press }
+import ./pages { check_repair, deepest_leak, hand_in, open_with, press }
 import ./progress { Progress }
 import ./repair
 import ./samples
@@ -71,11 +71,6 @@ fn expect_every_step_in_view(tab: BrowserTab) {
     expect tab.texts(css(".position")) != before
     expect_step_in_view(tab)
   }
-}
-
-fn deepest_leak(table: Table) -> Text {
-  deepest = audit.audit(table).max_by(finding => finding.step_count()) else panic("no blanks")
-  names.of_cell(table.shape, deepest.cell)
 }
 
 test "at any level, a demonstration opens in view and stays there, however she comes to it" {

@@ -3,20 +3,15 @@ import ./firmness
 import ./generator
 import ./model
 import ./names
-import ./pages { cells, check_repair, flagged, hand_in, open_with, press, ranges }
+import ./pages {
+  cells, check_repair, first_blank, flagged, hand_in, marks, press, ranges, start_repairing,
+}
 import ./samples
 import ./table { Table }
 
 with test_tabs
 
 const accepted = "Repair accepted"
-
-fn start_repairing(table: Table) -> BrowserTab {
-  tab = open_with(table)
-  hand_in(tab, "A1")
-  tab.click("Protect this table")
-  tab
-}
 
 fn fewest_cells(tab: BrowserTab) -> Text {
   opening = "Any repair that closes the leaks is accepted. That takes at least "
@@ -92,9 +87,7 @@ test "the hints for a table of the top level make a repair of the size that's as
   fewest = best.size
   expect fewest > 2
 
-  tab = open_with(table)
-  hand_in(tab, names.of_cell(table.shape, table.blanks()[0]))
-  tab.click("Protect this table")
+  tab = start_repairing(table, marks: names.of_cell(table.shape, table.blanks()[0]))
   expect fewest_cells(tab) == "{fewest} extra cells, and a firm repair takes at least {fewest}."
   for _ in 0..fewest { tab.click("Hint") }
   expect tab.is_disabled("Hint")
@@ -159,7 +152,7 @@ test "the hints add up to a repair, and don't carry over to the next table" {
   expect tab.texts(css(".hinted")) == ["10", "11", "12"] and tab.is_disabled("Hint")
   check_repair(tab, "B1 A2 B2")
   tab.click("Next table")
-  hand_in(tab, tab.texts(css("[data-ink=blank]"))[0])
+  hand_in(tab, first_blank(tab))
   tab.click("Protect this table")
   expect tab.count(css(".hinted")) == 0
 }
@@ -177,7 +170,7 @@ test "going back to the review shows the original table, and keeps her repair" {
 test "a refusal counts only the original blanks, though her extra cell leaks too" {
   tab = start_repairing(one_lone_blank())
   press(tab, "C3")
-  expect tab.texts(css(".cell[aria-pressed=true]")) == ["17"]
+  expect marks(tab) == "17"
   tab.click("Check my repair")
   expect tab.is_visible("1 blank still leaks.") and tab.texts(css(".chips button")) == ["A1"]
 }

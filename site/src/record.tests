@@ -1,8 +1,9 @@
 import json
 import test_tabs { BrowserTab, css, open_tab, wait }
-import ./pages { check_repair, hand_in, open_with, press, repairs, saved_progress }
+import ./pages { check_repair, first_blank, hand_in, open_with, press, repairs, start_repairing }
 import ./progress { Progress, Repairs }
 import ./samples
+import ./stored { put_save, saved_progress, saved_text }
 
 with test_tabs
 
@@ -42,16 +43,16 @@ test "after she misses a zero, the next table is built around zeros" {
   hand_in(tab, "A1")
   tab.click("Protect this table")
   tab.click("Skip")
-  hand_in(tab, tab.texts(css("[data-ink=blank]"))[0])
+  hand_in(tab, first_blank(tab))
   expect figures(tab)[2] != "Caught 1 of 4 Lately 1 of 4"
 }
 
 test "a saved record that's been damaged gives way to a fresh one" {
   tab = open_with(samples.chain())
   hand_in(tab, "C3")
-  saved = tab.stored(:unsent, "drill") else panic("nothing was saved")
+  saved = saved_text(tab)
   huge = `{"caught":4000000000,"missed":4000000000},`
-  tab.store(:unsent, "drill", saved.replace(`"recent":[{`, `"recent":[` + huge + `{`))
+  put_save(tab, saved.replace(`"recent":[{`, `"recent":[` + huge + `{`))
   tab.reload()
   expect figures(tab) == ["None met yet", "None met yet", "None met yet"]
 }
@@ -75,15 +76,11 @@ test "after she erases her record, the focus is on the new table's instructions"
   expect tab.texts(css(".panel-body h2")) == ["Which blanks can still be worked out?"]
 }
 
-fn start_repairing() -> BrowserTab {
-  tab = open_with(samples.two_to_widen())
-  hand_in(tab, "A1 B1 A2")
-  tab.click("Protect this table")
-  tab
-}
+// These are her marks on `two_to_widen`, in the tests of repairs.
+const marked = "A1 B1 A2"
 
 test "a thin repair stays thin on the record, though she goes on to make it firm" {
-  tab = start_repairing()
+  tab = start_repairing(samples.two_to_widen(), marks: marked)
   expect repairs(tab) == "0 firm, 0 thin, 0 refused"
   check_repair(tab, "B2")
   expect repairs(tab) == "0 firm, 1 thin, 0 refused"
@@ -93,7 +90,7 @@ test "a thin repair stays thin on the record, though she goes on to make it firm
 }
 
 test "a refused repair is the one that counts, even after a reload, and a skipped one doesn't" {
-  tab = start_repairing()
+  tab = start_repairing(samples.two_to_widen(), marks: marked)
   after_spot = saved_progress(tab)
   check_repair(tab, "D1")
   tab.reload()
@@ -102,13 +99,13 @@ test "a refused repair is the one that counts, even after a reload, and a skippe
   expect saved_progress(tab) == Progress { ..after_spot, repairs: Repairs { refused: 1 } }
 
   tab.click("Next table")
-  hand_in(tab, tab.texts(css("[data-ink=blank]"))[0])
+  hand_in(tab, first_blank(tab))
   tab.click("Next table")
   expect repairs(tab) == "0 firm, 0 thin, 1 refused"
 }
 
 test "a repair that follows the hints counts, and so does the next table's" {
-  tab = start_repairing()
+  tab = start_repairing(samples.two_to_widen(), marks: marked)
   for count in 1..=2 {
     while not tab.is_disabled("Hint") { tab.click("Hint") }
     hint = copy tab.texts(css(".hint"))[0]
@@ -116,13 +113,13 @@ test "a repair that follows the hints counts, and so does the next table's" {
     check_repair(tab, cells.replace(" and", "").replace(",", "").replace(".", ""))
     expect repairs(tab) == "{count} firm, 0 thin, 0 refused"
     tab.click("Next table")
-    hand_in(tab, tab.texts(css("[data-ink=blank]"))[0])
+    hand_in(tab, first_blank(tab))
     tab.click("Protect this table")
   }
 }
 
 test "two tabs count a table's repair once" {
-  first = start_repairing()
+  first = start_repairing(samples.two_to_widen(), marks: marked)
   second = open_tab("/")
   check_repair(first, "D1")
   check_repair(second, "B2")
@@ -131,15 +128,15 @@ test "two tabs count a table's repair once" {
 }
 
 test "a tab that hasn't heard of another's check doesn't count its own" {
-  tab = start_repairing()
+  tab = start_repairing(samples.two_to_widen(), marks: marked)
   press(tab, "B2")
-  unchecked = tab.stored(:unsent, "drill")
+  unchecked = saved_text(tab)
   tab.click("Check my repair")
   if each(true, false) { tab.click("Make it firm") }
-  checked = tab.stored(:unsent, "drill")
+  checked = saved_text(tab)
 
-  tab.store(:unsent, "drill", unchecked)
-  tab.store(:unsent, "drill", checked, is_heard: false)
+  put_save(tab, unchecked)
+  put_save(tab, checked, is_heard: false)
   expect repairs(tab) == "0 firm, 0 thin, 0 refused"
   tab.click("Check my repair")
   expect repairs(tab) == "0 firm, 1 thin, 0 refused"

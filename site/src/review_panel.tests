@@ -1,6 +1,7 @@
 import test_tabs { BrowserTab, css, open_tab }
-import ./pages { cells, hand_in, links, open_with, press, saved_progress }
+import ./pages { cells, hand_in, links, open_with, press }
 import ./samples
+import ./stored { saved_progress }
 
 with test_tabs
 
