@@ -5,9 +5,9 @@ import time
 
 from chromium import Tab, check, expect
 
-# The page wrote this before its saves outlasted a crash. It's at level 4, with one clean table,
-# A1 hidden and a last table.
-OLDER_SAVE = (
+# An earlier page wrote this to plain localStorage. It's at level 4, with one clean table, A1 hidden
+# and a last table.
+PLAIN_SAVE = (
     '{"progress":{"level":4,"tables":1,"clean_run":1,"flawed_run":0,"false_alarms":0,'
     '"repairs":{"firm":0,"thin":0,"refused":0},'
     '"lone":{"overall":{"caught":4,"missed":0},"recent":[{"caught":4,"missed":0}]},'
@@ -55,8 +55,8 @@ def three_tables_and_a_mark_outlast_a_crash(browser):
     assert tab.texts(".cell") == third and "has been scored already" in tab.texts(".panel")[0]
 
 
-def an_older_save_opens_and_start_over_outlasts_a_crash(browser):
-    Tab(browser, {"drill": OLDER_SAVE})
+def a_plain_save_opens_and_start_over_outlasts_a_crash(browser):
+    Tab(browser, {"drill": PLAIN_SAVE})
     browser.close()
     browser.start()
 
@@ -73,7 +73,7 @@ def an_older_save_opens_and_start_over_outlasts_a_crash(browser):
     assert tab.messages() == []
 
 
-# From OLDER_SAVE, these make every kind of change that there is.
+# From PLAIN_SAVE, these make every kind of change that there is.
 CHANGES = [
     ["A2"],
     ["Check my repair"],
@@ -92,7 +92,7 @@ def every_change_outlasts_the_worst_crash(browser):
     """Each site stops after one more of the changes. The crash takes all that's new in localStorage."""
     sites = range(len(CHANGES))
     for site in sites:
-        Tab(browser, {"drill": OLDER_SAVE}, site)
+        Tab(browser, {"drill": PLAIN_SAVE}, site)
     browser.close()
     local_storage, as_it_was = f"{browser.profile}/Default/Local Storage", f"{browser.profile}/copy"
     shutil.copytree(local_storage, as_it_was)
@@ -118,6 +118,6 @@ def every_change_outlasts_the_worst_crash(browser):
 
 check(
     three_tables_and_a_mark_outlast_a_crash,
-    an_older_save_opens_and_start_over_outlasts_a_crash,
+    a_plain_save_opens_and_start_over_outlasts_a_crash,
     every_change_outlasts_the_worst_crash,
 )

@@ -76,11 +76,11 @@ ROOM = """const room = () => 5 * 2 ** 20 - Object.entries(localStorage).flat().j
 def she_saves_again_whatever_the_damage(browser):
     """Whatever the page makes of the damage, what it shows after her next presses is saved."""
     first = after_one_table(browser)
-    older_save = {"drill": first.run(f"localStorage[{KEY}]")}
+    plain_save = {"drill": first.run(f"localStorage[{KEY}]")}
     failures = []
-    for site, (scrap, place, is_older) in enumerate(itertools.product(SCRAPS, PLACES, [False, True]), 1):
-        tab = Tab(browser, older_save, site)
-        if not is_older:
+    for site, (scrap, place, is_plain) in enumerate(itertools.product(SCRAPS, PLACES, [False, True]), 1):
+        tab = Tab(browser, plain_save, site)
+        if not is_plain:
             tab.press("Protect this table")
         damage(tab, f"(() => {{ {ROOM}; const scrap = {scrap}; return {place} }})()")
 
@@ -94,7 +94,7 @@ def she_saves_again_whatever_the_damage(browser):
         shown, messages = tab.texts(".page"), tab.messages()
         tab.reload()
         if messages or tab.texts(".page") != shown:
-            failures.append(f"{scrap} as {place}{' in an older save' * is_older}: {messages}")
+            failures.append(f"{scrap} as {place}{' in plain localStorage' * is_plain}: {messages}")
         tab.call("Page.close")
     assert not failures, "\n".join(["", *failures])
 

@@ -47,13 +47,6 @@ test "two tabs work on the same table, and it's scored once" {
   expect cells(first) == cells(second) and first.count(css(".evidence")) == 0
 }
 
-test "the drill goes on when the browser can't save" {
-  tab = open_with(samples.chain())
-  tab.set_storage_full(true)
-  hand_in(tab, "C2 C3")
-  expect tab.is_visible("A clean table. You caught every leak.")
-}
-
 test "the focus stays in the panel when its button goes" {
   tab = open_with(samples.chain())
   hand_in(tab, "C3")

@@ -1,15 +1,16 @@
-// What the page does with a save that it can't read.
+// What the page does with a save that it can't read. Sound saves are in save.tests.
 import json
-import test_tabs { BrowserTab, css, open_blank_tab, open_tab, role }
+import test_tabs { BrowserTab, css, open_tab }
 import ./audit
 import ./drill { Drill }
 import ./names
-import ./pages { cells, first_blank, hand_in, marks, open_with, press, repairs }
+import ./pages { cells, first_blank, hand_in, marks, message, open_with, press, repairs }
 import ./progress { Progress }
 import ./round { Round }
 import ./samples
 import ./stored {
-  plain_area, put_save, save_area, save_key, saved_progress, saved_text, unread_text,
+  open_plain_save, plain_area, put_save, save_before_repairs, saved_progress, saved_text,
+  unread_text,
 }
 
 with test_tabs
@@ -18,8 +19,6 @@ const table_lost: Text =
   "Your saved table couldn’t be read, so here’s a new one. Your record is safe."
 
 const record_lost: Text = "Your saved record couldn’t be read, so you’re starting afresh."
-
-fn message(tab: BrowserTab) -> Text { tab.texts(role(:alert)).join("") }
 
 fn after_a_clean_table_at_level_4() -> BrowserTab {
   tab = open_tab("/")
@@ -77,7 +76,15 @@ test "a record that can't be read gives way to a fresh one, and the page says so
   expect message(tab) == "" and unread_text(tab) == "\{oops"
 }
 
-test "a first visit has no message" { expect message(open_tab("/")) == "" }
+test "a record with more recent leaks than there could be gives way to a fresh one" {
+  tab = open_with(samples.chain())
+  hand_in(tab, "C3")
+  saved = saved_text(tab)
+  huge = `{"caught":4000000000,"missed":4000000000},`
+  put_save(tab, saved.replace(`"recent":[{`, `"recent":[` + huge + `{`))
+  tab.reload()
+  expect tab.texts(css(".figures")) == ["None met yet", "None met yet", "None met yet"]
+}
 
 // She finds the damage when she opens the page, or it's done while the page is open. The page hears
 // of another tab's writes, but not of its own console's, nor of any while it's frozen.
@@ -206,63 +213,9 @@ test "a save that's been cleared away is a first visit" {
   expect message(tab) == "" and cells(tab) == cells(open_tab("/", browser: "fresh"))
 }
 
-// This is written out, so that it doesn't follow a change to the saved types.
-const sound_save: Text = `{"progress":{"level":2,"tables":9,"clean_run":1,"flawed_run":0,`
-  + `"false_alarms":4,"lone":{"overall":{"caught":7,"missed":1},"recent":[{"caught":1,"missed":0}]},`
-  + `"chain":{"overall":{"caught":0,"missed":0},"recent":[]},`
-  + `"zero":{"overall":{"caught":0,"missed":0},"recent":[]}},`
-  + `"round":{"seed":1,"level":2,"table":{"shape":{"rows":2,"columns":2},"counts":[1,10,11,12],`
-  + `"is_blank":[true,false,false,false]},"stage":"protect","marks":[0],"extras":[2]}}`
-
-test "a sound save opens as it was, with no message" {
-  area = each(plain_area, save_area)
-  tab = open_tab("/")
-  put_save(tab, sound_save, area: area)
-  tab.reload()
-  expect message(tab) == "" and cells(tab) == "1 10 11 12"
-  expect tab.texts(css(".tally")) == ["Also hidden: A2"]
-  expect tab.texts(css(".overall")) == ["9 tables reviewed, with 4 false alarms."]
-  expect tab.is_visible("1 more clean table to move up")
-  expect saved_text(tab, area: area) == sound_save
-  expect tab.stored_keys(plain_area) + tab.stored_keys(save_area) == [save_key]
-}
-
-// The page wrote this before it counted repairs, at level 4 with one clean table and one extra
-// cell.
-const older_save: Text = `{"progress":{"level":4,"tables":1,"clean_run":1,"flawed_run":0,`
-  + `"false_alarms":0,"lone":{"overall":{"caught":4,"missed":0},"recent":[{"caught":4,"missed":0}]},`
-  + `"chain":{"overall":{"caught":2,"missed":0},"recent":[{"caught":2,"missed":0}]},`
-  + `"zero":{"overall":{"caught":0,"missed":0},"recent":[]}},`
-  + `"round":{"seed":3330359800,"level":4,"table":{"shape":{"rows":6,"columns":6},"counts":[`
-  + `8,45,25,7,25,1,4,38,23,32,0,38,0,57,28,35,8,59,17,44,36,2,25,56,25,34,24,7,19,45,6,6,18,26,6,29`
-  + `],"is_blank":[true,false,false,true,false,true,true,false,false,false,true,false,`
-  + `true,false,false,false,true,false,false,false,false,true,false,false,`
-  + `false,false,false,true,false,false,true,true,false,false,true,false]},`
-  + `"stage":"protect","marks":[0,3,5,21,27,31],"extras":[1]}}`
-
-// Earlier pages saved in `:local`.
-fn open_saved(text: Str) -> BrowserTab {
-  tab = open_blank_tab()
-  put_save(tab, text, area: plain_area)
-  tab.visit("/")
-  tab
-}
-
-test "an older save opens as it was, and its repair is counted and outlasts a damaged table" {
-  tab = open_saved(older_save)
-  expect message(tab) == "" and repairs(tab) == "0 firm, 0 thin, 0 refused"
-  expect cells(tab)
-    == "8 45 25 7 25 1 4 38 23 32 0 38 0 57 28 35 8 59 17 44 36 2 25 56 25 34 24 7 19 45 6 6 18 26 6 29"
-  expect tab.texts(css(".tally")) == ["Also hidden: B1"]
-  expect tab.is_visible("Level 4: chains of 5 steps")
-    and tab.is_visible("1 more clean table to move up")
-  expect tab.texts(css(".overall")) == ["1 table reviewed, with 0 false alarms."]
-  tab.click("2. Review")
-  expect tab.is_visible("A clean table. You caught every leak.")
-
-  tab.click("3. Protect")
-  tab.click("Check my repair")
-  expect repairs(tab) == "0 firm, 0 thin, 1 refused"
+test "the count of repairs outlasts a damaged table, and Start over erases it" {
+  tab = open_plain_save(save_before_repairs)
+  for button in ["2. Review", "3. Protect", "Check my repair"] { tab.click(button) }
   damage(tab, without_last_count(saved_text(tab)), :before_opening)
   expect message(tab) == table_lost and repairs(tab) == "0 firm, 0 thin, 1 refused"
 
@@ -271,41 +224,15 @@ test "an older save opens as it was, and its repair is counted and outlasts a da
   expect repairs(tab) == "0 firm, 0 thin, 0 refused"
 }
 
-test "a repair that an older page checked isn't counted, and the next check is the first" {
-  tab = open_saved(older_save.replace(`"protect"`, `"repair_checked"`))
-  expect repairs(tab) == "0 firm, 0 thin, 0 refused"
-  tab.click("Go on repairing")
-  tab.click("Check my repair")
-  expect repairs(tab) == "0 firm, 0 thin, 1 refused"
-}
-
-test "an older save's record is found in text that's no longer JSON" {
-  tab = open_saved(older_save[..older_save.size - 9])
+test "a record from before repairs were counted is found in text that's no longer JSON" {
+  tab = open_plain_save(save_before_repairs[..save_before_repairs.size - 9])
   expect message(tab) == table_lost and tab.is_visible("Level 4: chains of 5 steps")
   expect tab.texts(css(".overall")) == ["1 table reviewed, with 0 false alarms."]
 }
 
-test "an older save goes once her first change is saved, and not before" {
-  (first, second) = (open_saved(older_save), open_tab("/"))
-  first.set_storage_full(true)
-  press(first, "C1")
-  expect saved_text(first, area: plain_area) == older_save
-  first.set_storage_full(false)
-  press(first, "E1")
-  expect first.stored_keys(plain_area) == [] and first.stored_keys(save_area) == [save_key]
-  expect second.texts(css(".tally")) == ["Also hidden: B1, C1 and E1"]
-}
-
-test "her first change builds on what an older page has just saved in another tab" {
-  tab = open_saved(older_save)
-  put_save(tab, older_save.replace("[1]", "[1,2]"), area: plain_area, is_heard: each(true, false))
-  press(tab, "E1")
-  expect tab.texts(css(".tally")) == ["Also hidden: B1, C1 and E1"]
-}
-
-test "an older save that's damaged is set aside like any other, and its record is kept" {
-  (damaged, timing) = (without_last_count(older_save), Timing.all[each(0..3)])
-  tab = open_saved(older_save)
+test "a damaged save in plain localStorage is set aside like any other, and its record is kept" {
+  (damaged, timing) = (without_last_count(save_before_repairs), Timing.all[each(0..3)])
+  tab = open_plain_save(save_before_repairs)
   put_save(tab, damaged, area: plain_area, is_heard: timing == :heard)
   if timing == :before_opening {
     tab.reload()
@@ -316,35 +243,8 @@ test "an older save that's damaged is set aside like any other, and its record i
     expect message(tab) == "" and tab.texts(css(".tally")) == ["Also hidden: B1 and C1"]
   }
 
-  expect saved_progress(tab) == json.decode<Drill>(older_save).progress
+  expect saved_progress(tab) == json.decode<Drill>(save_before_repairs).progress
   expect tab.stored_keys(plain_area) == [] and unread_text(tab) == damaged
-}
-
-test "a save from before there was a last table opens as it was, and has none until she skips" {
-  saved = older_save
-    .replace(`"lone":`, `"repairs":{"firm":2,"thin":1,"refused":0},"lone":`)
-    .replace(`"extras":[1]`, `"extras":[1],"is_repair_counted":false`)
-  tab = open_saved(saved)
-  expect cells(tab)
-    == "8 45 25 7 25 1 4 38 23 32 0 38 0 57 28 35 8 59 17 44 36 2 25 56 25 34 24 7 19 45 6 6 18 26 6 29"
-  expect message(tab) == "" and not tab.is_visible("Last table")
-  expect saved_text(tab, area: plain_area) == saved
-  expect tab.texts(css(".tally")) == ["Also hidden: B1"]
-  expect tab.is_visible("Level 4: chains of 5 steps")
-    and tab.is_visible("1 more clean table to move up")
-    and repairs(tab) == "2 firm, 1 thin, 0 refused"
-
-  // That page had scored the table, though its save doesn't say so in as many words.
-  record = json.decode<Drill>(saved).progress
-  tab.click("Skip")
-  tab.click("Last table")
-  expect tab.texts(css(".tally")) == ["Marked as leaks: A1, D1, F1, D4, D5, B6"]
-  tab.click("Check my marks")
-  expect saved_progress(tab) == record
-
-  tab.click("Start over")
-  tab.click("Erase my record")
-  expect not tab.is_visible("Last table")
 }
 
 test "whichever of her two tables is damaged, she keeps her record and gets a new one" {

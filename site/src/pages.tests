@@ -1,6 +1,6 @@
 // Helpers for the page tests.
 import json
-import test_tabs { BrowserTab, css, open_tab, wait }
+import test_tabs { BrowserTab, css, open_tab, role, wait }
 import ./audit
 import ./drill { Drill }
 import ./names
@@ -77,6 +77,9 @@ pub fn open_at(route: Route) -> BrowserTab {
 pub fn start_repairing(table: Table, marks: Str = "A1") -> BrowserTab {
   open_at(Route { screen: :protect, table, marks, extras: "" })
 }
+
+// What the page says of a damaged save, which is empty if it says nothing.
+pub fn message(tab: BrowserTab) -> Text { tab.texts(role(:alert)).join("") }
 
 // What each cell shows, in reading order.
 pub fn cells(tab: BrowserTab) -> Text { tab.texts(css(".sheet .cell")).join(" ") }

@@ -47,16 +47,6 @@ test "after she misses a zero, the next table is built around zeros" {
   expect figures(tab)[2] != "Caught 1 of 4 Lately 1 of 4"
 }
 
-test "a saved record that's been damaged gives way to a fresh one" {
-  tab = open_with(samples.chain())
-  hand_in(tab, "C3")
-  saved = saved_text(tab)
-  huge = `{"caught":4000000000,"missed":4000000000},`
-  put_save(tab, saved.replace(`"recent":[{`, `"recent":[` + huge + `{`))
-  tab.reload()
-  expect figures(tab) == ["None met yet", "None met yet", "None met yet"]
-}
-
 test "starting over asks first" {
   tab = open_with(samples.chain(), progress: Progress { level: 3, tables: 5 })
   tab.click("Start over")
