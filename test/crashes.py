@@ -1,5 +1,6 @@
 #!/usr/bin/env python3
-"""Kills the browser five seconds after a change, and opens the page again."""
+"""Kills the browser five seconds after a change, or clears localStorage, and opens the page again."""
+import json
 import shutil
 import time
 
@@ -73,6 +74,26 @@ def a_plain_save_opens_and_start_over_outlasts_a_crash(browser):
     assert tab.messages() == []
 
 
+def a_moved_save_outlasts_an_earlier_page_and_cleared_storage(browser):
+    def plain_save(tables, which):
+        save = json.loads(PLAIN_SAVE)
+        return json.dumps({"progress": save["progress"] | {"tables": tables}, "round": save[which]})
+
+    tab = Tab(browser, {"drill": plain_save(7, "last")})
+    mark = tab.mark_a_blank()
+    before = tab.texts(".page")
+    assert tab.texts(".overall")[0].startswith("7 tables reviewed")
+    assert tab.texts(".cell[aria-pressed=true]") == [mark] and tab.messages() == []
+
+    tab.run(f"localStorage.drill = {json.dumps(plain_save(9, 'round'))}")
+    tab.reload()
+    assert tab.texts(".page") == before
+
+    tab.run("localStorage.clear()")
+    tab.reload()
+    expect(lambda: tab.texts(".page"), before)
+
+
 # From PLAIN_SAVE, these make every kind of change that there is.
 CHANGES = [
     ["A2"],
@@ -119,5 +140,6 @@ def every_change_outlasts_the_worst_crash(browser):
 check(
     three_tables_and_a_mark_outlast_a_crash,
     a_plain_save_opens_and_start_over_outlasts_a_crash,
+    a_moved_save_outlasts_an_earlier_page_and_cleared_storage,
     every_change_outlasts_the_worst_crash,
 )

@@ -138,6 +138,15 @@ test "a table with a count that's missing, negative or too large gives way to a 
   expect tab.count(css(".cell")) == 16 and message(tab) == table_lost
 }
 
+test "of a damaged save that's two million bytes long, just the first million are kept" {
+  tab = open_with(samples.chain(), progress: Progress { tables: 7 })
+  damaged = saved_text(tab).replace(`"counts":[`, `"counts":[` + "x".repeat(2_000_000))
+  damage(tab, damaged, :before_opening)
+  expect tab.has_text(css(".overall"), "7 tables reviewed") and message(tab) == table_lost
+  press(tab, first_blank(tab))
+  expect unread_text(tab) == damaged[..1_000_000]
+}
+
 test "an open page that has the whole drill goes on with it, and saves over the damage" {
   tab = open_with(samples.chain(), progress: Progress { tables: 7 })
   press(tab, "C2 C3")

@@ -1,6 +1,6 @@
 // What holds for the keyboard all over the page.
 import test_tabs { BrowserTab, css }
-import ./pages { Route, Screen, open_at }
+import ./pages { Route, Screen, cell_named, open_at }
 import ./progress { Progress }
 import ./samples
 import ./stored { put_save, saved_text }
@@ -27,7 +27,7 @@ test "no control takes a key that's pressed with Alt, Ctrl or Meta" {
   before = tab.screen()
 
   // The walk enters the table at its middle, from where every key would have somewhere to go.
-  tab.focus(css(".cell[aria-label^='B2,']"))
+  tab.focus(cell_named("B2"))
   tab.focus("Level 1")
   while not tab.is_focused("Start over") {
     tab.press("tab")

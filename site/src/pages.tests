@@ -81,11 +81,16 @@ pub fn start_repairing(table: Table, marks: Str = "A1") -> BrowserTab {
 // What the page says of a damaged save, which is empty if it says nothing.
 pub fn message(tab: BrowserTab) -> Text { tab.texts(role(:alert)).join("") }
 
+pub fn cell_named(name: Str) -> Text { css(".cell[aria-label^='{name},']") }
+
 // What each cell shows, in reading order.
 pub fn cells(tab: BrowserTab) -> Text { tab.texts(css(".sheet .cell")).join(" ") }
 
 // The cells that are pressed in, such as "B2 C2". In Spot, those are her marks.
 pub fn marks(tab: BrowserTab) -> Text { tab.texts(css(".cell[aria-pressed=true]")).join(" ") }
+
+// What a screen reader is given for a cell, such as "B2, blank, Missed".
+pub fn spoken(tab: BrowserTab, name: Str) -> Text { tab.name_of(cell_named(name)) }
 
 // The name of the first blank that isn't marked.
 pub fn first_blank(tab: BrowserTab) -> Text { tab.texts(css("[data-ink=blank]"))[0] }
@@ -98,7 +103,7 @@ pub fn deepest_leak(table: Table) -> Text {
 
 // Presses each of some cells, such as "C2 C3".
 pub fn press(tab: BrowserTab, cell_names: Str) {
-  for name in cell_names.words() { tab.click(css(".cell[aria-label^='{name},']")) }
+  for name in cell_names.words() { tab.click(cell_named(name)) }
 }
 
 pub fn pencil_in_a_total(tab: BrowserTab) {

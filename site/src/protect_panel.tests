@@ -4,7 +4,7 @@ import ./generator
 import ./model
 import ./names
 import ./pages {
-  cells, check_repair, first_blank, flagged, hand_in, marks, press, ranges, start_repairing,
+  cells, check_repair, first_blank, flagged, hand_in, marks, press, ranges, spoken, start_repairing,
 }
 import ./samples
 import ./table { Table }
@@ -137,7 +137,10 @@ test "an extra cell that can be worked out isn't called safe" {
   tab = start_repairing(one_lone_blank())
   check_repair(tab, "B1 A2 B2 C3")
   expect tab.is_visible(accepted)
-  expect tab.has_text(css(".cost"), "Hiding C3 protects nothing")
+  expect tab.texts(css(".cost")) == [
+    "Every original blank is now safe. You hid 4 extra cells. A firm repair can be done with 3. "
+      + "Hiding C3 protects nothing, since a reader can work that out.",
+  ]
   press(tab, "C3")
   expect tab.is_visible("How C3 leaks") and tab.is_visible(accepted)
 }
@@ -165,6 +168,30 @@ test "going back to the review shows the original table, and keeps her repair" {
   tab.reload()
   tab.click("3. Protect")
   expect tab.texts(css(".tally")) == ["Also hidden: A3"]
+}
+
+test "her hint and her pencil outlast a look at Review, and only her repair outlasts a reload" {
+  hint: List<Text> = ["One of the smallest firm repairs hides A1, and 1 more."]
+  tab = open_tab("/")
+  hand_in(tab, "A3 C2")
+  for button in ["Next step", "Protect this table", "Pencil in what’s left", "Hint"] {
+    tab.click(button)
+  }
+
+  press(tab, "C1")
+  expect tab.texts(css(".hint")) == hint
+  expect spoken(tab, "B1") == "B1, blank, 8" and spoken(tab, "C1") == "C1, extra blank, 39"
+  expect spoken(tab, "B2") == "B2, blank that leaks, 2"
+
+  tab.click("2. Review")
+  expect tab.count(css(".hinted")) == 0
+  tab.click("3. Protect")
+  expect tab.texts(css(".hint")) == hint and tab.texts(css(".hinted")) == ["38"]
+  expect tab.count(css(".leftover")) == 8
+
+  tab.reload()
+  expect tab.count(css(".hint, .hinted, .leftover")) == 0
+  expect tab.texts(css(".tally")) == ["Also hidden: C1"]
 }
 
 test "a refusal counts only the original blanks, though her extra cell leaks too" {
@@ -281,4 +308,17 @@ test "blanks that no repair can widen are named, and don't make a repair thin" {
   for item in ["A1 0 to 2", "B1 0 to 2", "C1 0 to 2", "C2 14 to 16"] {
     expect ranges(tab).has(item)
   }
+}
+
+test "a refusal names a blank that no repair can widen too" {
+  named: List<Text> = [
+    "A1 would be narrow even with every count hidden. "
+      + "No repair can widen it enough, and that doesn’t count against yours.",
+  ]
+
+  tab = start_repairing(samples.table_of(["[1] 0 1", "[4] [3] 15", "11 12 16"]))
+  expect tab.texts(css(".beyond-help")) == named
+  check_repair(tab, "C3")
+  expect tab.is_visible("3 blanks still leak.") and tab.texts(css(".beyond-help")) == named
+  expect tab.texts(css(".chips button")) == ["A1", "A2", "B2"]
 }

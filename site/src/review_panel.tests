@@ -1,5 +1,5 @@
 import test_tabs { BrowserTab, css, open_tab }
-import ./pages { cells, hand_in, links, open_with, press }
+import ./pages { cells, hand_in, links, open_with, press, spoken }
 import ./samples
 import ./stored { saved_progress }
 
@@ -42,6 +42,19 @@ test "a missed leak is demonstrated a step at a time" {
 
   tab.click("Back")
   expect tab.is_visible("Step 1 of 2") and cells(tab) == "A1 B1 20 A2 B2 C2 11 12 6"
+}
+
+test "a demonstration stops at its ends, and a screen reader is told what each cell shows" {
+  tab = open_tab("/")
+  hand_in(tab, "A3 C2")
+  expect tab.is_visible("How B2 leaks") and tab.is_visible("Step 1 of 2")
+  tab.press_in("Back", "enter")
+  expect tab.is_visible("Step 1 of 2")
+  expect spoken(tab, "C2") == "C2, worked out as 4, Caught"
+  expect spoken(tab, "B2") == "B2, blank, Missed" and spoken(tab, "B1") == "B1, blank, Safe"
+
+  for _ in 0..2 { tab.press_in("Next step", "enter") }
+  expect tab.is_visible("Step 2 of 2") and step(tab)[1] == "B2 = 61 − 37 − 4 − 18 = 2"
 }
 
 test "another blank's demonstration starts from its first step" {

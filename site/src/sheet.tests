@@ -1,6 +1,6 @@
-import test_tabs { css, wait }
+import test_tabs { css, open_tab, wait }
 import ./names { Names }
-import ./pages { hand_in, open_with, press }
+import ./pages { cell_named, hand_in, open_with, press }
 import ./samples
 import ./spares { spare }
 
@@ -11,6 +11,21 @@ test "pressing a total pencils in what it leaves, and pressing it again rubs tha
   tab.click("Hops column total, 31")
   expect tab.texts(css(".leftover")) == ["11 left"]
   tab.click("Hops column total, 31, 11 left")
+  expect tab.count(css(".leftover")) == 0
+}
+
+test "one button pencils in every total, and rubs them out once they all have their pencil" {
+  (pencil_in, rub_out) = ("Pencil in what’s left", "Rub out the pencil")
+  but_row_1 = "6 left, 9 left, 0 left, 2 left, 15 left, 4 left, 7 left"
+  tab = open_tab("/")
+  tab.click(pencil_in)
+  expect tab.texts(css(".leftover")).join(", ") == "13 left, {but_row_1}"
+  expect tab.is_visible(rub_out) and not tab.is_visible(pencil_in)
+
+  tab.click(css("tbody tr:first-child .total"))
+  expect tab.texts(css(".leftover")).join(", ") == but_row_1
+  tab.click(pencil_in)
+  tab.click(rub_out)
   expect tab.count(css(".leftover")) == 0
 }
 
@@ -41,6 +56,20 @@ test "the arrow keys move among the counts and totals, and stop at the edges" {
   expect tab.is_focused("Rookhope row total, 29")
   tab.press("tab")
   expect tab.is_focused("Pencil in what’s left")
+}
+
+test "End and Home go to the ends of a row, and Page Down and Page Up to those of a column" {
+  tab = open_tab("/")
+  tab.focus(cell_named("B2"))
+  for (key, target) in [
+    ("end", css("tbody tr:nth-child(2) .total")),
+    ("home", cell_named("A2")),
+    ("pagedown", css("tfoot td:first-of-type .total")),
+    ("pageup", cell_named("A1")),
+  ] {
+    tab.press(key)
+    expect tab.is_focused(target)
+  }
 }
 
 test "the top level's totals have room on a small phone" {
