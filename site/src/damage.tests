@@ -200,6 +200,17 @@ test "the drill goes on from a damaged table when the browser can't save" {
   expect tab.has_text(css(".overall"), "7 tables reviewed")
 }
 
+test "she's told if a record that she has missed can't be saved" {
+  tab = open_tab("/")
+  saved =
+    json.encode(Drill { progress: Progress { tables: 7 }, round: Round(1, 1, samples.chain()) })
+  damage(tab, without_table(saved), :unheard)
+  tab.set_storage_full(true)
+  press(tab, "B2")
+  expect tab.has_text(css(".overall"), "7 tables reviewed")
+  expect message(tab).starts_with(table_lost) and message(tab).contains("couldn't be saved")
+}
+
 test "either message lasts through its table, and goes with it" {
   tab = open_with(samples.chain(), progress: Progress { tables: 7 })
   (text, expected) = each(("\{oops", record_lost), (without_table(saved_text(tab)), table_lost))

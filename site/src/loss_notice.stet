@@ -1,6 +1,6 @@
 // Tells the trainee what couldn't be read of her save.
 import ./salvage { Loss }
-import ./trainee
+import ./save
 
 table message(loss: Loss) -> Str {
   :just_the_table => "Your saved table couldn’t be read, so here’s a new one. Your record is safe."
@@ -17,7 +17,7 @@ pub view LossNotice() {
   }
 
   <div role="alert">
-    if @is_listened_to and trainee.loss is some(loss) {
+    if @is_listened_to and save.loss is some(loss) {
       <p class="alert warning">{message(loss)}</p>
     }
   </div>
