@@ -4,6 +4,7 @@ import ./protect_panel { AcceptedPanel, ProtectPanel, RefusedPanel }
 import ./review_panel { ReviewPanel }
 import ./spot_panel { SpotPanel }
 import ./trainee
+import ./verdicts
 
 table Part | label: Str {
   spot     | "1. Spot"
@@ -42,7 +43,7 @@ pub view Panel() {
         :spot => <SpotPanel/>
         :review => <ReviewPanel/>
         :protect => <ProtectPanel/>
-        :repair_checked => if trainee.is_accepted { <AcceptedPanel/> } else { <RefusedPanel/> }
+        :repair_checked => if verdicts.is_accepted { <AcceptedPanel/> } else { <RefusedPanel/> }
       }
     </tabs.Panel>
   </section>

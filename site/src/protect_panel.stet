@@ -8,6 +8,7 @@ import ./narrow_flag { NarrowFlag }
 import ./review_panel { Chip }
 import ./shape { Cell }
 import ./trainee
+import ./verdicts
 import ./viewing
 import ./wording
 
@@ -28,15 +29,15 @@ pub view ProtectPanel() {
     "Aim for a " <strong>"firm"</strong> " repair, which leaves no original blank narrow. "
     "A blank is narrow if only two or three numbers fit."
   </p>
-  if not trainee.narrow.is_empty() {
+  if not verdicts.narrow.is_empty() {
     <p class="narrow-blanks">
-      <NarrowFlag/> " Narrow in the original table: {listed(trainee.narrow)}"
+      <NarrowFlag/> " Narrow in the original table: {listed(verdicts.narrow)}"
     </p>
   }
   <BeyondHelp/>
   <p class="muted fewest">
     "Any repair that closes the leaks is accepted."
-    if trainee.smallest_repair is some(best) and trainee.smallest_firm is some(firm) {
+    if verdicts.smallest_repair is some(best) and verdicts.smallest_firm is some(firm) {
       " That takes at least {count_cells(best)}, and a firm repair takes at least {firm.size}."
     }
   </p>
@@ -90,17 +91,17 @@ fn more_hints() -> Text {
 }
 
 view BeyondHelp() {
-  if not trainee.beyond_help.is_empty() {
-    them = if trainee.beyond_help.size == 1 { "it" } else { "them" }
+  if not verdicts.beyond_help.is_empty() {
+    them = if verdicts.beyond_help.size == 1 { "it" } else { "them" }
     <p class="beyond-help">
-      "{listed(trainee.beyond_help)} would be narrow even with every count hidden. "
+      "{listed(verdicts.beyond_help)} would be narrow even with every count hidden. "
       "No repair can widen {them} enough, and that doesn’t count against yours."
     </p>
   }
 }
 
 pub view RefusedPanel() {
-  live open = trainee.open_leaks.map(finding => finding.cell)
+  live open = verdicts.open_leaks.map(finding => finding.cell)
 
   <h2>"{@open.size.with_noun("blank still leaks", "blanks still leak")}."</h2>
   if viewing.exhibit is some(exhibit) { <Evidence exhibit={exhibit}/> }
@@ -120,20 +121,21 @@ pub view RefusedPanel() {
 }
 
 pub view AcceptedPanel() {
-  live is_firm = trainee.grade == :firm
-  live best = if @is_firm { trainee.smallest_firm } else { trainee.smallest_repair }
+  live is_firm = verdicts.grade == :firm
+  live best = if @is_firm { verdicts.smallest_firm } else { verdicts.smallest_repair }
   live fewest = @best?.size else @extras.size
-  live needless = trainee.findings.filter(finding => finding.is_leak()).map(finding => finding.cell)
+  live needless =
+    verdicts.findings.filter(finding => finding.is_leak()).map(finding => finding.cell)
 
   <h2>"Repair accepted"</h2>
-  <p class="grade" data-grade={trainee.grade}>
+  <p class="grade" data-grade={verdicts.grade}>
     if not @is_firm {
       <strong>"It’s thin."</strong> " It leaves only two or three numbers for {thin_ranges()}."
     } else {
-      but = if trainee.beyond_help.is_empty() {
+      but = if verdicts.beyond_help.is_empty() {
         ""
       } else {
-        ", apart from {listed(trainee.beyond_help)}"
+        ", apart from {listed(verdicts.beyond_help)}"
       }
       <strong>"It’s firm."</strong> " No original blank is narrow{but}."
     }
@@ -147,7 +149,7 @@ pub view AcceptedPanel() {
       } else {
         ". The leaks can be closed with {@fewest.with_noun("cell", "cells")}"
       }
-      if trainee.smallest_firm is some(firm) { ", and a firm repair takes at least {firm.size}" }
+      if verdicts.smallest_firm is some(firm) { ", and a firm repair takes at least {firm.size}" }
       "."
     } else if @extras.size == @fewest {
       ", and a firm repair can’t be done with fewer."
@@ -180,6 +182,6 @@ pub view AcceptedPanel() {
 
 // Such as "A1 (0 to 2) and B1 (1 to 3)".
 fn thin_ranges() -> Text {
-  thin = trainee.ranges.filter(range => trainee.thin_blanks.has(range.cell))
+  thin = verdicts.ranges.filter(range => verdicts.thin_blanks.has(range.cell))
   wording.in_a_list(thin.map(range => "{trainee.cell_name(range.cell)} ({wording.span(range)})"))
 }

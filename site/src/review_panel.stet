@@ -8,10 +8,11 @@ import ./outcomes { Seal }
 import ./score { Outcome, Score }
 import ./shape { Cell }
 import ./trainee
+import ./verdicts
 import ./viewing
 
 pub view ReviewPanel() {
-  live result = Score(trainee.findings, trainee.round.marks)
+  live result = Score(verdicts.findings, trainee.round.marks)
 
   <h2>{headline(@result)}</h2>
   <LevelNews/>
@@ -25,14 +26,14 @@ pub view ReviewPanel() {
     for outcome in [Outcome.missed, :false_alarm, :caught, :rightly_left] {
       <Blanks outcome={outcome}/>
     }
-    if not trainee.narrow.is_empty() {
+    if not verdicts.narrow.is_empty() {
       <dt><NarrowFlag/>"Narrow"</dt>
       <dd class="chips narrow-blanks">
-        for cell in trainee.narrow { <Chip cell={cell}/> }
+        for cell in verdicts.narrow { <Chip cell={cell}/> }
       </dd>
     }
   </dl>
-  if not trainee.narrow.is_empty() {
+  if not verdicts.narrow.is_empty() {
     <p class="muted">"A narrow blank is safe, but only two or three numbers fit it."</p>
   }
   <footer>
@@ -54,7 +55,7 @@ fn headline(result: Score) -> Text {
 
 view Blanks(outcome: Outcome) {
   live findings =
-    trainee.findings.filter(finding => score.outcome(finding, trainee.round.marks) == outcome)
+    verdicts.findings.filter(finding => score.outcome(finding, trainee.round.marks) == outcome)
 
   if not @findings.is_empty() {
     <dt><Seal outcome={outcome}/>{outcomes.label(outcome)}</dt>

@@ -4,6 +4,7 @@ import ./names
 import ./overlay { Overlay }
 import ./sheet_buttons { Count, Total }
 import ./trainee
+import ./verdicts
 import ./viewing
 
 live layout = trainee.round.table.shape
@@ -30,7 +31,7 @@ pub view Sheet() {
     <header>
       <p>"Census of {trainee.labels.district} · Draft for review"</p>
       <h2 id="sheet-title">{trainee.labels.title}</h2>
-      if trainee.is_accepted { <strong class="stamp">"Cleared"</strong> }
+      if verdicts.is_accepted { <strong class="stamp">"Cleared"</strong> }
     </header>
     <div id="figures" class="grid">
       <table role="grid" aria-labelledby="sheet-title" on.keydown={move_focus(event)}>

@@ -6,13 +6,14 @@ import ./scene { Face }
 import ./score { Outcome }
 import ./shape { Cell, Line }
 import ./trainee
+import ./verdicts
 import ./viewing
 
 pub view Count(cell: Cell, place: Place, edit focus: Place) {
   live face = viewing.on_sheet.face(cell)
   live outcome = viewing.on_sheet.outcome(cell)
   live action = viewing.on_sheet.action(cell)
-  live is_narrow = trainee.narrow.has(cell)
+  live is_narrow = verdicts.narrow.has(cell)
 
   live is_pressed: Bool? = match @action {
     some(:mark) => trainee.round.marks.has(cell)

@@ -4,6 +4,7 @@ import ./round { Go, Round }
 import ./scene { Exhibit, Filling, Scene }
 import ./shape { Cell, Line }
 import ./trainee
+import ./verdicts
 
 // A choice lapses when the round changes, even if another tab changed it.
 data Choice { round: Round, exhibit: Exhibit }
@@ -25,7 +26,7 @@ live help = if @given is some(kept) and kept.go == trainee.round.go() {
 }
 
 live all_hints: List<Cell> = if trainee.round.stage == :protect {
-  trainee.smallest_firm else []
+  verdicts.smallest_firm else []
 } else {
   []
 }
@@ -35,8 +36,8 @@ pub live hints_left = @all_hints.size - @hints.size
 
 live opening: Exhibit? = match trainee.round.stage {
   :review =>
-    scene.first_mistake(trainee.findings, trainee.round.marks).map(finding => Exhibit { finding })
-  :repair_checked => scene.plainest(trainee.open_leaks).map(finding => Exhibit { finding })
+    scene.first_mistake(verdicts.findings, trainee.round.marks).map(finding => Exhibit { finding })
+  :repair_checked => scene.plainest(verdicts.open_leaks).map(finding => Exhibit { finding })
   :spot | :protect => none
 }
 
@@ -48,15 +49,15 @@ pub live exhibit: Exhibit? = if @choice is some(made) and made.round == trainee.
 
 pub live on_sheet = Scene {
   round: trainee.round,
-  findings: trainee.findings,
-  ranges: trainee.ranges,
+  findings: verdicts.findings,
+  ranges: verdicts.ranges,
   exhibit: @exhibit,
 }
 
 pub fn is_on_show(cell: Cell) -> Bool { @exhibit?.finding.cell == some(cell) }
 
 pub fn look_at(cell: Cell) {
-  finding = trainee.findings.first_where(finding => finding.cell == cell) else return
+  finding = verdicts.findings.first_where(finding => finding.cell == cell) else return
   show(Exhibit { finding })
 }
 
