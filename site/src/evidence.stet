@@ -46,12 +46,11 @@ pub view Evidence(exhibit: Exhibit) {
 view TwoTables(cell: Cell, twin: [Int]) {
   real = trainee.round.table.counts
   changed = viewing.on_sheet.loop_cells()
-  rising = changed.filter(other => twin[other] > real[other]).map(other => trainee.cell_name(other))
-  falling =
-    changed.filter(other => twin[other] < real[other]).map(other => trainee.cell_name(other))
+  rising = changed.filter(other => twin[other] > real[other])
+  falling = changed.filter(other => twin[other] < real[other])
 
   <p class="reason">
-    "Add 1 to {wording.in_a_list(rising)}, and take 1 from {wording.in_a_list(falling)}. "
+    "Add 1 to {trainee.cell_names(rising)}, and take 1 from {trainee.cell_names(falling)}. "
     "No total changes, so a reader can’t tell these two tables apart."
   </p>
   <div class="two-tables" role="group" aria-label="The table to show">

@@ -1,24 +1,18 @@
 // What's beside the table while the trainee repairs it, and once her repair has been checked.
-import browser
 import icons { Icon }
 import ./all_ranges { AllRanges }
+import ./chip { Chip }
+import ./contrast
 import ./evidence { Evidence }
 import ./last_table { LastTableButton }
 import ./narrow_flag { NarrowFlag }
-import ./review_panel { Chip }
 import ./shape { Cell }
 import ./trainee
 import ./verdicts
 import ./viewing
 import ./wording
 
-const high_contrast = "(forced-colors: active)"
-
 live extras = trainee.round.extras.sorted()
-
-fn listed(cells: [Cell]) -> Text {
-  wording.in_a_list(cells.map(cell => trainee.cell_name(cell)))
-}
 
 fn count_cells(cells: [Cell]) -> Text { cells.size.with_noun("extra cell", "extra cells") }
 
@@ -31,7 +25,7 @@ pub view ProtectPanel() {
   </p>
   if not verdicts.narrow.is_empty() {
     <p class="narrow-blanks">
-      <NarrowFlag/> " Narrow in the original table: {listed(verdicts.narrow)}"
+      <NarrowFlag/> " Narrow in the original table: {trainee.cell_names(verdicts.narrow)}"
     </p>
   }
   <BeyondHelp/>
@@ -45,7 +39,7 @@ pub view ProtectPanel() {
     if @extras.is_empty() {
       "No extra cells are hidden yet."
     } else {
-      "Also hidden: {listed(@extras)}"
+      "Also hidden: {trainee.cell_names(@extras)}"
     }
   </p>
   <footer>
@@ -58,43 +52,37 @@ pub view ProtectPanel() {
     <button class="ghost" on.click={trainee.deal()}>"Skip"</button>
     <LastTableButton/>
   </footer>
-  if not viewing.hints.is_empty() {
-    <p class="hint" role="status">
-      "One of the smallest firm repairs hides {listed(viewing.hints)}{more_hints()}."
-    </p>
-  }
+  if not viewing.hints.is_empty() { <p class="hint" role="status">{hint()}</p> }
 }
 
-// A contrast theme has no red, and can be turned on at any time.
+// A contrast theme has no red.
 view Instructions() {
-  var is_high_contrast = Window.matches_media(high_contrast)
+  live theme = contrast.theme()
 
-  fn follow_theme() {
-    window.match_media(high_contrast).on_change(change => @is_high_contrast = change.matches)
-  }
-
-  (look, safe_ones) = if @is_high_contrast {
-    ("solid", ", and those with an unbroken outline are safe")
-  } else {
-    ("red", "")
-  }
-
-  <p on.mount={follow_theme()}>
-    "The {look} blanks leak in the original table{safe_ones}. "
-    "Press published counts to hide them too, "
-    "until each {look} blank could hold more than one number."
+  <p>
+    if @theme.is_on {
+      "The solid blanks leak in the original table, and those with an unbroken outline are safe. "
+      "Press published counts to hide them too, until each solid blank could hold more than one number."
+    } else {
+      "The red blanks leak in the original table. "
+      "Press published counts to hide them too, until each red blank could hold more than one number."
+    }
   </p>
 }
 
-fn more_hints() -> Text {
-  if viewing.hints_left == 0 { "" } else { ", and {viewing.hints_left} more" }
+fn hint() -> Text {
+  cells = trainee.cell_names(viewing.hints)
+  match viewing.hints_left {
+    0 => "One of the smallest firm repairs hides {cells}."
+    more => "One of the smallest firm repairs hides {cells}, and {more} more."
+  }
 }
 
 view BeyondHelp() {
   if not verdicts.beyond_help.is_empty() {
     them = if verdicts.beyond_help.size == 1 { "it" } else { "them" }
     <p class="beyond-help">
-      "{listed(verdicts.beyond_help)} would be narrow even with every count hidden. "
+      "{trainee.cell_names(verdicts.beyond_help)} would be narrow even with every count hidden. "
       "No repair can widen {them} enough, and that doesn’t count against yours."
     </p>
   }
@@ -120,46 +108,17 @@ pub view RefusedPanel() {
   <AllRanges/>
 }
 
-pub view AcceptedPanel() {
-  live is_firm = verdicts.grade == :firm
-  live best = if @is_firm { verdicts.smallest_firm } else { verdicts.smallest_repair }
-  live fewest = @best?.size else @extras.size
-  live needless =
-    verdicts.findings.filter(finding => finding.is_leak()).map(finding => finding.cell)
+live is_firm = verdicts.grade == :firm
 
+// A firm repair is compared with the smallest firm one, and a thin repair with the smallest of all.
+live to_match = if @is_firm { verdicts.smallest_firm } else { verdicts.smallest_repair }
+live has_cells_to_spare = @to_match is some(best) and @extras.size > best.size
+
+pub view AcceptedPanel() {
   <h2>"Repair accepted"</h2>
-  <p class="grade" data-grade={verdicts.grade}>
-    if not @is_firm {
-      <strong>"It’s thin."</strong> " It leaves only two or three numbers for {thin_ranges()}."
-    } else {
-      but = if verdicts.beyond_help.is_empty() {
-        ""
-      } else {
-        ", apart from {listed(verdicts.beyond_help)}"
-      }
-      <strong>"It’s firm."</strong> " No original blank is narrow{but}."
-    }
-  </p>
+  <FirmOrThin/>
   <BeyondHelp/>
-  <p class="cost">
-    "Every original blank is now safe. You hid {count_cells(@extras)}"
-    if not @is_firm {
-      if @extras.size == @fewest {
-        ". The leaks can’t be closed with fewer"
-      } else {
-        ". The leaks can be closed with {@fewest.with_noun("cell", "cells")}"
-      }
-      if verdicts.smallest_firm is some(firm) { ", and a firm repair takes at least {firm.size}" }
-      "."
-    } else if @extras.size == @fewest {
-      ", and a firm repair can’t be done with fewer."
-    } else {
-      ". A firm repair can be done with {@fewest}."
-    }
-    if not @needless.is_empty() {
-      " Hiding {listed(@needless)} protects nothing, since a reader can work that out."
-    }
-  </p>
+  <Cost/>
   if viewing.exhibit is some(exhibit) {
     <Evidence exhibit={exhibit}/>
   } else {
@@ -172,7 +131,7 @@ pub view AcceptedPanel() {
     <button class={if @is_firm { "primary" } else { "ghost" }} on.click={trainee.deal()}>
       "Next table"
     </button>
-    if @extras.size > @fewest {
+    if @has_cells_to_spare {
       <button class="ghost" on.click={trainee.protect()}>"Try with fewer"</button>
     }
     <LastTableButton/>
@@ -180,8 +139,47 @@ pub view AcceptedPanel() {
   <AllRanges/>
 }
 
+view FirmOrThin() {
+  <p class="grade" data-grade={verdicts.grade}>
+    if not @is_firm {
+      <strong>"It’s thin."</strong> " It leaves only two or three numbers for {thin_ranges()}."
+    } else if verdicts.beyond_help.is_empty() {
+      <strong>"It’s firm."</strong> " No original blank is narrow."
+    } else {
+      <strong>"It’s firm."</strong>
+      " No original blank is narrow, apart from {trainee.cell_names(verdicts.beyond_help)}."
+    }
+  </p>
+}
+
 // Such as "A1 (0 to 2) and B1 (1 to 3)".
 fn thin_ranges() -> Text {
   thin = verdicts.ranges.filter(range => verdicts.thin_blanks.has(range.cell))
   wording.in_a_list(thin.map(range => "{trainee.cell_name(range.cell)} ({wording.span(range)})"))
+}
+
+view Cost() {
+  // Her repair has closed the leaks, so both of these are found.
+  fewest = @to_match?.size else return
+  fewest_firm = verdicts.smallest_firm?.size else return
+
+  hers = count_cells(@extras)
+  needless = verdicts.findings.filter(finding => finding.is_leak()).map(finding => finding.cell)
+
+  <p class="cost">
+    "Every original blank is now safe. "
+    if @is_firm and @has_cells_to_spare {
+      "You hid {hers}. A firm repair can be done with {fewest}."
+    } else if @is_firm {
+      "You hid {hers}, and a firm repair can’t be done with fewer."
+    } else if @has_cells_to_spare {
+      cells = fewest.with_noun("cell", "cells")
+      "You hid {hers}. The leaks can be closed with {cells}, and a firm repair takes at least {fewest_firm}."
+    } else {
+      "You hid {hers}. The leaks can’t be closed with fewer, and a firm repair takes at least {fewest_firm}."
+    }
+    if not needless.is_empty() {
+      " Hiding {trainee.cell_names(needless)} protects nothing, since a reader can work that out."
+    }
+  </p>
 }

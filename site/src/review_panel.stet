@@ -1,12 +1,12 @@
 // What's beside the table once the marks are in.
 import ./all_ranges { AllRanges }
+import ./chip { Chip }
 import ./evidence { Evidence }
 import ./ladder { LevelNews }
 import ./last_table { LastTableButton, ScoredEarlier }
 import ./narrow_flag { NarrowFlag }
 import ./outcomes { Seal }
 import ./score { Outcome, Score }
-import ./shape { Cell }
 import ./trainee
 import ./verdicts
 import ./viewing
@@ -63,10 +63,4 @@ view Blanks(outcome: Outcome) {
       for finding in @findings { <Chip cell={finding.cell}/> }
     </dd>
   }
-}
-
-pub view Chip(cell: Cell) {
-  <button class="small" aria-pressed={viewing.is_on_show(cell)} on.click={viewing.look_at(cell)}>
-    {trainee.cell_name(cell)}
-  </button>
 }

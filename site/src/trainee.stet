@@ -5,6 +5,7 @@ import ./level { Level }
 import ./names { Names }
 import ./save
 import ./shape { Cell }
+import ./wording
 
 pub live round = save.current.round
 pub live progress = save.current.progress
@@ -12,6 +13,8 @@ pub live has_last_table = save.current.last is not none
 pub live labels = Names(@round.seed)
 
 pub fn cell_name(cell: Cell) -> Text { names.of_cell(@round.table.shape, cell) }
+
+pub fn cell_names(cells: [Cell]) -> Text { wording.cell_names(@round.table.shape, cells) }
 
 pub fn toggle_mark(cell: Cell) { save.change(drill => drill.round.toggle_mark(cell)) }
 

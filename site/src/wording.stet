@@ -1,8 +1,8 @@
-// Puts a demonstration's steps into words and sums.
+// Puts lists, ranges and a demonstration's steps into words and sums.
 import ./audit { Kind, Step }
 import ./names { Names }
 import ./range { Range }
-import ./shape { Cell, Line }
+import ./shape { Cell, Line, Shape }
 
 pub table kind_name(kind: Kind) -> Str {
   :lone  => "Lone blank"
@@ -10,10 +10,15 @@ pub table kind_name(kind: Kind) -> Str {
   :zero  => "Forced by zero"
 }
 
-// Such as "A1, B2 and C3".
+// Such as "this, that and the other".
 pub fn in_a_list(items: [Text]) -> Text {
   last = items.last() else return ""
   if items.size == 1 { last } else { "{items[..items.size - 1].join(", ")} and {last}" }
+}
+
+// Such as "A1, B2 and C3".
+pub fn cell_names(layout: Shape, cells: [Cell]) -> Text {
+  in_a_list(cells.map(cell => names.of_cell(layout, cell)))
 }
 
 // Such as "6 to 13", or a leak's one number.
@@ -28,7 +33,7 @@ pub fn sentence(step: Step, known: [Cell], labels: Names) -> Text {
   opening = if helpers.is_empty() {
     ""
   } else {
-    "We now know {cell_names(step, helpers.sorted())}. "
+    "We now know {cell_names(step.before.shape, helpers.sorted())}. "
   }
 
   if step.deduction.added is [line] and step.deduction.taken.is_empty() {
@@ -39,7 +44,7 @@ pub fn sentence(step: Step, known: [Cell], labels: Names) -> Text {
 }
 
 fn about_one_line(step: Step, line: Str, is_first: Bool = true) -> Text {
-  found = cell_names(step, step.deduction.cells)
+  found = cell_names(step.before.shape, step.deduction.cells)
   if step.deduction.is_forced_by_zero() {
     "The {line}’s total is used up, which leaves nothing for {found}. {no_negatives(step)}"
   } else if is_first {
@@ -51,7 +56,7 @@ fn about_one_line(step: Step, line: Str, is_first: Bool = true) -> Text {
 
 fn about_a_group(step: Step) -> Text {
   (added, taken) = (step.deduction.added, step.deduction.taken)
-  found = cell_names(step, step.deduction.cells)
+  found = cell_names(step.before.shape, step.deduction.cells)
   ending = if step.deduction.is_forced_by_zero() {
     "Nothing is left for {found}. {no_negatives(step)}"
   } else {
@@ -89,10 +94,6 @@ pub fn unknowns(step: Step) -> Text {
 fn lines_of(step: Step) -> List<Line> { step.deduction.added + step.deduction.taken }
 
 fn leftover(step: Step, lines: [Line]) -> Int { lines.sum(line => step.before.leftover(line)) }
-
-fn cell_names(step: Step, cells: [Cell]) -> Text {
-  in_a_list(cells.map(cell => names.of_cell(step.before.shape, cell)))
-}
 
 // Such as "rows 1 and 2".
 fn line_names(lines: [Line]) -> Text {
