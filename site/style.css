@@ -1,4 +1,5 @@
 @import "stet/look";
+@import "./phone.css";
 
 @palette { color: #27508f; gray: warm; buttons: ink }
 
@@ -52,6 +53,7 @@ h1, h2, h3 { font-family: var(--font-heading); letter-spacing: -0.01em }
   gap: 1.5rem;
 }
 
+/* On a phone, the tabs and the headline count toward --height-besides-rows, in phone.css. */
 .panel {
   padding: 0.6rem 1.5rem 1.5rem;
   border: 1px solid var(--rule);
@@ -100,19 +102,4 @@ h1, h2, h3 { font-family: var(--font-heading); letter-spacing: -0.01em }
 
 @media (max-width: 62rem) {
   .desk { grid-template-columns: minmax(0, 1fr); gap: 0.75rem }
-}
-
-@media (max-width: 36rem) {
-  .page { padding: 0.75rem 0.5rem 2rem }
-  .panel { padding: 0.75rem 1rem 1rem }
-
-  /* A demonstration comes straight after the headline, as near to the table as it can. */
-  .desk:has(.step) {
-    gap: 0.4rem;
-
-    .panel { padding: 0 0.5rem 1rem }
-    .panel-body { gap: 0.5rem; padding-top: 0.5rem }
-    .panel-body > h2 { order: -1; font-size: 1rem }
-    .evidence { order: -1 }
-  }
 }

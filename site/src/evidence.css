@@ -1,3 +1,4 @@
+/* On a phone, this card's height counts toward --height-besides-rows, in ../phone.css. */
 .evidence {
   --ink: var(--leak);
   display: grid;
@@ -57,12 +58,3 @@ h3 { font-size: 1.2rem }
 
 .filling small { color: inherit; font-family: var(--font-sans) }
 .filling[aria-pressed=true] { background: var(--ink); color: var(--card) }
-
-@media (max-width: 36rem) {
-  .evidence:not(.is-safe) { gap: 0.25rem; padding: 0.4rem 0.6rem 0.5rem }
-  .evidence:not(.is-safe) h3 { font-size: 1rem }
-  .step { align-content: start; gap: 0.25rem; font-size: 0.875rem; line-height: 1.35 }
-  .step:not(:last-child) { min-height: 7.4lh }
-  .step:not(:last-child) .reason { min-height: 0 }
-  .sum { font-size: 0.85rem }
-}

@@ -1,6 +1,7 @@
 // The card that shows why a blank leaks, or why it's safe.
 import icons { Icon }
 import ./audit { Step }
+import ./phone
 import ./range { Range }
 import ./scene { Exhibit, Filling }
 import ./shape { Cell }
@@ -88,13 +89,10 @@ view TableButton(filling: Filling, label: Str, cell: Cell, count: Int) {
 }
 
 view Demonstration(steps: [Step], at: Int) {
-  // On a phone, the step is below the table. If they don't both fit, its buttons stay in view.
   task keep_in_view {
     restart on viewing.choices_made
 
-    if not Window.matches_media("(max-width: 36rem)") { return }
-    Window.scroll_into_view("figures")
-    Window.scroll_into_view("evidence")
+    phone.show_step_with_its_figures()
   }
 
   step = steps.get(at) else return

@@ -7,7 +7,6 @@ import ./progress { Progress }
 import ./repair
 import ./samples
 import ./spares { spare }
-import ./table { Table }
 
 with test_tabs
 
@@ -112,4 +111,20 @@ test "a wide window isn't scrolled to a demonstration" {
   before = tab.bounding_box(css(".sheet"))
   press(tab, "A4")
   expect tab.is_visible("How A4 leaks") and tab.bounding_box(css(".sheet")) == before
+}
+
+test "the scroll to a step stops at the same width as the phone's layout" {
+  (wide, is_phone) = each((576, true), (577, false))
+  tab = seven_steps()
+  tab.resize(wide, 500)
+  hand_in(tab, "B1")
+  is_footnote_first = tab.bounding_box(css(".sheet footer")).y < tab.bounding_box(css("#figures")).y
+  expect is_footnote_first == is_phone
+
+  tab.scroll_by(css("html"), 0.0, -2000.0)
+  wait(1s)
+  before = tab.bounding_box(css(".sheet"))
+  press(tab, "A4")
+  expect tab.is_visible("How A4 leaks")
+  expect (tab.bounding_box(css(".sheet")) != before) == is_phone
 }

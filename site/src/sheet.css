@@ -1,4 +1,5 @@
 /* The sheet is paper in dark mode too. Its rows have a fixed height, which the overlay relies on. */
+/* Its sizes for a phone are in ../phone.css. */
 .sheet {
   --label-width: 7.5rem;
   --row-height: clamp(2.9rem, 21rem / var(--rows), 4.25rem);
@@ -97,35 +98,6 @@ tfoot th, tfoot td { box-shadow: inset 0 1px var(--bar), inset 0 -2px var(--bar)
 
 @media (prefers-reduced-motion: reduce) {
   .stamp { animation: none }
-}
-
-@media (max-width: 36rem) {
-  .stamp { top: -0.7rem; right: 0.5rem; background: var(--paper); font-size: 0.9rem; opacity: 1 }
-  .sheet {
-    --label-width: 4.4rem;
-    --row-height: 2.6rem;
-    --figure-size: 0.88rem;
-    --heading-size: 0.66rem;
-    padding: 0.9rem 0.4rem 0.7rem;
-  }
-  header, footer { padding-inline: 0.4rem }
-  header p { font-size: 0.62rem }
-  header h2 { margin-bottom: 0.2rem; font-size: 1.15rem }
-  th small { font-size: var(--heading-size) }
-  tbody small { margin-inline: 0 }
-
-  /* From Review on, the figures end the sheet, and leave room in the window for a step below. */
-  .is-answered {
-    --row-height: clamp(2rem, (100svh - 22.75rem) / (var(--rows) + 1), 2.6rem);
-    --cell-gap: calc(var(--row-height) * 0.2);
-    display: flex;
-    flex-direction: column;
-    padding-bottom: 0.25rem;
-  }
-  .is-answered .grid { order: 1 }
-  .is-answered table { margin: 0 }
-  .is-answered footer { margin: 0 0 0.4rem }
-  .is-answered thead :is(th, td) { height: 2.3rem; line-height: 1.3 }
 }
 
 @media (forced-colors: active) {

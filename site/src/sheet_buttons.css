@@ -1,3 +1,4 @@
+/* The sizes for a phone are in ../phone.css. */
 .total {
   position: relative;
   display: grid;
@@ -140,26 +141,6 @@
 
 @media (prefers-reduced-motion: reduce) {
   .cell[data-ink]::after { animation: none }
-}
-
-@media (max-width: 36rem) {
-  .cell { width: 88% }
-
-  /* The signs stay above the figure, however short the cell is. */
-  .cell :global(.seal) {
-    top: calc(50% - 1.3rem);
-    right: -0.1rem;
-    width: 0.9rem;
-    height: 0.9rem;
-  }
-  .cell :global(.narrow-flag) {
-    top: calc(50% - 1.3rem);
-    left: -0.05rem;
-    width: 0.75rem;
-    height: 0.75rem;
-  }
-  .shift { margin-top: 0.5rem; font-size: 0.55rem }
-  .cell.is-name { font-size: 0.7rem }
 }
 
 /* A contrast theme has no red or green, so the inks differ by their fill and their border. */
