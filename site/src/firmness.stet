@@ -62,9 +62,9 @@ pub fn smallest_firm(table: Table) -> List<Cell>? {
     every repaired: Table { not is_repair(table, repaired) }
   }
 
-  cramped = cramped_blanks(table)
-  found = repair.smallest_widening(table, cramped)
-  proof firm_when_widened(table, cramped)
+  to_widen = blanks_to_widen(table)
+  found = repair.smallest_widening(table, to_widen)
+  proof firm_when_widened(table, to_widen)
 
   // If any repair closes the leaks, then hiding every count is a firm one.
   spec hidden = table.hiding(table.shape.cells())
@@ -84,23 +84,23 @@ pub proof fn is_never_beaten(table: Table, extras: [Cell]) {
 }
 
 // The blanks that a firm repair has to widen.
-fn cramped_blanks(table: Table) -> List<Cell> {
-  claim every cell: Cell { result.has(cell) == is_cramped(table, cell) }
+fn blanks_to_widen(table: Table) -> List<Cell> {
+  claim every cell: Cell { result.has(cell) == needs_widening(table, cell) }
 
   excused = beyond_help(table)
   table.blanks().filter(cell => not excused.has(cell) and range.openings(table, cell) is not none)
 }
 
-spec fn is_cramped(table: Table, cell: Cell) -> Bool {
+spec fn needs_widening(table: Table, cell: Cell) -> Bool {
   table.hides(cell) and table.is_tight(cell) and not is_beyond_help(table, cell)
 }
 
 // Hiding more never narrows a blank, so one that's wide already can be left alone.
-proof fn firm_when_widened(table: Table, cramped: [Cell]) {
-  require every cell: Cell { cramped.has(cell) == is_cramped(table, cell) }
+proof fn firm_when_widened(table: Table, to_widen: [Cell]) {
+  require every cell: Cell { to_widen.has(cell) == needs_widening(table, cell) }
   claim every repaired: Table {
     if is_repair(table, repaired) {
-      is_firm(table, repaired) == repair.is_answer(table, cramped, repaired)
+      is_firm(table, repaired) == repair.is_widening_repair(table, to_widen, repaired)
     }
   } by {
     prove every counts: List<Int> {

@@ -1,12 +1,10 @@
 // Why the search for a repair misses none that's smaller.
 part of repair
 
-// With `extras` hidden, nothing at all leaks, and the `cramped` blanks are wide.
-spec fn seals(table: Table, cramped: [Cell], extras: [Cell]) -> Bool {
+// The table would be faultless with `extras` hidden.
+spec fn leaves_no_fault(table: Table, to_widen: [Cell], extras: [Cell]) -> Bool {
   every repaired: Table {
-    if is_hiding(table, extras, repaired) {
-      not has_leak(repaired) and every cell in cramped { not repaired.is_tight(cell) }
-    }
+    if is_hiding(table, extras, repaired) { is_faultless(repaired, to_widen) }
   }
 }
 
@@ -18,10 +16,10 @@ spec fn is_hiding(table: Table, extras: [Cell], repaired: Table) -> Bool {
     }
 }
 
-// Every answer relies on an extra cell in this line.
-spec fn has_to_mend(table: Table, cramped: [Cell], line: Line) -> Bool {
+// Every widening repair relies on an extra cell in this line.
+spec fn has_to_mend(table: Table, to_widen: [Cell], line: Line) -> Bool {
   every repaired: Table {
-    if is_answer(table, cramped, repaired) { is_mended(table, repaired, line) }
+    if is_widening_repair(table, to_widen, repaired) { is_mended(table, repaired, line) }
   }
 }
 
@@ -30,41 +28,46 @@ spec fn relies_on(table: Table, repaired: Table, cell: Cell) -> Bool {
   is_extra(table, repaired, cell) and not repaired.leaks(cell)
 }
 
-spec fn needs_one_of(table: Table, cramped: [Cell], cells: [Cell]) -> Bool {
+// These cells are published, and every widening repair hides one of them.
+spec fn is_shortlist(table: Table, to_widen: [Cell], cells: [Cell]) -> Bool {
+  are_published(table, cells) and needs_one_of(table, to_widen, cells)
+}
+
+spec fn needs_one_of(table: Table, to_widen: [Cell], cells: [Cell]) -> Bool {
   every repaired: Table {
-    if is_answer(table, cramped, repaired) {
+    if is_widening_repair(table, to_widen, repaired) {
       any cell in cells { relies_on(table, repaired, cell) }
     }
   }
 }
 
-// Every answer that relies on this cell is over the budget.
-spec fn is_no_help(table: Table, cramped: [Cell], cell: Cell, budget: Int) -> Bool {
+// Every widening repair that relies on this cell is over the budget.
+spec fn is_no_help(table: Table, to_widen: [Cell], cell: Cell, budget: Int) -> Bool {
   every repaired: Table {
-    if is_answer(table, cramped, repaired) and relies_on(table, repaired, cell) {
+    if is_widening_repair(table, to_widen, repaired) and relies_on(table, repaired, cell) {
       cost(table, repaired) > budget
     }
   }
 }
 
-// An answer with no extra cell would be the table itself.
-proof fn takes_a_cell(table: Table, cramped: [Cell]) {
-  require has_leak(table) or any cell in cramped { table.is_tight(cell) }
-  claim needs_at_least(table, cramped, 1)
+// A repair with no extra cell would be the table itself.
+proof fn takes_a_cell(table: Table, to_widen: [Cell]) {
+  require not is_faultless(table, to_widen)
+  claim needs_at_least(table, to_widen, 1)
 
   prove every repaired: Table {
-    if is_answer(table, cramped, repaired) { cost(table, repaired) >= 1 }
+    if is_widening_repair(table, to_widen, repaired) { cost(table, repaired) >= 1 }
   } by {
     prove any cell in 0..table.counts.size { is_extra(table, repaired, cell) }
   }
 }
 
-proof fn takes_another(table: Table, cramped: [Cell], unmet: [Cell], cell: Cell) {
-  require needs_one_of(table, cramped, unmet) and not unmet.has(cell)
-  claim is_no_help(table, cramped, cell, 1)
+proof fn takes_another(table: Table, to_widen: [Cell], unmet: [Cell], cell: Cell) {
+  require needs_one_of(table, to_widen, unmet) and not unmet.has(cell)
+  claim is_no_help(table, to_widen, cell, 1)
 
   prove every repaired: Table {
-    if is_answer(table, cramped, repaired) and relies_on(table, repaired, cell) {
+    if is_widening_repair(table, to_widen, repaired) and relies_on(table, repaired, cell) {
       cost(table, repaired) > 1
     }
   } by {
@@ -79,18 +82,18 @@ proof fn takes_another(table: Table, cramped: [Cell], unmet: [Cell], cell: Cell)
   }
 }
 
-proof fn costs_one_more(table: Table, cramped: [Cell], wider: Table, cell: Cell, budget: Int) {
+proof fn costs_one_more(table: Table, to_widen: [Cell], wider: Table, cell: Cell, budget: Int) {
   require are_published(table, [cell])
     and is_hiding(table, [cell], wider)
-    and needs_at_least(wider, cramped, budget)
-  claim is_no_help(table, cramped, cell, budget)
+    and needs_at_least(wider, to_widen, budget)
+  claim is_no_help(table, to_widen, cell, budget)
 
   prove every repaired: Table {
-    if is_answer(table, cramped, repaired) and relies_on(table, repaired, cell) {
+    if is_widening_repair(table, to_widen, repaired) and relies_on(table, repaired, cell) {
       cost(table, repaired) > budget
     }
   } by {
-    prove is_answer(wider, cramped, repaired)
+    prove is_widening_repair(wider, to_widen, repaired)
   }
 }
 
@@ -128,20 +131,20 @@ proof fn still_leaks(table: Table, repaired: Table, group: Group, cell: Cell) {
   }
 }
 
-proof fn weak_lines_need_mending(table: Table, cramped: [Cell], line: Line) {
-  require every cell in cramped { table.hides(cell) }
+proof fn weak_lines_need_mending(table: Table, to_widen: [Cell], line: Line) {
+  require every cell in to_widen { table.hides(cell) }
 
   spec is_starved = table.shape.sum_along(line, table.hidden_counts()) <= 2
-    and any cell in cramped { table.shape.is_on(cell, line) }
-  claim if gives_any_away(table, Group([line])) or is_starved { has_to_mend(table, cramped, line) }
+    and any cell in to_widen { table.shape.is_on(cell, line) }
+  claim if gives_any_away(table, Group([line])) or is_starved { has_to_mend(table, to_widen, line) }
 
   if gives_any_away(table, Group([line])) {
     needs_partners(table, Group([line]))
   } else if is_starved {
     prove every repaired: Table {
-      if is_answer(table, cramped, repaired) { is_mended(table, repaired, line) }
+      if is_widening_repair(table, to_widen, repaired) { is_mended(table, repaired, line) }
     } by {
-      prove every cell in cramped {
+      prove every cell in to_widen {
         if table.shape.is_on(cell, line) and not is_mended(table, repaired, line) {
           repaired.is_tight(cell)
         }
@@ -183,13 +186,13 @@ proof fn stays_under_leftover(table: Table, repaired: Table, line: Line, cell: C
   }
 }
 
-proof fn one_for_each_line(table: Table, cramped: [Cell], lines: [Line]) {
-  require has_no_repeats(lines) and every line in lines { has_to_mend(table, cramped, line) }
-  claim needs_at_least(table, cramped, lines.count(line => line.is_row()))
-  claim needs_at_least(table, cramped, lines.count(line => not line.is_row()))
+proof fn one_for_each_line(table: Table, to_widen: [Cell], lines: [Line]) {
+  require has_no_repeats(lines) and every line in lines { has_to_mend(table, to_widen, line) }
+  claim needs_at_least(table, to_widen, lines.count(line => line.is_row()))
+  claim needs_at_least(table, to_widen, lines.count(line => not line.is_row()))
 
   prove every repaired: Table {
-    if is_answer(table, cramped, repaired) {
+    if is_widening_repair(table, to_widen, repaired) {
       cost(table, repaired) >= lines.count(line => line.is_row())
         and cost(table, repaired) >= lines.count(line => not line.is_row())
     }
