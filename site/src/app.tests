@@ -1,5 +1,5 @@
 import test_tabs { css, open_blank_tab, open_tab, wait }
-import ./pages { cells, hand_in, marks, open_with, press }
+import ./pages { cells, check_repair, hand_in, marks, open_with, press }
 import ./samples
 
 with test_tabs
@@ -25,6 +25,21 @@ test "a first visit gets a table, and skipping it gets another" {
   first = cells(tab)
   tab.click("Skip this table")
   expect cells(tab) != first and tab.count(css(".sheet .cell")) == 16
+}
+
+test "the first table plays as README.md shows it" {
+  tab = open_tab("/")
+  expect cells(tab) == "38 B1 39 D1 37 B2 C2 18 A3 B3 66 D3 41 32 42 19"
+  expect tab.texts(css(".total, .grand")).join(" ") == "90 61 75 134 118 47 151 44 360"
+  hand_in(tab, "C2 B2 A3")
+  expect tab.is_visible("A clean table. You caught every leak.")
+  press(tab, "B2")
+  expect tab.texts(css(".sum")) == ["C2 = 151 − 39 − 66 − 42 = 4"]
+  press(tab, "B1")
+  expect tab.texts(css(".range strong")) == ["6 to 13"]
+  tab.click("Protect this table")
+  check_repair(tab, "C1 A2")
+  expect tab.is_visible("Repair accepted") and tab.is_visible("It’s firm.")
 }
 
 test "nothing on the page gives the answers away before the marks are in" {
