@@ -2,7 +2,7 @@
 // file uses storage.
 //
 // Opening the page writes nothing. The drill on show is the first of these that there is:
-// 1. the last sound save that this tab has read or written,
+// 1. the last sound save that this tab has read or written, unless that's been cleared away,
 // 2. what's been salvaged from a damaged save,
 // 3. the save that an earlier page left in plain localStorage,
 // 4. a first visit's.
